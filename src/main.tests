@@ -1,0 +1,32 @@
+// These tests run the real main on a simulated machine.
+import server/scenarios { CommandResult, run_command, start_command }
+
+fn with_tool(scene: fn()) {
+  scenarios.run(main, autostart: false, files: [("calm.log", "0 begin a b\n9 sleep a\n")], scene)
+}
+
+test "the log comes from a file or from standard input" with scenarios {
+  with_tool(() => {
+    from_file = run_command("calm.log")
+    expect from_file.exit_code == 0 and from_file.stdout.starts_with("2 events")
+    expect run_command("", input: "0 begin a b\r\n9 sleep a") == from_file
+    expect run_command("-", input: "# calm\n0 begin a b\n\n9 sleep a\n") == from_file
+  })
+}
+
+test "a log that can't be used gives a reason and no report" with scenarios {
+  with_tool(() => {
+    expect run_command("x")
+      == CommandResult { exit_code: 2, stderr: "settle: \"x\": no such file or folder\n" }
+    expect run_command("", input: "# one\n2 wake a\n3 begin a\n")
+      == CommandResult { exit_code: 2, stderr: "settle: line 3: this event takes two names\n" }
+  })
+}
+
+test "a reader that goes away ends the tool with 141" with scenarios {
+  with_tool(() => {
+    process = start_command("calm.log")
+    process.close_output()
+    expect process.wait_for_exit(1m) == 141
+  })
+}
