@@ -4,7 +4,9 @@
 import cli
 import io
 import system
+import ./analysis { Analysis }
 import ./log
+import ./report
 
 // Traces what keeps waking a pile, from a physics engine's contact log.
 data Options {
@@ -22,10 +24,10 @@ fn report_error(exit_code: u8, message: Str) -> u8 {
 
 fn main() -> u8 {
   options = cli.read<Options>("settle") catch e { return cli.report(e) }
-  var line_number = 0, event_count = 0
+  var analysis = Analysis(), line_number = 0
   io.reader_or_stdin(options.file?.path()).each_line(line => {
     line_number += 1
-    if log.parse_line(line) is not none { event_count += 1 }
+    if log.parse_line(line) is some(entry) { analysis.add(entry, line_number) }
   }) catch e {
     return report_error(exit_bad_input, match e {
       log.Mistake(mistake) => "line {line_number}: {mistake.message}"
@@ -33,7 +35,8 @@ fn main() -> u8 {
     })
   }
 
-  io.with_stdout(add => add("{event_count.with_noun("event")}\n")) catch e {
+  analysis.finish()
+  io.with_stdout(add => add(report.render(analysis))) catch e {
     return report_error(exit_output_lost, "the output is incomplete: {e}")
   }
 

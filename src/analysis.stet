@@ -1,0 +1,35 @@
+// Plays a log's entries in order, and collects what there is to report.
+import ./log { Entry, Frame, Mistake }
+import ./scene { Oddity, Scene }
+
+pub data IgnoredLines { first_line: Int, count: Int = 0 }
+
+pub type Analysis {
+  pub readonly scene: Scene = Scene(),
+  pub readonly event_count: Int = 0,
+  pub readonly first_frame: Frame? = none,
+  pub readonly ignored: Map<Oddity, IgnoredLines> = Map(),
+}
+
+pub fn Analysis.new() -> Analysis { Analysis {} }
+
+pub fn Analysis.add(edit self, entry: Entry, line_number: Int) {
+  if entry.frame < @scene.frame { fail Mistake.frame_goes_back }
+  @advance_to(entry.frame)
+  if @first_frame is none { @first_frame = entry.frame }
+  @event_count += 1
+  @scene.apply(entry.event) catch Oddity(oddity) {
+    @ignored.get_or_insert(oddity, IgnoredLines { first_line: line_number }).count += 1
+  }
+}
+
+// Call this after the last entry, since nothing else says that the last frame is complete.
+pub fn Analysis.finish(edit self) { @end_frame() }
+
+fn Analysis.advance_to(edit self, frame: Frame) {
+  if frame == @scene.frame { return }
+  @end_frame()
+  @scene.start_frame(frame)
+}
+
+fn Analysis.end_frame(edit self) { @scene.end_frame() }

@@ -1,0 +1,137 @@
+// The world as the log describes it, one frame at a time.
+import ./contacts { Contacts }
+import ./log { Event, Frame, Kind, Mistake }
+import ./objects { Id, Objects, Pair, pair_of }
+
+// An event that contradicts the ones before it. Engines do log these, so they're only counted.
+pub table Oddity   | description: Str {
+  already_declared | "declaration of an object that is already there"
+  already_touching | "begin of a contact that had already begun"
+  not_touching     | "end of a contact that hadn't begun"
+  already_awake    | "wake of an object that was awake"
+  already_asleep   | "sleep of an object that was asleep"
+  is_scenery       | "push, sleep or wake of fixed scenery"
+  is_removed       | "push, sleep, wake or removal of a removed object"
+}
+
+pub data ContactChange { pair: Pair, is_begin: Bool }
+
+// What happened in one frame, in the log's order.
+pub data Changes {
+  contacts: List<ContactChange> = [],
+  pushed: Set<Id> = Set(),
+  slept: Set<Id> = Set(),
+  woken: Set<Id> = Set(),
+  removed: List<Id> = [],
+}
+
+pub type Scene {
+  pub readonly frame: Frame = 0,
+  pub readonly objects: Objects = Objects(),
+  pub readonly changes: Changes = Changes {},
+
+  // Every contact that has existed at any time in this frame, even if it has ended since.
+  pub readonly contacts: Contacts = Contacts(),
+
+  // Those of them that haven't ended, and whose objects are both still there.
+  open: Set<Pair> = Set(),
+}
+
+pub fn Scene.new() -> Scene { Scene {} }
+
+// Fails with an Oddity if the event has to be ignored, and with a Mistake if the log is unusable.
+pub fn Scene.apply(edit self, event: Event) {
+  match event {
+    :declare(name, kind) => @declare(name, kind)
+    :begin(a, b) => @begin_contact(@mention(a), @mention(b))
+    :end(a, b) => @end_contact(@mention(a), @mention(b))
+    :push(name) => @push(@mention(name))
+    :sleep(name) => @sleep(@mention(name))
+    :wake(name) => @wake(@mention(name))
+    :remove(name) => @remove(@mention(name))
+  }
+}
+
+// Drops the contacts and the objects that didn't last to the end of this frame.
+pub fn Scene.end_frame(edit self) {
+  changes = replace(edit @changes, Changes {})
+  for change in changes.contacts {
+    (a, b) = change.pair
+    if not @open.has(change.pair) { @contacts.remove(a, b) }
+  }
+
+  for id in changes.removed {
+    for other in @contacts.around(id).keys() { @contacts.remove(id, other) }
+  }
+}
+
+pub fn Scene.start_frame(edit self, frame: Frame) {
+  require frame >= @frame
+
+  @frame = frame
+}
+
+// A name that was never declared is a moving object.
+fn Scene.mention(edit self, name: Str) -> Id { @objects.find(name) else @add(name, :moving) }
+
+fn Scene.add(edit self, name: Str, kind: Kind) -> Id { @objects.add(name, kind, @frame) }
+
+fn Scene.declare(edit self, name: Str, kind: Kind) {
+  if @objects.find(name) is some(id) and not @is_removed(id) {
+    if @objects.at(id).kind != kind { fail Mistake.kind_changes }
+    fail Oddity.already_declared
+  }
+
+  _ = @add(name, kind)
+}
+
+fn Scene.begin_contact(edit self, a: Id, b: Id) {
+  if @is_removed(a) or @is_removed(b) { fail Oddity.is_removed }
+  pair = pair_of(a, b)
+  if not @open.add(pair) { fail Oddity.already_touching }
+  @changes.contacts.push(ContactChange { pair, is_begin: true })
+  @contacts.add(a, b)
+}
+
+fn Scene.end_contact(edit self, a: Id, b: Id) {
+  pair = pair_of(a, b)
+  if not @open.swap_remove(pair) { fail Oddity.not_touching }
+  @changes.contacts.push(ContactChange { pair, is_begin: false })
+}
+
+fn Scene.push(edit self, id: Id) {
+  @check_can_move(id)
+  @changes.pushed.add(id)
+}
+
+fn Scene.sleep(edit self, id: Id) {
+  @check_can_move(id)
+  edit object = @objects.at(id)
+  if object.state is :asleep { fail Oddity.already_asleep }
+  object.state = :asleep
+  object.last_slept = @frame
+  @changes.slept.add(id)
+}
+
+fn Scene.wake(edit self, id: Id) {
+  @check_can_move(id)
+  edit object = @objects.at(id)
+  if object.state is :awake { fail Oddity.already_awake }
+  object.state = :awake
+  object.awake_since = @frame
+  @changes.woken.add(id)
+}
+
+fn Scene.remove(edit self, id: Id) {
+  if @is_removed(id) { fail Oddity.is_removed }
+  @objects.at(id).removed_in = @frame
+  @changes.removed.push(id)
+  for other in @contacts.around(id) { @open.swap_remove(pair_of(id, other)) }
+}
+
+fn Scene.is_removed(self, id: Id) -> Bool { @objects.at(id).removed_in is not none }
+
+fn Scene.check_can_move(self, id: Id) {
+  if @is_removed(id) { fail Oddity.is_removed }
+  if @objects.at(id).kind is :fixed { fail Oddity.is_scenery }
+}
