@@ -1,5 +1,6 @@
 // The world as the log describes it, one frame at a time.
 import ./contacts { Contacts }
+import ./groups { Groups, Parts }
 import ./log { Event, Frame, Kind, Mistake }
 import ./objects { Id, Objects, Pair, pair_of }
 
@@ -25,9 +26,15 @@ pub data Changes {
   removed: List<Id> = [],
 }
 
+// A begin merges two groups, and an end or a removal splits one.
+pub type Trigger = begin(Pair) | end(Pair) | removal(Id)
+pub data Regrouping { frame: Frame, trigger: Trigger, parts: Parts }
+
 pub type Scene {
   pub readonly frame: Frame = 0,
   pub readonly objects: Objects = Objects(),
+  pub readonly groups: Groups = Groups(),
+  pub readonly history: List<Regrouping> = [],
   pub readonly changes: Changes = Changes {},
 
   // Every contact that has existed at any time in this frame, even if it has ended since.
@@ -52,16 +59,13 @@ pub fn Scene.apply(edit self, event: Event) {
   }
 }
 
-// Drops the contacts and the objects that didn't last to the end of this frame.
+// Drops the contacts and the objects that didn't last to the end of this frame. Groups split only
+// here, so an object that slides from one neighbor to the next never leaves its group.
 pub fn Scene.end_frame(edit self) {
   changes = replace(edit @changes, Changes {})
+  for id in changes.removed { @drop_object(id) }
   for change in changes.contacts {
-    (a, b) = change.pair
-    if not @open.has(change.pair) { @contacts.remove(a, b) }
-  }
-
-  for id in changes.removed {
-    for other in @contacts.around(id).keys() { @contacts.remove(id, other) }
+    if not @open.has(change.pair) { @drop_contact(change.pair) }
   }
 }
 
@@ -74,7 +78,11 @@ pub fn Scene.start_frame(edit self, frame: Frame) {
 // A name that was never declared is a moving object.
 fn Scene.mention(edit self, name: Str) -> Id { @objects.find(name) else @add(name, :moving) }
 
-fn Scene.add(edit self, name: Str, kind: Kind) -> Id { @objects.add(name, kind, @frame) }
+fn Scene.add(edit self, name: Str, kind: Kind) -> Id {
+  id = @objects.add(name, kind, @frame)
+  if kind is :moving { @groups.add(id) }
+  id
+}
 
 fn Scene.declare(edit self, name: Str, kind: Kind) {
   if @objects.find(name) is some(id) and not @is_removed(id) {
@@ -91,6 +99,7 @@ fn Scene.begin_contact(edit self, a: Id, b: Id) {
   if not @open.add(pair) { fail Oddity.already_touching }
   @changes.contacts.push(ContactChange { pair, is_begin: true })
   @contacts.add(a, b)
+  @record(:begin(pair), @groups.join(a, b))
 }
 
 fn Scene.end_contact(edit self, a: Id, b: Id) {
@@ -127,6 +136,35 @@ fn Scene.remove(edit self, id: Id) {
   @objects.at(id).removed_in = @frame
   @changes.removed.push(id)
   for other in @contacts.around(id) { @open.swap_remove(pair_of(id, other)) }
+}
+
+fn Scene.drop_contact(edit self, pair: Pair) {
+  (a, b) = pair
+  if not @contacts.has(a, b) { return }
+  @contacts.remove(a, b)
+  @record(:end(pair), @groups.separate(@contacts, a, b))
+}
+
+fn Scene.drop_object(edit self, id: Id) {
+  neighbors = @contacts.around(id).keys()
+  for other in neighbors { @contacts.remove(id, other) }
+  group = @groups.group_of.get(id) else return
+  @groups.remove(id)
+
+  // Every piece that's left holds a neighbor. Those that have been tried, and are still in the
+  // group, are all connected to the anchor.
+  var anchor: Id? = none
+  for other in neighbors {
+    if anchor is some(known) {
+      @record(:removal(id), @groups.separate(@contacts, other, known))
+    }
+
+    if @groups.group_of.get(other) == group { anchor = other }
+  }
+}
+
+fn Scene.record(edit self, trigger: Trigger, change: Parts?) {
+  if change is some(parts) { @history.push(Regrouping { frame: @frame, trigger, parts }) }
 }
 
 fn Scene.is_removed(self, id: Id) -> Bool { @objects.at(id).removed_in is not none }
