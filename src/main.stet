@@ -1,19 +1,21 @@
-// settle [LOG]
+// settle [OPTIONS] [LOG]
 //
 // Reads a physics engine's contact log, and reports what keeps its piles from coming to rest.
 import cli
 import io
 import system
 import ./analysis { Analysis }
-import ./log
+import ./log { Frame, Mistake }
 import ./report
 
 // Traces what keeps waking a pile, from a physics engine's contact log.
 data Options {
   file: cli.FileOrDash?,  // the log, or standard input if there's none
+  groups: Bool,           // also list each merge and split, and the groups at the end
+  until: Frame?,          // stop at the end of this frame
 }
 
-Options is cli.Cli { file as "LOG" }
+Options is cli.Cli { file as "LOG", until as "--until FRAME" }
 
 const exit_bad_input: u8 = 2
 const exit_output_lost: u8 = 3
@@ -22,21 +24,40 @@ fn report_error(exit_code: u8, message: Str) -> u8 {
   io.report(exit_code, "settle: {system.unquoted_line(message)}")
 }
 
-fn main() -> u8 {
-  options = cli.read<Options>("settle") catch e { return cli.report(e) }
+// Ends the reading early, at the first event after the last frame that was asked for.
+data ReachedLastFrame { frame: Frame }
+
+data BadLine { number: Int, mistake: Mistake }
+
+fn read_log(options: Options) -> Analysis {
   var analysis = Analysis(), line_number = 0
   io.reader_or_stdin(options.file?.path()).each_line(line => {
     line_number += 1
-    if log.parse_line(line) is some(entry) { analysis.add(entry, line_number) }
+    entry = log.parse_line(line) else return
+    if options.until is some(frame) and entry.frame > frame { fail ReachedLastFrame { frame } }
+    analysis.add(entry, line_number)
   }) catch e {
-    return report_error(exit_bad_input, match e {
-      log.Mistake(mistake) => "line {line_number}: {mistake.message}"
-      io.Error(reason) => "{reason}"
-    })
+    match e {
+      ReachedLastFrame(last) => analysis.advance_to(last.frame)
+      Mistake(mistake) => fail BadLine { number: line_number, mistake }
+      io.Error(error) => fail error
+    }
   }
 
   analysis.finish()
-  io.with_stdout(add => add(report.render(analysis))) catch e {
+  analysis
+}
+
+fn main() -> u8 {
+  options = cli.read<Options>("settle") catch e { return cli.report(e) }
+  analysis = read_log(options) catch e {
+    return report_error(exit_bad_input, match e {
+      BadLine(line) => "line {line.number}: {line.mistake.message}"
+      io.Error(error) => "{error}"
+    })
+  }
+
+  io.with_stdout(add => add(report.render(analysis, shows_groups: options.groups))) catch e {
     return report_error(exit_output_lost, "the output is incomplete: {e}")
   }
 

@@ -30,3 +30,13 @@ test "a reader that goes away ends the tool with 141" with scenarios {
     expect process.wait_for_exit(1m) == 141
   })
 }
+
+test "--until shows the groups of any frame, and reads no further than it must" with scenarios {
+  input = "0 begin a b\n9 end a b\n10 wake a\n11 beg"
+  with_tool(() => {
+    expect run_command("--groups --until 8", input: input).stdout
+      .ends_with("end of frame 8:\n  group 1: a, b\n")
+    expect run_command("--groups --until 9", input: input).stdout
+      .ends_with("end of frame 9:\n  group 1: b\n  group 3: a\n")
+  })
+}

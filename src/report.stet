@@ -1,11 +1,19 @@
 // Words a finished analysis for a person to read.
 import unicode
 import ./analysis { Analysis }
+import ./groups { Group }
 import ./log { Frame }
+import ./objects { Id, Objects, Pair }
+import ./scene { Regrouping, Scene }
 
-pub fn render(analysis: Analysis) -> Text {
+pub fn render(analysis: Analysis, shows_groups: Bool = false) -> Text {
   first_frame = analysis.first_frame else return "There are no events.\n"
   var report = summary(analysis, first_frame)
+  if shows_groups {
+    report += history_section(analysis.scene)
+    report += groups_section(analysis.scene)
+  }
+
   report += ignored_section(analysis)
   report
 }
@@ -15,6 +23,30 @@ fn summary(analysis: Analysis, first_frame: Frame) -> Text {
   moving = objects.count(object => object.kind is :moving)
   "{analysis.event_count.with_noun("event")} in {frames(first_frame, analysis.scene.frame)}, "
     + "with {moving.with_noun("moving object")} and {(objects.size - moving).with_commas()} fixed.\n"
+}
+
+fn history_section(scene: Scene) -> Text {
+  lines = scene.history.map(change => "frame {change.frame}: {regrouping(scene.objects, change)}")
+  section("Merges and splits", lines.join("\n"))
+}
+
+fn regrouping(objects: Objects, change: Regrouping) -> Text {
+  kept = sized_group(change.parts.kept, change.parts.kept_size)
+  other = sized_group(change.parts.other, change.parts.other_size)
+  match change.trigger {
+    :begin(pair) => "{other} joined {kept} when {both(objects, pair)} touched"
+    :end(pair) => "{other} left {kept} when {both(objects, pair)} parted"
+    :removal(id) => "{other} left {kept} when {objects.at(id).name} was removed"
+  }
+}
+
+fn groups_section(scene: Scene) -> Text {
+  members = scene.groups.members
+  lines = members.keys().sorted().map(group => {
+    "group {group}: {names(scene.objects, members[group].keys().sorted())}"
+  })
+
+  section("Groups at the end of frame {scene.frame}", lines.join("\n"))
 }
 
 fn ignored_section(analysis: Analysis) -> Text {
@@ -40,3 +72,11 @@ fn table_section(title: Str, rows: [List<Text>]) -> Text {
 fn frames(first: Frame, last: Frame) -> Text {
   if first == last { "frame {first}" } else { "frames {first}-{last}" }
 }
+
+fn sized_group(group: Group, size: Size) -> Text { "group {group} ({size.with_noun("object")})" }
+
+fn both(objects: Objects, pair: Pair) -> Text {
+  "{objects.at(pair.0).name} and {objects.at(pair.1).name}"
+}
+
+fn names(objects: Objects, ids: [Id]) -> Text { ids.map(id => objects.at(id).name).join(", ") }

@@ -12,3 +12,23 @@ test "the summary, and the lines that were ignored" {
 
     """
 }
+
+test "merges, splits and the groups at the end" {
+  analysis = analyze("0 moving a; 0 begin b c; 1 begin a b; 1 begin c d; 2 end c d; 3 remove b")
+  expect render(analysis, shows_groups: true) == """
+    6 events in frames 0-3, with 4 moving objects and 0 fixed.
+
+    Merges and splits:
+      frame 0: group 3 (1 object) joined group 2 (1 object) when b and c touched
+      frame 1: group 1 (1 object) joined group 2 (2 objects) when a and b touched
+      frame 1: group 4 (1 object) joined group 2 (3 objects) when c and d touched
+      frame 2: group 5 (1 object) left group 2 (3 objects) when c and d parted
+      frame 3: group 6 (1 object) left group 2 (1 object) when b was removed
+
+    Groups at the end of frame 3:
+      group 2: c
+      group 5: d
+      group 6: a
+
+    """
+}
