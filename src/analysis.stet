@@ -26,6 +26,8 @@ pub fn Analysis.add(edit self, entry: Entry, line_number: Int) {
 // Call this after the last entry, since nothing else says that the last frame is complete.
 pub fn Analysis.finish(edit self) { @end_frame() }
 
+pub fn Analysis.has_problems(self) -> Bool { not @scene.stale.list().is_empty() }
+
 pub fn Analysis.advance_to(edit self, frame: Frame) {
   if frame == @scene.frame { return }
   @end_frame()

@@ -17,6 +17,7 @@ data Options {
 
 Options is cli.Cli { file as "LOG", until as "--until FRAME" }
 
+const exit_problems_found: u8 = 1
 const exit_bad_input: u8 = 2
 const exit_output_lost: u8 = 3
 
@@ -61,5 +62,5 @@ fn main() -> u8 {
     return report_error(exit_output_lost, "the output is incomplete: {e}")
   }
 
-  0
+  if analysis.has_problems() { exit_problems_found } else { 0 }
 }

@@ -40,3 +40,17 @@ test "--until shows the groups of any frame, and reads no further than it must" 
       .ends_with("end of frame 9:\n  group 1: b\n  group 3: a\n")
   })
 }
+
+test "a contact that outlives its object is a problem" with scenarios {
+  stdout = """
+    2 events in frames 1-5, with 2 moving objects and 0 fixed.
+
+    Contacts that outlived their objects:
+      b and a  began in frame 1  b removed in frame 5  never ended
+
+    """
+  with_tool(() => {
+    expect run_command("", input: "1 begin a b\n5 remove b")
+      == CommandResult { exit_code: 1, stdout }
+  })
+}

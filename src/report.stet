@@ -5,10 +5,12 @@ import ./groups { Group }
 import ./log { Frame }
 import ./objects { Id, Objects, Pair }
 import ./scene { Regrouping, Scene }
+import ./stale { StaleContact }
 
 pub fn render(analysis: Analysis, shows_groups: Bool = false) -> Text {
   first_frame = analysis.first_frame else return "There are no events.\n"
   var report = summary(analysis, first_frame)
+  report += stale_section(analysis.scene.stale.list())
   if shows_groups {
     report += history_section(analysis.scene)
     report += groups_section(analysis.scene)
@@ -23,6 +25,15 @@ fn summary(analysis: Analysis, first_frame: Frame) -> Text {
   moving = objects.count(object => object.kind is :moving)
   "{analysis.event_count.with_noun("event")} in {frames(first_frame, analysis.scene.frame)}, "
     + "with {moving.with_noun("moving object")} and {(objects.size - moving).with_commas()} fixed.\n"
+}
+
+fn stale_section(contacts: [StaleContact]) -> Text {
+  table_section("Contacts that outlived their objects", contacts.map(contact => [
+    "{contact.removed} and {contact.other}",
+    "began in frame {contact.began_in}",
+    "{contact.removed} removed in frame {contact.removed_in}",
+    if contact.ended_in is some(frame) { "ended in frame {frame}" } else { "never ended" },
+  ]))
 }
 
 fn history_section(scene: Scene) -> Text {

@@ -18,6 +18,10 @@ test "merges, splits and the groups at the end" {
   expect render(analysis, shows_groups: true) == """
     6 events in frames 0-3, with 4 moving objects and 0 fixed.
 
+    Contacts that outlived their objects:
+      b and a  began in frame 1  b removed in frame 3  never ended
+      b and c  began in frame 0  b removed in frame 3  never ended
+
     Merges and splits:
       frame 0: group 3 (1 object) joined group 2 (1 object) when b and c touched
       frame 1: group 1 (1 object) joined group 2 (2 objects) when a and b touched

@@ -3,6 +3,7 @@ import ./contacts { Contacts }
 import ./groups { Groups, Parts }
 import ./log { Event, Frame, Kind, Mistake }
 import ./objects { Id, Objects, Pair, pair_of }
+import ./stale { StaleContact, StaleContacts }
 
 // An event that contradicts the ones before it. Engines do log these, so they're only counted.
 pub table Oddity   | description: Str {
@@ -35,13 +36,14 @@ pub type Scene {
   pub readonly objects: Objects = Objects(),
   pub readonly groups: Groups = Groups(),
   pub readonly history: List<Regrouping> = [],
+  pub readonly stale: StaleContacts = StaleContacts(),
   pub readonly changes: Changes = Changes {},
 
   // Every contact that has existed at any time in this frame, even if it has ended since.
   pub readonly contacts: Contacts = Contacts(),
 
-  // Those of them that haven't ended, and whose objects are both still there.
-  open: Set<Pair> = Set(),
+  // Those of them that haven't ended, and whose objects are both still there, with when each began.
+  open: Map<Pair, Frame> = Map(),
 }
 
 pub fn Scene.new() -> Scene { Scene {} }
@@ -94,9 +96,17 @@ fn Scene.declare(edit self, name: Str, kind: Kind) {
 }
 
 fn Scene.begin_contact(edit self, a: Id, b: Id) {
-  if @is_removed(a) or @is_removed(b) { fail Oddity.is_removed }
   pair = pair_of(a, b)
-  if not @open.add(pair) { fail Oddity.already_touching }
+  if @is_removed(a) or @is_removed(b) {
+    if @stale.open_pair(@objects.at(a).name, @objects.at(b).name) == pair {
+      fail Oddity.already_touching
+    }
+
+    return @add_stale(a, b, @frame)
+  }
+
+  if @open.has(pair) { fail Oddity.already_touching }
+  @open[pair] = @frame
   @changes.contacts.push(ContactChange { pair, is_begin: true })
   @contacts.add(a, b)
   @record(:begin(pair), @groups.join(a, b))
@@ -104,8 +114,11 @@ fn Scene.begin_contact(edit self, a: Id, b: Id) {
 
 fn Scene.end_contact(edit self, a: Id, b: Id) {
   pair = pair_of(a, b)
-  if not @open.swap_remove(pair) { fail Oddity.not_touching }
-  @changes.contacts.push(ContactChange { pair, is_begin: false })
+  if @open.swap_remove(pair) is not none {
+    @changes.contacts.push(ContactChange { pair, is_begin: false })
+  } else if not @stale.end(@objects.at(a).name, @objects.at(b).name, @frame) {
+    fail Oddity.not_touching
+  }
 }
 
 fn Scene.push(edit self, id: Id) {
@@ -135,7 +148,22 @@ fn Scene.remove(edit self, id: Id) {
   if @is_removed(id) { fail Oddity.is_removed }
   @objects.at(id).removed_in = @frame
   @changes.removed.push(id)
-  for other in @contacts.around(id) { @open.swap_remove(pair_of(id, other)) }
+  for other in @contacts.around(id).keys() {
+    if @open.swap_remove(pair_of(id, other)) is some(began_in) { @add_stale(id, other, began_in) }
+  }
+}
+
+// If both objects are gone, the contact is listed under the one that went first.
+fn Scene.add_stale(edit self, a: Id, b: Id, began_in: Frame) {
+  is_b_first =
+    @objects.at(b).removed_in is some(frame) and frame <= (@objects.at(a).removed_in else frame)
+  (removed, other) = if is_b_first { (b, a) } else { (a, b) }
+  @stale.add(pair_of(a, b), StaleContact {
+    removed: @objects.at(removed).name,
+    other: @objects.at(other).name,
+    began_in,
+    removed_in: @objects.at(removed).removed_in else panic("a stale contact has a removed object"),
+  })
 }
 
 fn Scene.drop_contact(edit self, pair: Pair) {

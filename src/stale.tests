@@ -1,0 +1,40 @@
+import ./helpers { analyze }
+
+fn stale(lines: Str) -> List<StaleContact> { analyze(lines).scene.stale.list() }
+
+const leak = StaleContact { removed: "a", other: "b", began_in: 1, removed_in: 5 }
+
+test "a contact that ends by the frame of the removal isn't stale" {
+  expect stale("1 begin a b; {each(4, 5)} end a b; 5 remove a") == []
+  expect stale("1 begin a b; 5 remove a; 5 end b a") == []
+  expect stale("1 begin a b; 5 remove a; 5 moving a; 5 end a b") == []
+}
+
+test "a contact that ends late, or never, is stale" {
+  expect stale("1 begin a b; 5 remove a") == [leak]
+  expect stale("0 fixed a; 1 begin a b; 5 remove a") == [leak]
+  expect stale("1 begin a b; 5 remove a; 6 end b a") == [StaleContact { ..leak, ended_in: 6 }]
+}
+
+test "a contact that loses both objects is reported once, for the first" {
+  expect stale("1 begin a b; 5 remove a; 7 remove b") == [leak]
+}
+
+test "a contact can begin on an object that's gone" {
+  late = StaleContact { ..leak, began_in: 8 }
+  expect stale("5 remove a; 8 begin b a") == [late]
+  expect stale("5 remove a; 7 remove b; 8 begin {each("a b", "b a")}") == [late]
+}
+
+test "a new object doesn't inherit the contacts of its name" {
+  reused = "1 begin a b; 5 remove a; 6 moving a"
+  expect stale("{reused}; 7 begin a b; 8 end a b") == [leak]
+  expect stale("{reused}; 8 end a b") == [StaleContact { ..leak, ended_in: 8 }]
+  expect stale("{reused}; 7 begin a b; 9 remove a")
+    == [leak, StaleContact { ..leak, began_in: 7, removed_in: 9 }]
+}
+
+test "a repeated begin isn't a second stale contact" {
+  expect stale("1 begin a b; 5 remove a; 6 begin a b") == [leak]
+  expect stale("1 begin a b; 5 remove a; 5 begin a b; 5 end a b") == []
+}
