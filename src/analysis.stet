@@ -1,17 +1,25 @@
 // Plays a log's entries in order, and collects what there is to report.
-import ./log { Entry, Frame, Mistake }
+import ./log { Entry, Frame, FrameCount, Mistake }
+import ./pushes { Pushes }
 import ./scene { Oddity, Scene }
+
+pub const default_settle_frames = 120
+
+pub data Thresholds { settle_frames: FrameCount = default_settle_frames }
 
 pub data IgnoredLines { first_line: Int, count: Int = 0 }
 
 pub type Analysis {
   pub readonly scene: Scene = Scene(),
+  pub readonly pushes: Pushes,
   pub readonly event_count: Int = 0,
   pub readonly first_frame: Frame? = none,
   pub readonly ignored: Map<Oddity, IgnoredLines> = Map(),
 }
 
-pub fn Analysis.new() -> Analysis { Analysis {} }
+pub fn Analysis.new(thresholds: Thresholds) -> Analysis {
+  Analysis { pushes: Pushes(thresholds.settle_frames) }
+}
 
 pub fn Analysis.add(edit self, entry: Entry, line_number: Int) {
   if entry.frame < @scene.frame { fail Mistake.frame_goes_back }
@@ -34,4 +42,8 @@ pub fn Analysis.advance_to(edit self, frame: Frame) {
   @scene.start_frame(frame)
 }
 
-fn Analysis.end_frame(edit self) { @scene.end_frame() }
+fn Analysis.end_frame(edit self) {
+  @pushes.spread(@scene)
+  @pushes.forget_sleepers(@scene)
+  @scene.end_frame()
+}

@@ -1,9 +1,9 @@
-import ./analysis { Analysis }
+import ./analysis { Analysis, Thresholds }
 import ./log
 
 // Analyzes a whole log, whose lines are separated by semicolons.
-pub fn analyze(lines: Str) -> Analysis {
-  var analysis = Analysis()
+pub fn analyze(lines: Str, thresholds: Thresholds = Thresholds {}) -> Analysis {
+  var analysis = Analysis(thresholds)
   for index, line in lines.split(';').list() {
     if log.parse_line(line) is some(entry) { analysis.add(entry, index + 1) }
   }

@@ -4,7 +4,7 @@
 import cli
 import io
 import system
-import ./analysis { Analysis }
+import ./analysis { Analysis, Thresholds }
 import ./log { Frame, Mistake }
 import ./report
 
@@ -31,7 +31,7 @@ data ReachedLastFrame { frame: Frame }
 data BadLine { number: Int, mistake: Mistake }
 
 fn read_log(options: Options) -> Analysis {
-  var analysis = Analysis(), line_number = 0
+  var analysis = Analysis(Thresholds {}), line_number = 0
   io.reader_or_stdin(options.file?.path()).each_line(line => {
     line_number += 1
     entry = log.parse_line(line) else return

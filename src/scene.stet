@@ -27,6 +27,13 @@ pub data Changes {
   removed: List<Id> = [],
 }
 
+// Returns the objects whose contacts began or ended.
+pub fn Changes.jostled(self) -> Set<Id> {
+  var ids = Set<Id>()
+  for change in @contacts { ids.extend([change.pair.0, change.pair.1]) }
+  ids
+}
+
 // A begin merges two groups, and an end or a removal splits one.
 pub type Trigger = begin(Pair) | end(Pair) | removal(Id)
 pub data Regrouping { frame: Frame, trigger: Trigger, parts: Parts }
@@ -75,6 +82,13 @@ pub fn Scene.start_frame(edit self, frame: Frame) {
   require frame >= @frame
 
   @frame = frame
+}
+
+pub fn Scene.is_asleep(self, id: Id) -> Bool { @objects.at(id).state is :asleep }
+
+// Returns whether this is a moving object that was awake for any part of this frame.
+pub fn Scene.was_awake(self, id: Id) -> Bool {
+  @objects.at(id).kind is :moving and (not @is_asleep(id) or @changes.slept.has(id))
 }
 
 // A name that was never declared is a moving object.
