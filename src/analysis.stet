@@ -2,6 +2,7 @@
 import ./log { Entry, Frame, FrameCount, Mistake }
 import ./pushes { Pushes }
 import ./scene { Oddity, Scene }
+import ./wakes { Tracer }
 
 pub const default_settle_frames = 120
 
@@ -12,6 +13,7 @@ pub data IgnoredLines { first_line: Int, count: Int = 0 }
 pub type Analysis {
   pub readonly scene: Scene = Scene(),
   pub readonly pushes: Pushes,
+  pub readonly tracer: Tracer = Tracer(),
   pub readonly event_count: Int = 0,
   pub readonly first_frame: Frame? = none,
   pub readonly ignored: Map<Oddity, IgnoredLines> = Map(),
@@ -44,6 +46,7 @@ pub fn Analysis.advance_to(edit self, frame: Frame) {
 
 fn Analysis.end_frame(edit self) {
   @pushes.spread(@scene)
+  @tracer.record_frame(@scene, @pushes)
   @pushes.forget_sleepers(@scene)
   @scene.end_frame()
 }

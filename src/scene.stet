@@ -21,6 +21,7 @@ pub data ContactChange { pair: Pair, is_begin: Bool }
 // What happened in one frame, in the log's order.
 pub data Changes {
   contacts: List<ContactChange> = [],
+  declared: Set<Id> = Set(),
   pushed: Set<Id> = Set(),
   slept: Set<Id> = Set(),
   woken: Set<Id> = Set(),
@@ -84,6 +85,8 @@ pub fn Scene.start_frame(edit self, frame: Frame) {
   @frame = frame
 }
 
+pub fn Scene.is_removed(self, id: Id) -> Bool { @objects.at(id).removed_in is not none }
+
 pub fn Scene.is_asleep(self, id: Id) -> Bool { @objects.at(id).state is :asleep }
 
 // Returns whether this is a moving object that was awake for any part of this frame.
@@ -106,7 +109,8 @@ fn Scene.declare(edit self, name: Str, kind: Kind) {
     fail Oddity.already_declared
   }
 
-  _ = @add(name, kind)
+  id = @add(name, kind)
+  @changes.declared.add(id)
 }
 
 fn Scene.begin_contact(edit self, a: Id, b: Id) {
@@ -208,8 +212,6 @@ fn Scene.drop_object(edit self, id: Id) {
 fn Scene.record(edit self, trigger: Trigger, change: Parts?) {
   if change is some(parts) { @history.push(Regrouping { frame: @frame, trigger, parts }) }
 }
-
-fn Scene.is_removed(self, id: Id) -> Bool { @objects.at(id).removed_in is not none }
 
 fn Scene.check_can_move(self, id: Id) {
   if @is_removed(id) { fail Oddity.is_removed }
