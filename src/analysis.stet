@@ -36,7 +36,9 @@ pub fn Analysis.add(edit self, entry: Entry, line_number: Int) {
 // Call this after the last entry, since nothing else says that the last frame is complete.
 pub fn Analysis.finish(edit self) { @end_frame() }
 
-pub fn Analysis.has_problems(self) -> Bool { not @scene.stale.list().is_empty() }
+pub fn Analysis.has_problems(self) -> Bool {
+  @tracer.wakes.any(wake => wake.trace.origin.cause.is_jitter) or not @scene.stale.list().is_empty()
+}
 
 pub fn Analysis.advance_to(edit self, frame: Frame) {
   if frame == @scene.frame { return }

@@ -1,16 +1,26 @@
 // Words a finished analysis for a person to read.
 import unicode
 import ./analysis { Analysis }
+import ./chains { Chain, Culprit }
 import ./groups { Group }
 import ./log { Frame }
 import ./objects { Id, Objects, Pair }
 import ./scene { Regrouping, Scene }
 import ./stale { StaleContact }
+import ./wakes { Cause }
 
 pub fn render(analysis: Analysis, shows_groups: Bool = false) -> Text {
   first_frame = analysis.first_frame else return "There are no events.\n"
+  objects = analysis.scene.objects
+  all_chains = chains.of(analysis.tracer.wakes)
+  culprits = chains.culprits(all_chains)
+
   var report = summary(analysis, first_frame)
+  if not analysis.has_problems() { report += "No jitter, flicker or stale contacts.\n" }
+  report += culprit_section("Jitter", objects, culprits.filter(one => one.cause.is_jitter))
   report += stale_section(analysis.scene.stale.list())
+  report += culprit_section("Other wakes", objects, culprits.filter(one => not one.cause.is_jitter))
+  report += section("Chains of waking", all_chains.map(one => chain_lines(objects, one)).join(""))
   if shows_groups {
     report += history_section(analysis.scene)
     report += groups_section(analysis.scene)
@@ -25,6 +35,36 @@ fn summary(analysis: Analysis, first_frame: Frame) -> Text {
   moving = objects.count(object => object.kind is :moving)
   "{analysis.event_count.with_noun("event")} in {frames(first_frame, analysis.scene.frame)}, "
     + "with {moving.with_noun("moving object")} and {(objects.size - moving).with_commas()} fixed.\n"
+}
+
+fn culprit_section(title: Str, objects: Objects, culprits: [Culprit]) -> Text {
+  table_section(title, culprits.map(culprit => [
+    blame(objects, culprit.source, culprit.cause),
+    "{culprit.wake_count.with_noun("wake")} in {culprit.chain_count.with_noun("chain")}",
+    frames(culprit.first_frame, culprit.last_frame),
+  ]))
+}
+
+fn chain_lines(objects: Objects, chain: Chain) -> Text {
+  origin = chain.origin
+  var text = "frame {origin.frame}: {blame(objects, origin.source, origin.cause)}\n"
+  for run in chain.wakes.chunks_by(wake => (wake.frame, wake.trace.by, wake.group)) {
+    wake = run[0]
+    woken = names(objects, run.map(one => one.object))
+    link = if wake.trace.by is some(by) {
+      "{objects.at(by).name} woke {woken}"
+    } else {
+      "{woken} woke"
+    }
+
+    text.add("  frame {wake.frame}, group {wake.group}: {link}\n")
+  }
+
+  text
+}
+
+fn blame(objects: Objects, source: Id, cause: Cause) -> Text {
+  "{objects.at(source).name} {cause.description}"
 }
 
 fn stale_section(contacts: [StaleContact]) -> Text {

@@ -5,6 +5,7 @@ expect render(analyze("# nothing")) == "There are no events.\n"
 test "the summary, and the lines that were ignored" {
   expect render(analyze("3 fixed f; 4 end a f; 5 wake f; 9 end a f")) == """
     4 events in frames 3-9, with 1 moving object and 1 fixed.
+    No jitter, flicker or stale contacts.
 
     Ignored lines:
       end of a contact that hadn't begun    2 times  first on line 2
@@ -33,6 +34,34 @@ test "merges, splits and the groups at the end" {
       group 2: c
       group 5: d
       group 6: a
+
+    """
+}
+
+test "jitter is ranked apart from pushes, and each chain is listed" {
+  analysis = analyze(
+    "0 begin keg a; 0 begin keg b; 1 sleep a; 1 sleep b; 2 wake z; "
+      + "5 wake a; 5 wake b; 6 sleep a; 7 wake a; 8 sleep a; 9 push keg; 10 wake a"
+  )
+  expect render(analysis) == """
+    12 events in frames 0-10, with 4 moving objects and 0 fixed.
+
+    Jitter:
+      keg stayed awake  3 wakes in 2 chains  frames 5-7
+      z woke by itself  1 wake in 1 chain    frame 2
+
+    Other wakes:
+      keg was pushed  1 wake in 1 chain  frame 9
+
+    Chains of waking:
+      frame 2: z woke by itself
+        frame 2, group 4: z woke
+      frame 5: keg stayed awake
+        frame 5, group 1: keg woke a, b
+      frame 7: keg stayed awake
+        frame 7, group 1: keg woke a
+      frame 9: keg was pushed
+        frame 10, group 1: keg woke a
 
     """
 }

@@ -1,7 +1,7 @@
 import ./helpers { analyze }
 
 // Returns each chain's cause and source, and then who woke whom, as in "push a: >a a>b".
-fn chains(lines: Str) -> List<Text> {
+fn traced(lines: Str) -> List<Text> {
   analysis = analyze(lines)
   objects = analysis.scene.objects
   analysis.tracer.wakes.group_by(wake => wake.trace.origin).map((origin, wakes) => {
@@ -16,57 +16,57 @@ fn chains(lines: Str) -> List<Text> {
 const pile = "0 begin a b; 0 begin b c; 1 sleep a; 1 sleep b; 1 sleep c"
 
 test "a wake spreads along contacts from a neighbor that stayed awake" {
-  expect chains("0 begin barrel a; {pile}; 5 wake c; 5 wake b; 5 wake a")
+  expect traced("0 begin barrel a; {pile}; 5 wake c; 5 wake b; 5 wake a")
     == ["restless barrel: barrel>a a>b b>c"]
 }
 
 test "of two awake neighbors, the one that has been awake longer is blamed" {
-  expect chains("0 moving keg; 0 sleep a; 1 begin jar a; 1 begin keg a; 500 wake a")
+  expect traced("0 moving keg; 0 sleep a; 1 begin jar a; 1 begin keg a; 500 wake a")
     == ["restless keg: keg>a"]
 }
 
 test "with no other cause, the object whose contact changed woke by itself, or else the first" {
-  expect chains("{pile}; 5 wake b; 5 wake a; 5 wake c") == ["spontaneous b: >b b>a b>c"]
-  expect chains("0 fixed f; {pile}; 5 wake a; 5 wake b; 5 wake c; 5 begin c f")
+  expect traced("{pile}; 5 wake b; 5 wake a; 5 wake c") == ["spontaneous b: >b b>a b>c"]
+  expect traced("0 fixed f; {pile}; 5 wake a; 5 wake b; 5 wake c; 5 begin c f")
     == ["spontaneous c: >c c>b b>a"]
 }
 
 test "an object that wakes as it's added isn't jitter" {
-  expect chains("{pile}; 5 wake a; 5 moving ball; 5 wake ball; 5 begin ball a")
+  expect traced("{pile}; 5 wake a; 5 moving ball; 5 wake ball; 5 begin ball a")
     == ["arrival ball: >ball ball>a"]
 }
 
 test "a wake doesn't cross scenery, or an object that stays asleep" {
   apart: List<Text> = ["spontaneous a: >a", "spontaneous c: >c"]
-  expect chains("{pile}; 5 wake a; 5 wake c") == apart
-  expect chains("0 fixed b; {pile}; 5 wake a; 5 wake b; 5 wake c") == apart
+  expect traced("{pile}; 5 wake a; 5 wake c") == apart
+  expect traced("0 fixed b; {pile}; 5 wake a; 5 wake b; 5 wake c") == apart
 }
 
 test "a wake crosses only the contacts of its own frame" {
-  expect chains("0 begin keg a; 1 sleep a; 4 end keg a; 5 wake a") == ["spontaneous a: >a"]
-  expect chains("0 moving keg; 1 sleep a; 5 wake a; 6 begin keg a") == ["spontaneous a: >a"]
-  expect chains("0 begin keg a; 1 sleep a; 5 end keg a; 5 wake a") == ["restless keg: keg>a"]
+  expect traced("0 begin keg a; 1 sleep a; 4 end keg a; 5 wake a") == ["spontaneous a: >a"]
+  expect traced("0 moving keg; 1 sleep a; 5 wake a; 6 begin keg a") == ["spontaneous a: >a"]
+  expect traced("0 begin keg a; 1 sleep a; 5 end keg a; 5 wake a") == ["restless keg: keg>a"]
 }
 
 test "a push comes before jitter, wherever it is in the frame" {
-  expect chains("0 begin barrel c; {pile}; 5 wake a; 5 wake b; 5 wake c; 5 push a")
+  expect traced("0 begin barrel c; {pile}; 5 wake a; 5 wake b; 5 wake c; 5 push a")
     == ["push a: >a a>b b>c"]
 }
 
 test "a push takes effect in later frames, and through objects that were awake" {
-  expect chains("{pile}; 5 push a; 6 wake a; 9 wake b") == ["push a: >a a>b"]
-  expect chains("0 begin cart keg; 0 begin keg a; {pile}; 5 push cart; 5 wake a")
+  expect traced("{pile}; 5 push a; 6 wake a; 9 wake b") == ["push a: >a a>b"]
+  expect traced("0 begin cart keg; 0 begin keg a; {pile}; 5 push cart; 5 wake a")
     == ["push cart: keg>a"]
 }
 
 test "a push doesn't excuse jitter in another pile, or after its own has settled" {
-  expect chains("{pile}; 5 push z; 5 wake a") == ["spontaneous a: >a"]
-  expect chains("{pile}; 5 push a; 5 wake a; 9 sleep a; 12 wake a")
+  expect traced("{pile}; 5 push z; 5 wake a") == ["spontaneous a: >a"]
+  expect traced("{pile}; 5 push a; 5 wake a; 9 sleep a; 12 wake a")
     == ["push a: >a", "spontaneous a: >a"]
 }
 
 test "losing a support isn't jitter" {
-  expect chains(
+  expect traced(
     "0 {each("fixed", "moving")} shelf; 0 begin shelf a; {pile}; "
       + "5 end shelf a; 5 remove shelf; 5 wake a; 5 wake b"
   ) == ["removal shelf: shelf>a a>b"]
