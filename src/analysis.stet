@@ -13,14 +13,14 @@ pub data IgnoredLines { first_line: Int, count: Int = 0 }
 pub type Analysis {
   pub readonly scene: Scene = Scene(),
   pub readonly pushes: Pushes,
-  pub readonly tracer: Tracer = Tracer(),
+  pub readonly tracer: Tracer,
   pub readonly event_count: Int = 0,
   pub readonly first_frame: Frame? = none,
   pub readonly ignored: Map<Oddity, IgnoredLines> = Map(),
 }
 
 pub fn Analysis.new(thresholds: Thresholds) -> Analysis {
-  Analysis { pushes: Pushes(thresholds.settle_frames) }
+  Analysis { pushes: Pushes(thresholds.settle_frames), tracer: Tracer(thresholds.settle_frames) }
 }
 
 pub fn Analysis.add(edit self, entry: Entry, line_number: Int) {

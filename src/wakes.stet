@@ -1,6 +1,7 @@
 // Traces each wake to the neighbor that caused it, and to whatever began its chain.
 import ./groups { Group }
-import ./log { Frame }
+import ./impacts { Impacts }
+import ./log { Frame, FrameCount }
 import ./objects { Id }
 import ./pushes { Pushes, Reach }
 import ./scene { Scene }
@@ -10,6 +11,7 @@ pub table Cause | is_jitter: Bool | description: Str {
   push          | false           | "was pushed"
   removal       | false           | "was removed"
   arrival       | false           | "was added"
+  impact        | false           | "hit something"
   spontaneous   | true            | "woke by itself"
   restless      | true            | "stayed awake"
 }
@@ -25,15 +27,35 @@ pub data Wake { frame: Frame, object: Id, group: Group, trace: Trace }
 // A way to explain an object's wake.
 type Lead { object: Id, trace: Trace }
 
-pub type Tracer { pub readonly wakes: List<Wake> = [] }
+// The chain that last woke the object. Any wake that it causes while it settles goes in that chain.
+type Disturbance { origin: Origin, settling_since: Frame }
 
-pub fn Tracer.new() -> Tracer { Tracer {} }
+pub type Tracer {
+  pub readonly wakes: List<Wake> = [],
+  settle_frames: FrameCount,
+  impacts: Impacts,
+  disturbed: Map<Id, Disturbance> = Map(),
+}
+
+pub fn Tracer.new(settle_frames: FrameCount) -> Tracer {
+  Tracer { settle_frames, impacts: Impacts(settle_frames) }
+}
 
 // Call this once a frame's events are all in, since engines may log a wake before its cause.
 pub fn Tracer.record_frame(edit self, scene: Scene, pushes: Pushes) {
+  @impacts.record_frame(scene)
   for object, trace in @trace_frame(scene, pushes) {
     @wakes.push(Wake { frame: scene.frame, object, group: scene.groups.group_of[object], trace })
+    @disturbed[object] = disturbance(scene, object, trace.origin)
   }
+}
+
+// An object that was at rest when the chain began has the full time to settle, so a row of dominoes
+// is one chain however long it takes. One that has slept since then has only what's left of the
+// chain's time, or two objects could keep waking each other for ever on the strength of one push.
+fn disturbance(scene: Scene, object: Id, origin: Origin) -> Disturbance {
+  has_slept_since = scene.objects.at(object).last_slept is some(frame) and frame > origin.frame
+  Disturbance { origin, settling_since: if has_slept_since { origin.frame } else { scene.frame } }
 }
 
 fn Tracer.trace_frame(self, scene: Scene, pushes: Pushes) -> Map<Id, Trace> {
@@ -66,7 +88,7 @@ fn Tracer.leads(self, scene: Scene) -> List<Lead> {
   var leads = List<Lead>()
   for object in scene.changes.woken {
     for neighbor in scene.contacts.around(object) {
-      origin = @origin_behind(scene, neighbor) else continue
+      origin = @origin_behind(scene, neighbor, object) else continue
       leads.push(Lead { object, trace: Trace { origin, by: neighbor } })
     }
   }
@@ -78,15 +100,22 @@ fn Tracer.leads(self, scene: Scene) -> List<Lead> {
 }
 
 // Returns what's to blame if this neighbor woke an object, or none if it can't have started that.
-fn Tracer.origin_behind(self, scene: Scene, neighbor: Id) -> Origin? {
+fn Tracer.origin_behind(self, scene: Scene, neighbor: Id, object: Id) -> Origin? {
   frame = scene.frame
   if scene.changes.woken.has(neighbor) { return none }
   if scene.is_removed(neighbor) { return Origin { frame, cause: :removal, source: neighbor } }
   if not scene.was_awake(neighbor) { return none }
-  Origin { frame, cause: :restless, source: neighbor }
+  if @disturbed.get(neighbor) is some(earlier)
+      and frame - earlier.settling_since <= @settle_frames {
+    return earlier.origin
+  }
+
+  cause: Cause = if @impacts.has_hit(scene, neighbor, object) { :impact } else { :restless }
+  Origin { frame, cause, source: neighbor }
 }
 
-fn rank(origin: Origin) -> Int { Int(origin.cause) }
+// Of two origins with the same cause, the more recent is the likelier.
+fn rank(origin: Origin) -> (Int, Int) { (Int(origin.cause), -origin.frame) }
 
 // Lists this frame's wakes by how likely each is to have had no outside cause. An engine may wake a
 // whole pile in any order, so an object whose contacts changed comes ahead of the first one logged.

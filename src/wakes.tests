@@ -71,3 +71,31 @@ test "losing a support isn't jitter" {
       + "5 end shelf a; 5 remove shelf; 5 wake a; 5 wake b"
   ) == ["removal shelf: shelf>a a>b"]
 }
+
+test "a chain goes on over several frames, until its objects have had time to settle" {
+  start = "0 begin keg a; {pile}; 5 wake a; 6 wake b"
+  expect traced("{start}; 126 wake c") == ["restless keg: keg>a a>b b>c"]
+  expect traced("{start}; 127 wake c") == ["restless keg: keg>a a>b", "restless b: b>c"]
+}
+
+test "slow dominoes all fall to the one push" {
+  expect traced("{pile}; 5 push a; 5 wake a; 105 wake b; 205 wake c") == ["push a: >a a>b b>c"]
+}
+
+test "two objects that keep waking each other become jitter, though a push began it" {
+  expect traced(
+    "{pile}; 5 push a; 5 wake a; 5 wake b; 50 sleep a; 100 wake a; 150 sleep b; 200 wake b"
+  ) == ["push a: >a a>b b>a", "restless a: a>b"]
+}
+
+test "a new contact is an impact, even if the wake is logged a little later" {
+  expect traced("{pile}; 5 begin ball a; {each(5, 6, 125)} wake a") == ["impact ball: ball>a"]
+  expect traced("{pile}; 5 begin ball a; 126 wake a") == ["restless ball: ball>a"]
+  expect traced("{pile}; 5 push ball; 900 begin ball a; 900 wake a") == ["impact ball: ball>a"]
+}
+
+test "a contact that blinks is no impact" {
+  parted = "0 begin keg a; {pile}; 5 end keg a"
+  expect traced("{parted}; 125 begin keg a; 125 wake a") == ["restless keg: keg>a"]
+  expect traced("{parted}; 126 begin keg a; 126 wake a") == ["impact keg: keg>a"]
+}
