@@ -1,12 +1,18 @@
 // Plays a log's entries in order, and collects what there is to report.
+import ./flicker { Flicker, MinChanges }
 import ./log { Entry, Frame, FrameCount, Mistake }
 import ./pushes { Pushes }
 import ./scene { Oddity, Scene }
 import ./wakes { Tracer }
 
-pub const default_settle_frames = 120
+pub data Thresholds {
+  settle_frames: FrameCount,
+  flicker_changes: MinChanges,
+  flicker_gap: FrameCount,
+}
 
-pub data Thresholds { settle_frames: FrameCount = default_settle_frames }
+// These suit a game that runs at 60 frames a second.
+pub const defaults = Thresholds { settle_frames: 120, flicker_changes: 10, flicker_gap: 30 }
 
 pub data IgnoredLines { first_line: Int, count: Int = 0 }
 
@@ -14,13 +20,18 @@ pub type Analysis {
   pub readonly scene: Scene = Scene(),
   pub readonly pushes: Pushes,
   pub readonly tracer: Tracer,
+  pub readonly flicker: Flicker,
   pub readonly event_count: Int = 0,
   pub readonly first_frame: Frame? = none,
   pub readonly ignored: Map<Oddity, IgnoredLines> = Map(),
 }
 
 pub fn Analysis.new(thresholds: Thresholds) -> Analysis {
-  Analysis { pushes: Pushes(thresholds.settle_frames), tracer: Tracer(thresholds.settle_frames) }
+  Analysis {
+    pushes: Pushes(thresholds.settle_frames),
+    tracer: Tracer(thresholds.settle_frames),
+    flicker: Flicker(thresholds.flicker_changes, thresholds.flicker_gap),
+  }
 }
 
 pub fn Analysis.add(edit self, entry: Entry, line_number: Int) {
@@ -37,7 +48,9 @@ pub fn Analysis.add(edit self, entry: Entry, line_number: Int) {
 pub fn Analysis.finish(edit self) { @end_frame() }
 
 pub fn Analysis.has_problems(self) -> Bool {
-  @tracer.wakes.any(wake => wake.trace.origin.cause.is_jitter) or not @scene.stale.list().is_empty()
+  @tracer.wakes.any(wake => wake.trace.origin.cause.is_jitter)
+    or not @flicker.runs().is_empty()
+    or not @scene.stale.list().is_empty()
 }
 
 pub fn Analysis.advance_to(edit self, frame: Frame) {
@@ -49,6 +62,7 @@ pub fn Analysis.advance_to(edit self, frame: Frame) {
 fn Analysis.end_frame(edit self) {
   @pushes.spread(@scene)
   @tracer.record_frame(@scene, @pushes)
+  @flicker.record_frame(@scene, @pushes)
   @pushes.forget_sleepers(@scene)
   @scene.end_frame()
 }

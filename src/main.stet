@@ -4,15 +4,19 @@
 import cli
 import io
 import system
-import ./analysis { Analysis, Thresholds }
-import ./log { Frame, Mistake }
+import ./analysis { Analysis, Thresholds, defaults }
+import ./flicker { MinChanges }
+import ./log { Frame, FrameCount, Mistake }
 import ./report
 
 // Traces what keeps waking a pile, from a physics engine's contact log.
 data Options {
   file: cli.FileOrDash?,  // the log, or standard input if there's none
-  groups: Bool,           // also list each merge and split, and the groups at the end
-  until: Frame?,          // stop at the end of this frame
+  groups: Bool,  // also list each merge and split, and the groups at the end
+  until: Frame?,  // stop at the end of this frame
+  settle_frames: FrameCount = defaults.settle_frames,  // frames that a push or a knock lasts
+  flicker_changes: MinChanges = defaults.flicker_changes,  // begins and ends that make flicker
+  flicker_gap: FrameCount = defaults.flicker_gap,  // most frames between two of those
 }
 
 Options is cli.Cli { file as "LOG", until as "--until FRAME" }
@@ -31,7 +35,9 @@ data ReachedLastFrame { frame: Frame }
 data BadLine { number: Int, mistake: Mistake }
 
 fn read_log(options: Options) -> Analysis {
-  var analysis = Analysis(Thresholds {}), line_number = 0
+  Options { settle_frames, flicker_changes, flicker_gap, .. } = options
+  var analysis = Analysis(Thresholds { settle_frames, flicker_changes, flicker_gap })
+  var line_number = 0
   io.reader_or_stdin(options.file?.path()).each_line(line => {
     line_number += 1
     entry = log.parse_line(line) else return

@@ -54,3 +54,22 @@ test "a contact that outlives its object is a problem" with scenarios {
       == CommandResult { exit_code: 1, stdout }
   })
 }
+
+test "the thresholds are options" with scenarios {
+  input = "0 push a\n50 begin a b\n90 end a b\n99 begin a b\n"
+  stdout = """
+    4 events in frames 0-99, with 2 moving objects and 0 fixed.
+
+    Flickering contacts:
+      a and b  3 changes  frames 50-99  still going
+
+    """
+  with_tool(() => {
+    expect run_command("--settle-frames 49 --flicker-changes 3 --flicker-gap 40", input: input)
+      == CommandResult { exit_code: 1, stdout }
+    expect run_command("--flicker-changes 3 --flicker-gap 40", input: input).exit_code == 0
+    expect run_command("--settle-frames 49 --flicker-gap 40", input: input).exit_code == 0
+    expect run_command("--settle-frames 49 --flicker-changes 3", input: input).exit_code == 0
+    expect run_command("--flicker-changes 2", input: input).exit_code == 2
+  })
+}

@@ -1,7 +1,7 @@
 // Which objects may still be moving because of a deliberate push. A push spreads along contacts to
 // everything that's awake, and stays with an object until it sleeps or has had time to settle.
 import ./log { Frame, FrameCount }
-import ./objects { Id }
+import ./objects { Id, Pair }
 import ./scene { Scene }
 
 pub data Push { target: Id, frame: Frame }
@@ -16,6 +16,10 @@ pub fn Pushes.new(settle_frames: FrameCount) -> Pushes { Pushes { settle_frames 
 pub fn Pushes.moving(self, id: Id, frame: Frame) -> Reach? {
   reach = try @reached.get(id)
   if frame - reach.push.frame <= @settle_frames { reach } else { none }
+}
+
+pub fn Pushes.is_moving_either(self, pair: Pair, frame: Frame) -> Bool {
+  @moving(pair.0, frame) is not none or @moving(pair.1, frame) is not none
 }
 
 // Spreads this frame's pushes, and earlier ones through new contacts and newly woken objects.

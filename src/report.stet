@@ -2,6 +2,7 @@
 import unicode
 import ./analysis { Analysis }
 import ./chains { Chain, Culprit }
+import ./flicker { Flicker }
 import ./groups { Group }
 import ./log { Frame }
 import ./objects { Id, Objects, Pair }
@@ -18,6 +19,7 @@ pub fn render(analysis: Analysis, shows_groups: Bool = false) -> Text {
   var report = summary(analysis, first_frame)
   if not analysis.has_problems() { report += "No jitter, flicker or stale contacts.\n" }
   report += culprit_section("Jitter", objects, culprits.filter(one => one.cause.is_jitter))
+  report += flicker_section(analysis.scene, analysis.flicker)
   report += stale_section(analysis.scene.stale.list())
   report += culprit_section("Other wakes", objects, culprits.filter(one => not one.cause.is_jitter))
   report += section("Chains of waking", all_chains.map(one => chain_lines(objects, one)).join(""))
@@ -65,6 +67,15 @@ fn chain_lines(objects: Objects, chain: Chain) -> Text {
 
 fn blame(objects: Objects, source: Id, cause: Cause) -> Text {
   "{objects.at(source).name} {cause.description}"
+}
+
+fn flicker_section(scene: Scene, flicker: Flicker) -> Text {
+  table_section("Flickering contacts", flicker.runs().map(run => [
+    both(scene.objects, run.pair),
+    run.changes.with_noun("change"),
+    frames(run.first_frame, run.last_frame),
+    if flicker.is_going(run, scene.frame) { "still going" } else { "stopped" },
+  ]))
 }
 
 fn stale_section(contacts: [StaleContact]) -> Text {

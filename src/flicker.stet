@@ -1,0 +1,56 @@
+// Finds contacts that keep beginning and ending with nobody pushing them.
+import ./log { Frame, FrameCount }
+import ./objects { Pair }
+import ./pushes { Pushes }
+import ./scene { Scene }
+
+// A begin and an end are just a contact, so it takes a third change to flicker at all.
+pub type MinChanges = Int where it >= 3
+
+// A series of one contact's begins and ends, each soon after the one before.
+pub data Run { pair: Pair, first_frame: Frame, last_frame: Frame, changes: Int = 0 }
+
+pub type Flicker {
+  min_changes: MinChanges,
+  max_gap: FrameCount,
+  current: Map<Pair, Run> = Map(),
+  past: List<Run> = [],
+}
+
+pub fn Flicker.new(min_changes: MinChanges, max_gap: FrameCount) -> Flicker {
+  Flicker { min_changes, max_gap }
+}
+
+pub fn Flicker.record_frame(edit self, scene: Scene, pushes: Pushes) {
+  for change in scene.changes.contacts {
+    if pushes.is_moving_either(change.pair, scene.frame) {
+      @end_run(change.pair)
+    } else {
+      @count(change.pair, scene.frame)
+    }
+  }
+}
+
+// Returns the runs that are long enough to report, longest first.
+pub fn Flicker.runs(self) -> List<Run> {
+  found = @past + @current.values().filter(run => @is_long(run))
+  found.sorted_by(run => (-run.changes, run.first_frame, run.pair))
+}
+
+// Returns whether a change in this frame would still be part of the run.
+pub fn Flicker.is_going(self, run: Run, frame: Frame) -> Bool {
+  @current.get(run.pair) == run and frame - run.last_frame <= @max_gap
+}
+
+fn Flicker.is_long(self, run: Run) -> Bool { run.changes >= @min_changes }
+
+fn Flicker.count(edit self, pair: Pair, frame: Frame) {
+  if @current.get(pair) is some(run) and not @is_going(run, frame) { @end_run(pair) }
+  edit run = @current.get_or_insert(pair, Run { pair, first_frame: frame, last_frame: frame })
+  run.last_frame = frame
+  run.changes += 1
+}
+
+fn Flicker.end_run(edit self, pair: Pair) {
+  if @current.swap_remove(pair) is some(run) and @is_long(run) { @past.push(run) }
+}

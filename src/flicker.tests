@@ -1,0 +1,41 @@
+import ./analysis { Thresholds }
+import ./helpers { analyze }
+
+const small = Thresholds { settle_frames: 2, flicker_changes: 4, flicker_gap: 5 }
+
+// Returns each run's changes and frames, with a + if it's still going, as in "4 in 1-9+".
+fn flickers(lines: Str) -> List<Text> {
+  analysis = analyze(lines, small)
+  analysis.flicker.runs().map(run => {
+    mark = if analysis.flicker.is_going(run, analysis.scene.frame) { "+" } else { "" }
+    "{run.changes} in {run.first_frame}-{run.last_frame}{mark}"
+  })
+}
+
+// Begins and ends one contact in turn, in these frames.
+fn blinks(frames: [Int]) -> Text {
+  List
+    .filled_by(frames.size, i => "{frames[i]} {if i % 2 == 0 { "begin a b" } else { "end b a" }}")
+    .join(";")
+}
+
+test "flicker takes enough changes, close enough together" {
+  expect flickers(blinks([1, 2, 3])) == []
+  expect flickers(blinks([1, 2, 3, 8])) == ["4 in 1-8+"]
+  expect flickers(blinks([1, 2, 3, 9])) == []
+  expect flickers(blinks([1, 1, 1, 1])) == ["4 in 1-1+"]
+  expect flickers("0 fixed b; {blinks([1, 2, 3, 4])}") == ["4 in 1-4+"]
+}
+
+test "a run stops at a long gap, and the longest comes first" {
+  expect flickers("{blinks([1, 2, 3, 4])}; 9 wake z") == ["4 in 1-4+"]
+  expect flickers("{blinks([1, 2, 3, 4])}; 10 wake z") == ["4 in 1-4"]
+  expect flickers(blinks([1, 2, 3, 4, 20, 21, 22, 23, 24])) == ["5 in 20-24+", "4 in 1-4"]
+}
+
+test "what a push shakes isn't flicker, until it has had time to settle" {
+  expect flickers("{blinks([1, 2, 3, 4])}; 4 push {each("a", "b")}") == []
+  expect flickers("0 begin cart a; 1 push cart; {blinks([1, 2, 3, 4, 5, 6])}") == []
+  expect flickers("1 push a; {blinks([1, 2, 3, 4, 5, 6, 7])}") == ["4 in 4-7+"]
+  expect flickers("{blinks([1, 2, 3, 4, 5])}; 5 push a") == ["4 in 1-4"]
+}
