@@ -73,3 +73,31 @@ test "the thresholds are options" with scenarios {
     expect run_command("--flicker-changes 2", input: input).exit_code == 2
   })
 }
+
+const cellar_log: Str = embed "../examples/cellar.log"
+const cellar_report: Str = embed "../examples/cellar.txt"
+
+test "the example" with scenarios {
+  with_tool(() => {
+    expect run_command("", input: cellar_log)
+      == CommandResult { exit_code: 1, stdout: cellar_report }
+  })
+}
+
+test "a damaged log is reported on or refused, and never crashes the tool" (
+  position: u16,
+  new_byte: u8?,
+) with scenarios {
+  var input = copy cellar_log.bytes
+  index = Int(position) % input.size
+  if new_byte is some(byte) { input[index] = byte } else { input.truncate(index) }
+  with_tool(() => {
+    scenarios.write_file("damaged.log", input)
+    run = run_command("--groups damaged.log")
+    if run.exit_code == 2 {
+      expect run.stdout == "" and run.stderr.starts_with("settle: line ")
+    } else {
+      expect run.exit_code <= 1 and run.stdout != "" and run.stderr == ""
+    }
+  })
+}
