@@ -6,8 +6,9 @@ import ./scene { Scene }
 
 pub data Push { target: Id, frame: Frame }
 
-// How the latest push came to an object: `via` a neighbor, or directly.
-pub data Reach { push: Push, frame: Frame, via: Id? }
+// How the latest push came to an object: directly, or `via` a neighbor after crossing some
+// contacts.
+pub data Reach { push: Push, frame: Frame, via: Id? = none, hops: Int = 0 }
 
 pub type Pushes { settle_frames: FrameCount, reached: Map<Id, Reach> = Map() }
 
@@ -26,7 +27,7 @@ pub fn Pushes.is_moving_either(self, pair: Pair, frame: Frame) -> Bool {
 pub fn Pushes.spread(edit self, scene: Scene) {
   frame = scene.frame
   for target in scene.changes.pushed {
-    @reached[target] = Reach { push: Push { target, frame }, frame, via: none }
+    @reached[target] = Reach { push: Push { target, frame }, frame }
   }
 
   // The latest push wins, so it goes first. Pushes from the same frame spread side by side, so that
@@ -53,11 +54,11 @@ fn frontier(scene: Scene) -> Set<Id> {
 
 fn Pushes.flood(edit self, scene: Scene, take queue: Deque<Id>) {
   while queue.pop_front() is some(id) {
-    push = @reached[id].push
+    Reach { push, hops, .. } = @reached[id]
     for other in scene.contacts.around(id) {
       if @reached.get(other) is some(reach) and reach.push.frame >= push.frame { continue }
       if not scene.was_awake(other) { continue }
-      @reached[other] = Reach { push, frame: scene.frame, via: id }
+      @reached[other] = Reach { push, frame: scene.frame, via: id, hops: hops + 1 }
       queue.push_back(other)
     }
   }

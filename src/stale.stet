@@ -19,29 +19,33 @@ fn names_of(a: Str, b: Str) -> Names {
 
 type Open { pair: Pair, contact: StaleContact }
 
-pub type StaleContacts { open: Map<Names, Open> = Map(), past: List<StaleContact> = [] }
+// Names that are reused can leave several contacts open. The latest is last, and is ended first.
+pub type StaleContacts { open: Map<Names, List<Open>> = Map(), past: List<StaleContact> = [] }
 
 pub fn StaleContacts.new() -> StaleContacts { StaleContacts {} }
 
-// Returns the objects of the stale contact between these names, if it hasn't ended.
-pub fn StaleContacts.open_pair(self, a: Str, b: Str) -> Pair? { @open.get(names_of(a, b))?.pair }
+// Returns the objects of the latest stale contact between these names that hasn't ended.
+pub fn StaleContacts.open_pair(self, a: Str, b: Str) -> Pair? {
+  (try @open.get(names_of(a, b))).last()?.pair
+}
 
-// An older contact between the same names stays in the report, as one that never ended.
 pub fn StaleContacts.add(edit self, pair: Pair, take contact: StaleContact) {
   names = names_of(contact.removed, contact.other)
-  if @open.put(names, Open { pair, contact }) is some(older) { @past.push(older.contact) }
+  @open.get_or_insert(names, []).push(Open { pair, contact })
 }
 
 // Returns false if there's no such contact. Engines log a removal and the ends of its contacts in
 // either order, so one that ends in the frame of the removal is forgotten.
 pub fn StaleContacts.end(edit self, a: Str, b: Str, frame: Frame) -> Bool {
-  contact = @open.swap_remove(names_of(a, b))?.contact else return false
+  edit open = @open.get(names_of(a, b)) else return false
+  contact = open.pop()?.contact else return false
   if frame > contact.removed_in { @past.push(StaleContact { ..contact, ended_in: frame }) }
   true
 }
 
 pub fn StaleContacts.list(self) -> List<StaleContact> {
-  (@past + @open.map((_, open) => open.contact)).sorted_by(contact => {
+  unended = @open.values().flat_map(same_names => same_names.map(open => open.contact))
+  (@past + unended).sorted_by(contact => {
     (contact.removed_in, contact.removed[..], contact.other[..], contact.began_in)
   })
 }

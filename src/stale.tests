@@ -38,3 +38,8 @@ test "a repeated begin isn't a second stale contact" {
   expect stale("1 begin a b; 5 remove a; 6 begin a b") == [leak]
   expect stale("1 begin a b; 5 remove a; 5 begin a b; 5 end a b") == []
 }
+
+test "each of a reused name's stale contacts can still end" {
+  twice = "1 begin a b; 5 remove a; 6 moving a; 7 begin a b; 9 remove a"
+  expect stale("{twice}; 10 end a b; 11 end a b").map(contact => contact.ended_in) == [11, 10]
+}

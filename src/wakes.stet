@@ -60,7 +60,9 @@ fn disturbance(scene: Scene, object: Id, origin: Origin) -> Disturbance {
 
 fn Tracer.trace_frame(self, scene: Scene, pushes: Pushes) -> Map<Id, Trace> {
   var traces = Map<Id, Trace>()
-  for id in scene.changes.woken {
+  nearest_first =
+    scene.changes.woken.keys().sorted_by(id => pushes.moving(id, scene.frame)?.hops else 0)
+  for id in nearest_first {
     if pushes.moving(id, scene.frame) is some(reach) { traces[id] = push_trace(reach, scene.frame) }
   }
 

@@ -99,3 +99,7 @@ test "a contact that blinks is no impact" {
   expect traced("{parted}; 125 begin keg a; 125 wake a") == ["restless keg: keg>a"]
   expect traced("{parted}; 126 begin keg a; 126 wake a") == ["impact keg: keg>a"]
 }
+
+test "a push's chain reads from cause to effect, whatever order the engine logs it in" {
+  expect traced("{pile}; 5 wake c; 5 wake b; 5 wake a; 5 push a") == ["push a: >a a>b b>c"]
+}

@@ -1,0 +1,180 @@
+// A slow, plain account of a log, for analysis.tests to compare with. It keeps every contact's
+// whole life in a list, works each frame out from scratch, and shares no logic with the program.
+
+pub type Verb = fixed | moving | begin | end | push | sleep | wake | remove
+
+// Only a begin or an end uses `second`.
+pub data Line { verb: Verb, first: Text, second: Text }
+
+pub data Body {
+  name: Text,
+  is_fixed: Bool,
+  is_asleep: Bool? = none,
+  removed_in: Int? = none,
+  slept_in: Int? = none,
+  pushed_in: Int? = none,
+  moved_by_push_in: Int? = none,
+}
+
+// A ghost began when one of its bodies was already gone.
+pub data Touch { a: Int, b: Int, began_in: Int, is_ghost: Bool, ended_in: Int? = none }
+
+pub data Blink { a: Int, b: Int, frame: Int, is_pushed: Bool = false }
+
+// A body is known by its position in `bodies`.
+pub data Model {
+  settle_frames: Int,
+  frame: Int = 0,
+  bodies: List<Body> = [],
+  touches: List<Touch> = [],
+  blinks: List<Blink> = [],
+  woken: Set<Int> = Set(),
+}
+
+pub fn Model.play_frame(edit self, frame: Int, lines: [Line]) {
+  for edit body in @bodies {
+    has_settled = body.is_asleep == true and body.slept_in == @frame and body.pushed_in != @frame
+    if has_settled { body.moved_by_push_in = none }
+  }
+
+  @frame = frame
+  @woken.clear()
+  for line in lines { @play(line) }
+  @spread_pushes()
+  for index, blink in copy @blinks {
+    if blink.frame == frame {
+      @blinks[index].is_pushed =
+        @push_frame(blink.a) is not none or @push_frame(blink.b) is not none
+    }
+  }
+}
+
+fn Model.play(edit self, line: Line) {
+  if line.verb is :fixed | :moving {
+    if not @bodies.any(body => body.name == line.first and body.removed_in is none) {
+      @bodies.push(Body { name: line.first, is_fixed: line.verb is :fixed })
+    }
+
+    return
+  }
+
+  a = @named(line.first)
+  if line.verb is :begin | :end {
+    return @change_touch(a, @named(line.second), line.verb is :begin)
+  }
+
+  edit body = @bodies[a]
+  if body.removed_in is not none { return }
+  if line.verb is :remove { body.removed_in = @frame }
+  if body.is_fixed { return }
+  if line.verb is :push { (body.pushed_in, body.moved_by_push_in) = (@frame, @frame) }
+  if line.verb is :sleep and body.is_asleep != true {
+    (body.is_asleep, body.slept_in) = (true, @frame)
+  }
+
+  if line.verb is :wake and body.is_asleep != false {
+    body.is_asleep = false
+    @woken.add(a)
+  }
+}
+
+fn Model.named(edit self, name: Str) -> Int {
+  if @bodies.find_last_where(body => body.name == name) is some(index) { return index }
+  @bodies.push(Body { name, is_fixed: false })
+  @bodies.size - 1
+}
+
+fn Model.names(self, a: Int, b: Int) -> List<Text> { [@bodies[a].name, @bodies[b].name].sorted() }
+
+fn Model.are_there(self, a: Int, b: Int) -> Bool { [a, b].all(i => @bodies[i].removed_in is none) }
+
+fn Model.change_touch(edit self, first: Int, second: Int, is_begin: Bool) {
+  (a, b) = (min(first, second), max(first, second))
+  latest = @touches.find_last_where(
+    touch => touch.ended_in is none and @names(touch.a, touch.b) == @names(a, b)
+  )
+  var is_open = false
+  if latest is some(index) {
+    is_open = (@touches[index].a, @touches[index].b) == (a, b)
+    if not is_begin { @touches[index].ended_in = @frame }
+  }
+
+  if is_begin == is_open { return }
+  if is_begin {
+    @touches.push(Touch { a, b, began_in: @frame, is_ghost: not @are_there(a, b) })
+  }
+
+  if @are_there(a, b) { @blinks.push(Blink { a, b, frame: @frame }) }
+}
+
+// Returns each contact that existed at any time in this frame, both ways round.
+pub fn Model.contacts(self) -> List<(Int, Int)> {
+  existing = @touches.filter(touch => {
+    ends = [touch.ended_in, @bodies[touch.a].removed_in, @bodies[touch.b].removed_in]
+    not touch.is_ghost and ends.all(end => end is none or end == @frame)
+  })
+
+  existing.map(touch => (touch.a, touch.b)) + existing.map(touch => (touch.b, touch.a))
+}
+
+fn Model.spread_pushes(edit self) {
+  contacts = @contacts()
+  for _ in 0..@bodies.size {
+    for (from, to) in contacts {
+      pushed_in = @push_frame(from) else continue
+      edit body = @bodies[to]
+      if not body.is_fixed and (body.is_asleep != true or body.slept_in == @frame) {
+        body.moved_by_push_in = max(pushed_in, body.moved_by_push_in else 0)
+      }
+    }
+  }
+}
+
+// Returns the frame of the push that's moving a body, if there is one.
+pub fn Model.push_frame(self, index: Int) -> Int? {
+  frame = try @bodies[index].moved_by_push_in
+  if @frame <= frame + @settle_frames { frame } else { none }
+}
+
+// Returns the groups at the end of this frame, in order.
+pub fn Model.groups(self) -> List<List<Int>> {
+  members =
+    List.filled_by(@bodies.size, i => i).filter(i => not @bodies[i].is_fixed and @are_there(i, i))
+  var labels = List.filled_by(@bodies.size, i => i)
+  for touch in @touches {
+    if touch.ended_in is none and members.has(touch.a) and members.has(touch.b) {
+      labels = labels.map(label => if label == labels[touch.a] { labels[touch.b] } else { label })
+    }
+  }
+
+  members.group_by(i => labels[i]).values().sorted()
+}
+
+// Returns the names of each stale contact, and the frames of its begin, removal and end (or -1).
+pub fn Model.stale(self) -> List<(List<Text>, Int, Int, Int)> {
+  @touches
+    .filter_map(touch => {
+      removed_in = try [touch.a, touch.b].filter_map(i => @bodies[i].removed_in).min()
+      if touch.ended_in is some(frame) and frame <= removed_in { return none }
+      (@names(touch.a, touch.b), touch.began_in, removed_in, touch.ended_in else -1)
+    })
+    .sorted()
+}
+
+// Returns the bodies of each run of flicker, its first and last frames, and its number of changes.
+pub fn Model.flicker(self, min_changes: Int, max_gap: Int) -> List<(Int, Int, Int, Int, Int)> {
+  var runs = List<List<Blink>>()
+  for _, blinks in @blinks.group_by(blink => (blink.a, blink.b)) {
+    for unpushed in blinks.split_where(blink => blink.is_pushed) {
+      for index, blink in unpushed {
+        if index == 0 or blink.frame > unpushed[index - 1].frame + max_gap { runs.push([]) }
+        runs[runs.size - 1].push(blink)
+      }
+    }
+  }
+
+  runs
+    .filter(run => run.size >= min_changes)
+    .map(run => (run[0].a, run[0].b, run[0].frame, run[run.size - 1].frame, run.size))
+    .sorted()
+}
