@@ -1,0 +1,35 @@
+#!/bin/sh
+# Runs long logs and huge piles through the built program, $PROGRAM. Each takes a second or two, and
+# would take many minutes if a change of contact cost a walk of its whole pile.
+set -eu
+
+# Usage: check EXIT_CODE EXPECTED_TEXT AWK_THAT_PRINTS_THE_LOG
+check() {
+  awk "BEGIN { $3 }" > log
+  code=0
+  timeout 60 "$PROGRAM" --groups log > out || code=$?
+  if [ "$code" != "$1" ] || ! grep -qF -- "$2" out; then
+    echo "expected exit code $1 and '$2', but got $code: $(head -c 600 out)"
+    exit 1
+  fi
+}
+
+# A barrel rattles against a row of 100,000 crates, for 200,000 frames.
+check 1 'barrel stayed awake  100,000 wakes in 100,000 chains' '
+  print "0 fixed floor\n0 begin barrel c0\n0 sleep c0"
+  for (i = 1; i < 100000; i++) print "0 begin c" i " c" i - 1 "\n0 begin floor c" i "\n0 sleep c" i
+  for (f = 1; f < 200000; f += 2) {
+    print f " end barrel c0\n" f " wake c0\n" f + 1 " begin barrel c0\n" f + 1 " sleep c0"
+  }'
+
+# One push topples 100,000 dominoes, one in each frame, and then they are all cleared away.
+check 0 'd0 was pushed  100,000 wakes in 1 chain' '
+  for (i = 1; i <= 100000; i++) print "0 begin d" i " d" i - 1 "\n0 sleep d" i
+  print "1 push d0"
+  for (i = 1; i <= 100000; i++) print i " wake d" i
+  for (i = 1; i <= 100000; i++) print "100001 remove d" i "\n100001 end d" i " d" i - 1'
+
+# A raft carries 100,000 crates, and loses one in each frame.
+check 0 'when raft and c99999 parted' '
+  for (i = 0; i < 100000; i++) print "0 begin raft c" i "\n0 sleep c" i
+  for (i = 0; i < 100000; i++) print i + 1 " end raft c" i'
