@@ -53,7 +53,7 @@ fn expect_same_groups_and_pushes(analysis: Analysis, model: Model) {
   expect groups.sorted() == model.groups()
   for id, _ in analysis.scene.groups.group_of {
     if analysis.scene.is_asleep(id) { continue }  // The model forgets these a frame later.
-    push_frame = analysis.pushes.moving(id, model.frame).map(reach => Int(reach.push.frame))
+    push_frame = analysis.pushes.moving(id, model.frame).map(push => Int(push.frame))
     expect push_frame == model.push_frame(Int(id))
   }
 }

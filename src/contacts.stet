@@ -1,22 +1,37 @@
 // Which objects touch which: an undirected graph that changes a contact at a time.
-import ./objects { Id }
+import ./objects { Id, pair_of }
 
 pub type Contacts { neighbors: Map<Id, Set<Id>> }
+  claim every a: Id, b: Id { @has(a, b) == @has(b, a) }
 
 const nobody: Set<Id> = Set()
 
 pub fn Contacts.new() -> Contacts { Contacts { neighbors: Map() } }
 
-pub fn Contacts.around(self, id: Id) -> read Set<Id> { @neighbors.get(id) else nobody }
+pub fn Contacts.around(self, id: Id) -> read Set<Id> {
+  claim every other: Id { result.has(other) == @has(id, other) }
 
-pub fn Contacts.has(self, a: Id, b: Id) -> Bool { @around(a).has(b) }
+  @neighbors.get(id) else nobody
+}
+
+pub fn Contacts.has(self, a: Id, b: Id) -> Bool {
+  @neighbors.get(a) is some(others) and others.has(b)
+}
 
 pub fn Contacts.add(edit self, a: Id, b: Id) {
+  claim every x: Id, y: Id {
+    @has(x, y) == ((old self).has(x, y) or pair_of(x, y) == pair_of(a, b))
+  }
+
   @neighbors.get_or_insert(a, Set()).add(b)
   @neighbors.get_or_insert(b, Set()).add(a)
 }
 
 pub fn Contacts.remove(edit self, a: Id, b: Id) {
+  claim every x: Id, y: Id {
+    @has(x, y) == ((old self).has(x, y) and pair_of(x, y) != pair_of(a, b))
+  }
+
   if edit @neighbors.get(a) is some(others) { others.swap_remove(b) }
   if edit @neighbors.get(b) is some(others) { others.swap_remove(a) }
 }

@@ -6,34 +6,47 @@ import ./scene { Scene }
 
 pub data Push { target: Id, frame: Frame }
 
-// How the latest push came to an object: directly, or `via` a neighbor after crossing some
-// contacts.
-pub data Reach { push: Push, frame: Frame, via: Id? = none, hops: Int = 0 }
+pub type Pushes {
+  settle_frames: FrameCount,
 
-pub type Pushes { settle_frames: FrameCount, reached: Map<Id, Reach> = Map() }
+  // The latest push to have reached each object.
+  reached: Map<Id, Push> = Map(),
+
+  // The objects that a push spread to in this frame, in order, each with the neighbor it came from.
+  pub readonly came_from: Map<Id, Id> = Map(),
+}
 
 pub fn Pushes.new(settle_frames: FrameCount) -> Pushes { Pushes { settle_frames } }
 
-pub fn Pushes.moving(self, id: Id, frame: Frame) -> Reach? {
-  reach = try @reached.get(id)
-  if frame - reach.push.frame <= @settle_frames { reach } else { none }
+pub fn Pushes.moving(self, id: Id, frame: Frame) -> Push? {
+  push = try @reached.get(id)
+  if frame - push.frame <= @settle_frames { push } else { none }
 }
 
 pub fn Pushes.is_moving_either(self, pair: Pair, frame: Frame) -> Bool {
   @moving(pair.0, frame) is not none or @moving(pair.1, frame) is not none
 }
 
+pub spec fn Pushes.has_kept_to_contacts(self, scene: Scene) -> Bool {
+  every id, neighbor in @came_from { scene.contacts.has(neighbor, id) }
+}
+
 // Spreads this frame's pushes, and earlier ones through new contacts and newly woken objects.
 pub fn Pushes.spread(edit self, scene: Scene) {
+  claim every id in scene.changes.pushed { @moving(id, scene.frame) is not none }
+  claim @has_kept_to_contacts(scene)
+
   frame = scene.frame
-  for target in scene.changes.pushed {
-    @reached[target] = Reach { push: Push { target, frame }, frame }
-  }
+  @came_from.clear()
+  for target in scene.changes.pushed { @reached[target] = Push { target, frame } }
 
   // The latest push wins, so it goes first. Pushes from the same frame spread side by side, so that
   // each object goes to the nearest.
-  starts = frontier(scene).filter_map(id => @moving(id, frame).map(reach => (id, reach.push.frame)))
+  starts = frontier(scene).filter_map(id => @moving(id, frame).map(push => (id, push.frame)))
   for equally_old in starts.sorted_by(start => -start.1).chunks_by(start => start.1) {
+    invariant every id in scene.changes.pushed { @moving(id, frame) is not none }
+    invariant @has_kept_to_contacts(scene)
+
     @flood(scene, Deque.of(equally_old.map(start => start.0)))
   }
 }
@@ -53,12 +66,16 @@ fn frontier(scene: Scene) -> Set<Id> {
 }
 
 fn Pushes.flood(edit self, scene: Scene, take queue: Deque<Id>) {
+  claim every id, push in old @reached { @reached.get(id) is some(now) and now.frame >= push.frame }
+  claim if (old self).has_kept_to_contacts(scene) { @has_kept_to_contacts(scene) }
+
   while queue.pop_front() is some(id) {
-    Reach { push, hops, .. } = @reached[id]
+    push = @reached[id]
     for other in scene.contacts.around(id) {
-      if @reached.get(other) is some(reach) and reach.push.frame >= push.frame { continue }
+      if @reached.get(other) is some(known) and known.frame >= push.frame { continue }
       if not scene.was_awake(other) { continue }
-      @reached[other] = Reach { push, frame: scene.frame, via: id, hops: hops + 1 }
+      @reached[other] = push
+      @came_from[other] = id
       queue.push_back(other)
     }
   }

@@ -6,8 +6,8 @@ fn moved(lines: Str) -> Text {
   objects = analysis.scene.objects
   var found = List<Text>()
   for id: Id, object in objects.all {
-    reach = analysis.pushes.moving(id, analysis.scene.frame) else continue
-    found.push("{object.name}<{objects.at(reach.push.target).name}")
+    push = analysis.pushes.moving(id, analysis.scene.frame) else continue
+    found.push("{object.name}<{objects.at(push.target).name}")
   }
 
   found.join(" ")
