@@ -14,17 +14,46 @@ pub type Groups {
   pub readonly members: Map<Group, Set<Id>> = Map(),
   latest: Group = 0,
 }
+  // Each object is a member of its own group, and of no other.
+  claim every id, group in @group_of { @members.get(group) is some(ids) and ids.has(id) }
+  claim every group, ids in @members {
+    every id in ids { @group_of.get(id) == group }
+  }
+  claim every _, group in @group_of { group <= @latest }
+
+pub spec fn Groups.are_together(self, a: Id, b: Id) -> Bool {
+  @group_of.has(a) and @group_of.get(a) == @group_of.get(b)
+}
+
+// No contact runs between two different groups.
+pub spec fn Groups.follow(self, contacts: Contacts) -> Bool {
+  every a: Id, b: Id {
+    if contacts.has(a, b) and @group_of.has(a) and @group_of.has(b) { @are_together(a, b) }
+  }
+}
 
 pub fn Groups.new() -> Groups { Groups {} }
 
 // Puts a new object in a group of its own.
 pub fn Groups.add(edit self, id: Id) {
+  claim @group_of.has(id)
+  claim every other: Id {
+    other == id or @group_of.get(other) == (old @group_of).get(other)
+  }
+
+  claim every other: Id { other == id or not @are_together(id, other) }
+
   @latest += 1
   @move(id, @latest)
 }
 
 // This may leave its group in pieces, so `separate` the objects that it touched afterward.
 pub fn Groups.remove(edit self, id: Id) {
+  claim not @group_of.has(id) and @latest == old @latest
+  claim every other: Id {
+    other == id or @group_of.get(other) == (old @group_of).get(other)
+  }
+
   group = @group_of.swap_remove(id) else return
   @members[group].swap_remove(id)
   if @members[group].is_empty() { @members.swap_remove(group) }
@@ -33,6 +62,16 @@ pub fn Groups.remove(edit self, id: Id) {
 // Merges the groups of two objects that now touch, if they have different ones. The larger group
 // keeps its number, or the older of two that are the same size.
 pub fn Groups.join(edit self, a: Id, b: Id) -> Parts? {
+  claim every id: Id { @group_of.has(id) == (old @group_of).has(id) }
+
+  // The groups of a and b become one, and no others. If either has none, nothing is joined.
+  claim every x: Id, y: Id {
+    @are_together(x, y)
+      == ((old self).are_together(x, y)
+        or ((old self).are_together(x, a) and (old self).are_together(y, b))
+        or ((old self).are_together(x, b) and (old self).are_together(y, a)))
+  }
+
   var kept = try @group_of.get(a), other = try @group_of.get(b)
   if kept == other { return none }
   if (@members[kept].size, other) < (@members[other].size, kept) { swap(edit kept, edit other) }
@@ -43,6 +82,13 @@ pub fn Groups.join(edit self, a: Id, b: Id) -> Parts? {
 
 // Splits the group of two objects, if no path of contacts leads from one to the other any more.
 pub fn Groups.separate(edit self, contacts: Contacts, a: Id, b: Id) -> Parts? {
+  proved require @follow(contacts)
+  claim @follow(contacts)
+  claim every id: Id { @group_of.has(id) == (old @group_of).has(id) }
+  claim every x: Id, y: Id {
+    if @are_together(x, y) { (old self).are_together(x, y) }
+  }
+
   group = try @group_of.get(a)
   if @group_of.get(b) != group { return none }
   piece = try @loose_piece(contacts, a, b)
@@ -56,12 +102,24 @@ fn Groups.parts(self, kept: Group, other: Group) -> Parts {
 }
 
 fn Groups.move(edit self, id: Id, group: Group) {
+  proved require group <= @latest
+  claim @latest == old @latest
+  claim every other: Id {
+    @group_of.get(other) == if other == id { some(group) } else { (old @group_of).get(other) }
+  }
+
   @remove(id)
   @group_of[id] = group
   @members.get_or_insert(group, Set()).add(id)
 }
 
 fn Groups.move_all(edit self, ids: Set<Id>, group: Group) {
+  proved require group <= @latest
+  claim @latest == old @latest
+  claim every id: Id {
+    @group_of.get(id) == if ids.has(id) { some(group) } else { (old @group_of).get(id) }
+  }
+
   for id in ids { @move(id, group) }
 }
 
@@ -72,21 +130,58 @@ type Search { found: Set<Id>, visited: Size = 0, work: Int = 0 }
 // Returns all that's still connected to one of a and b, or none if they're connected to each other.
 // The two searches take turns, so a barrel that leaves a huge pile doesn't cost a walk of the pile.
 fn Groups.loose_piece(self, contacts: Contacts, a: Id, b: Id) -> Set<Id>? {
+  proved require @follow(contacts) and @are_together(a, b)
+  claim if result is some(piece) {
+    every id in piece {
+      @are_together(id, a) and @has_neighbors_in(contacts, id, piece)
+    }
+  }
+
   var near = Search { found: Set.of([a]) }, far = Search { found: Set.of([b]) }
   loop {
-    if far.work_after_next(contacts) < near.work_after_next(contacts) { swap(edit near, edit far) }
-    near.work = near.work_after_next(contacts)
-    id = near.found.key_at(near.visited)
-    for other in contacts.around(id) {
-      if far.found.has(other) { return none }
-      if @group_of.has(other) { near.found.add(other) }
-    }
+    invariant @is_sound(contacts, a, near) and @is_sound(contacts, a, far)
 
-    near.visited += 1
+    if far.work_after_next(contacts) < near.work_after_next(contacts) { swap(edit near, edit far) }
+    if contacts.around(near.next()).any(id => far.found.has(id)) { return none }
+    @visit_next(contacts, edit near)
     if near.visited == near.found.size { return near.found }
   }
 }
 
-fn Search.work_after_next(self, contacts: Contacts) -> Int {
-  @work + contacts.around(@found.key_at(@visited)).size
+fn Groups.visit_next(self, contacts: Contacts, edit search: Search) {
+  claim search.visited == old search.visited + 1 and search.found.size >= old search.found.size
+  claim every at in 0..old search.found.size {
+    search.found.key_at(at) == (old search.found).key_at(at)
+  }
+
+  claim every id: Id {
+    search.found.has(id)
+      == ((old search.found).has(id)
+        or (contacts.has((old search).next(), id) and @group_of.has(id)))
+  }
+
+  search.work = search.work_after_next(contacts)
+  for other in contacts.around(search.next()) {
+    if @group_of.has(other) { search.found.add(other) }
+  }
+
+  search.visited += 1
+}
+
+fn Search.next(self) -> Id { @found.key_at(@visited) }
+
+fn Search.work_after_next(self, contacts: Contacts) -> Int { @work + contacts.around(@next()).size }
+
+spec fn Groups.has_neighbors_in(self, contacts: Contacts, id: Id, ids: Set<Id>) -> Bool {
+  every other: Id {
+    if contacts.has(id, other) and @group_of.has(other) { ids.has(other) }
+  }
+}
+
+spec fn Groups.is_sound(self, contacts: Contacts, start: Id, search: Search) -> Bool {
+  search.visited < search.found.size
+    and (every id in search.found { @are_together(id, start) })
+    and every at in 0..search.visited {
+      @has_neighbors_in(contacts, search.found.key_at(at), search.found)
+    }
 }

@@ -37,4 +37,6 @@ pub fn Objects.add(edit self, name: Str, kind: Kind, frame: Frame) -> Id {
   id
 }
 
+pub fn Objects.has(self, id: Id) -> Bool { Int(id) < @all.size }
+
 pub fn Objects.at(self, id: Id) -> edit Object { @all[id] }

@@ -53,6 +53,18 @@ pub type Scene {
   // Those of them that haven't ended, and whose objects are both still there, with when each began.
   open: Map<Pair, Frame> = Map(),
 }
+  // Scenery is in no group, and each moving object is in one, with the moving objects it touches.
+  claim every id, _ in @groups.group_of { @objects.has(id) and @objects.at(id).kind is :moving }
+  claim every id: Id {
+    if @objects.has(id) and @objects.at(id).kind is :moving and @objects.at(id).removed_in is none {
+      @groups.group_of.has(id)
+    }
+  }
+  claim @groups.follow(@contacts)
+  claim every a: Id, b: Id {
+    if @contacts.has(a, b) { @objects.has(a) }
+  }
+  claim every id in @changes.removed { @objects.has(id) and @objects.at(id).removed_in is not none }
 
 pub fn Scene.new() -> Scene { Scene {} }
 
@@ -114,6 +126,15 @@ fn Scene.declare(edit self, name: Str, kind: Kind) {
 }
 
 fn Scene.begin_contact(edit self, a: Id, b: Id) {
+  require @objects.has(a), @objects.has(b)
+
+  // Touching scenery joins nothing.
+  claim if (old @objects).at(a).kind is :fixed or (old @objects).at(b).kind is :fixed {
+    every x: Id, y: Id {
+      @groups.are_together(x, y) == (old @groups).are_together(x, y)
+    }
+  }
+
   pair = pair_of(a, b)
   if @is_removed(a) or @is_removed(b) {
     if @stale.open_pair(@objects.at(a).name, @objects.at(b).name) == pair {
@@ -192,6 +213,8 @@ fn Scene.drop_contact(edit self, pair: Pair) {
 }
 
 fn Scene.drop_object(edit self, id: Id) {
+  proved require @objects.has(id) and @is_removed(id)
+
   neighbors = @contacts.around(id).keys()
   for other in neighbors { @contacts.remove(id, other) }
   group = @groups.group_of.get(id) else return
