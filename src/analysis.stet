@@ -60,6 +60,11 @@ pub fn Analysis.advance_to(edit self, frame: Frame) {
 }
 
 fn Analysis.end_frame(edit self) {
+  // An object that wakes as it's pushed is never put down to jitter.
+  claim every wake in @tracer.wakes[old @tracer.wakes.size..] {
+    if (old @scene).changes.pushed.has(wake.object) { not wake.trace.origin.cause.is_jitter }
+  }
+
   @pushes.spread(@scene)
   @tracer.record_frame(@scene, @pushes)
   @flicker.record_frame(@scene, @pushes)

@@ -16,12 +16,20 @@ pub type Flicker {
   current: Map<Pair, Run> = Map(),
   past: List<Run> = [],
 }
+  claim every pair, run in @current { run.pair == pair }
+
+spec fn Flicker.holds(self, run: Run) -> Bool { @current.get(run.pair) == run or @past.has(run) }
 
 pub fn Flicker.new(min_changes: MinChanges, max_gap: FrameCount) -> Flicker {
   Flicker { min_changes, max_gap }
 }
 
 pub fn Flicker.record_frame(edit self, scene: Scene, pushes: Pushes) {
+  // No flicker is added to a contact while a push is moving either of its objects.
+  claim every run: Run {
+    if pushes.is_moving_either(run.pair, scene.frame) and @holds(run) { (old self).holds(run) }
+  }
+
   for change in scene.changes.contacts {
     if pushes.is_moving_either(change.pair, scene.frame) {
       @end_run(change.pair)

@@ -21,6 +21,14 @@ type Open { pair: Pair, contact: StaleContact }
 
 // Names that are reused can leave several contacts open. The latest is last, and is ended first.
 pub type StaleContacts { open: Map<Names, List<Open>> = Map(), past: List<StaleContact> = [] }
+  claim every contact in @past { has_outlived(contact) }
+  claim every _, same_names in @open {
+    every open in same_names { open.contact.ended_in is none }
+  }
+
+spec fn has_outlived(contact: StaleContact) -> Bool {
+  if contact.ended_in is some(frame) { frame > contact.removed_in }
+}
 
 pub fn StaleContacts.new() -> StaleContacts { StaleContacts {} }
 
@@ -30,6 +38,8 @@ pub fn StaleContacts.open_pair(self, a: Str, b: Str) -> Pair? {
 }
 
 pub fn StaleContacts.add(edit self, pair: Pair, take contact: StaleContact) {
+  proved require contact.ended_in is none
+
   names = names_of(contact.removed, contact.other)
   @open.get_or_insert(names, []).push(Open { pair, contact })
 }
@@ -44,6 +54,8 @@ pub fn StaleContacts.end(edit self, a: Str, b: Str, frame: Frame) -> Bool {
 }
 
 pub fn StaleContacts.list(self) -> List<StaleContact> {
+  claim every contact in result { has_outlived(contact) }
+
   unended = @open.values().flat_map(same_names => same_names.map(open => open.contact))
   (@past + unended).sorted_by(contact => {
     (contact.removed_in, contact.removed[..], contact.other[..], contact.began_in)
