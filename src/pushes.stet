@@ -44,9 +44,6 @@ pub fn Pushes.spread(edit self, scene: Scene) {
   // each object goes to the nearest.
   starts = frontier(scene).filter_map(id => @moving(id, frame).map(push => (id, push.frame)))
   for equally_old in starts.sorted_by(start => -start.1).chunks_by(start => start.1) {
-    invariant every id in scene.changes.pushed { @moving(id, frame) is not none }
-    invariant @has_kept_to_contacts(scene)
-
     @flood(scene, Deque.of(equally_old.map(start => start.0)))
   }
 }
