@@ -19,3 +19,26 @@ SPEC.md leaves these open. Each has the answer that the program gives today.
 4. A deliberate push is never reported as jitter, nor as flicker.
 5. Every wake is in exactly one chain.
 6. A contact is reported as outliving its object if, and only if, it did.
+
+## Other rules
+- A malformed line, a frame that goes back, or a live name that's declared as the other kind refuses
+  the whole log. Any other event that contradicts the log is ignored, and counted in the report.
+- Two objects have one contact, however many points they touch at. A second `begin` is ignored, and
+  the first `end` ends it.
+- An object is awake until it's logged asleep, but a first `wake` is believed without a `sleep`.
+- An object that wakes twice in one frame has one wake.
+- A push doesn't wake anything by itself. The engine has to log the `wake`.
+- Of several pushes the latest is blamed, and then the nearest. Of several awake neighbors that fit
+  equally, it's the one that has been awake longest.
+- If a pile wakes with no outside cause, an object whose contact changed in that frame is blamed, or
+  else the first that was logged.
+- A chain goes on for as long as it reaches objects that were at rest when it began, each within
+  `--settle-frames` of the last. Waking the same object again doesn't prolong it.
+- A contact is a hit if it began in that frame, or within `--settle-frames` and after the object fell
+  asleep. It isn't if the two had been apart for no more than `--settle-frames`.
+- A begin or an end under a push doesn't count as flicker, and stops that contact's run.
+- Groups merge as contacts begin, and split at the end of the frame. A wake is listed with the group
+  that its object had before the frame's splits, and `--groups` lists them after.
+- In a merge the larger group keeps its number. In a split the part with more contacts usually does.
+- A contact that begins on a removed object is stale too, and joins and wakes nothing. An `end` closes
+  the latest open contact between its two names, even if one of them has been reused.

@@ -1,3 +1,103 @@
 # settle
 
-Reads a physics engine's contact log, and traces what keeps waking a pile that should be at rest.
+Reads a physics engine's contact log, and traces what keeps waking a pile that should be at rest. It
+follows groups of touching objects as they merge and split, and reports each chain of waking,
+contacts that flicker, and contacts that outlive their objects.
+
+    stet build -o tmp/settle
+    tmp/settle examples/cellar.log
+
+That prints:
+
+    49 events in frames 0-240, with 7 moving objects and 2 fixed.
+
+    Jitter:
+      barrel stayed awake  6 wakes in 2 chains  frames 60-180
+
+    Flickering contacts:
+      floor and barrel  13 changes  frames 0-240  still going
+
+    Contacts that outlived their objects:
+      shelf and jar  began in frame 0  shelf removed in frame 200  never ended
+
+    Other wakes:
+      cart was pushed    2 wakes in 1 chain  frame 100
+      shelf was removed  1 wake in 1 chain   frame 200
+
+    Chains of waking:
+      frame 60: barrel stayed awake
+        frame 60, group 1: barrel woke crate1
+        frame 60, group 1: crate1 woke crate2
+        frame 61, group 1: crate2 woke crate3
+      frame 100: cart was pushed
+        frame 100, group 5: cart woke
+        frame 112, group 5: cart woke keg
+      frame 180: barrel stayed awake
+        frame 180, group 1: barrel woke crate1
+        frame 180, group 1: crate1 woke crate2
+        frame 181, group 1: crate2 woke crate3
+      frame 200: shelf was removed
+        frame 200, group 7: shelf woke jar
+
+To see the groups as they were in frame 112, and how they came about:
+
+    tmp/settle --groups --until 112 examples/cellar.log
+
+| Option | Meaning |
+|-|-|
+| `--groups` | Also list each merge and split, and the groups at the end |
+| `--until FRAME` | Stop at the end of this frame |
+| `--settle-frames N` | How long a push or a knock can explain what follows (120) |
+| `--flicker-changes N` | How many begins and ends in a row make flicker (10) |
+| `--flicker-gap N` | The most frames between two of those (30) |
+
+With no file, or `-`, it reads standard input. It exits with 0 if all is well, 1 if it found jitter,
+flicker or a stale contact, 2 if the log or an option is unusable, and 3 if output was lost.
+
+## The log
+Each line has a frame number, an event and its names, with spaces or tabs between them. Frame
+numbers never go down. A name is any word, such as `crate7` or `0x7f3a`. Blank lines, and lines that
+start with `#`, are skipped.
+
+| Line | Meaning |
+|-|-|
+| `0 fixed floor` | Declares scenery. This has to come before any other use of the name |
+| `0 moving crate` | Declares a moving object. Any new name is taken for one, but a removed object's name has to be declared to be used again |
+| `5 begin crate floor` | Two objects start to touch |
+| `9 end crate floor` | They stop. The names may be in either order |
+| `9 push crate` | The game or a player moves an object on purpose |
+| `40 sleep crate` | The engine puts it to sleep. Log this for objects that start asleep too |
+| `41 wake crate` | The engine wakes it |
+| `99 remove crate` | An object, moving or fixed, leaves the world |
+
+## Why something woke
+A wake may be logged before or after its cause, within a frame. The first of these that fits wins.
+
+| The report says | When | Jitter? |
+|-|-|-|
+| was pushed | A push has reached the object, directly or through awake objects that touch | no |
+| was removed | Something that it touched was removed | no |
+| was added | It woke in the frame that declared it, and no neighbor explains that | no |
+| hit something | An awake object has newly come into contact with it | no |
+| stayed awake | An object that was already touching it was awake | yes |
+| woke by itself | Nothing else explains it | yes |
+
+An object that was woken passes on the blame: whatever it wakes, in that frame or while it settles,
+goes in the same chain. NOTES.md has the finer rules.
+
+## What's proved
+- **Groups.** Each moving object is in exactly one group until it's removed, and two that touch are
+  in the same one. Scenery is in none, and touching it joins nothing. A merge joins just the two
+  groups that touched. That a group does split when its last link goes is only tested.
+- **Wakes.** Each object that wakes in a frame is traced exactly once, and whatever is said to have
+  woken it is among its contacts in that frame. Finding a frame's wakes and contacts from the log is
+  only tested.
+- **Pushes.** An object that wakes in the frame in which it's pushed is never put down to jitter. Nor
+  is any other that a push was found to be moving, and their contacts gain no flicker meanwhile.
+  Finding how far a push spreads, and how long it lasts, is only tested.
+- **Stale contacts.** None is listed that ended in or before the frame of its removal. That every
+  stale contact is found is only tested.
+
+All that's called tested there, and finding flicker, is compared with a plain model on random logs.
+Reading lines, choosing among the other causes and wording the report are tested by examples.
+test/large.sh runs piles of 100,000 objects.
