@@ -9,6 +9,9 @@ SPEC.md leaves these open. Each has the answer that the program gives today.
   that was removed in that frame. Otherwise a crate that lost its support would be blamed itself.
 - **How long is a push to blame?** For 120 frames (`--settle-frames`), or until the object sleeps.
   If there were no end, a barrel that was pushed once could tremble for ever and go unreported.
+- **Can an object that is pushed, and stays asleep, wake its neighbors?** Only in the frame of the
+  push. After that it passes nothing on until it wakes, so a neighbor that wakes first is jitter. An
+  engine that moves sleepers without waking them may need longer.
 - **When is flicker endless, in a log that ends?** After 10 begins and ends (`--flicker-changes`),
   each within 30 frames of the last (`--flicker-gap`). The report says whether it ever stopped.
 

@@ -53,8 +53,11 @@ fn expect_same_groups_and_pushes(analysis: Analysis, model: Model) {
   expect groups.sorted() == model.groups()
   for id, _ in analysis.scene.groups.group_of {
     if analysis.scene.is_asleep(id) { continue }  // The model forgets these a frame later.
-    push_frame = analysis.pushes.moving(id, model.frame).map(push => Int(push.frame))
-    expect push_frame == model.push_frame(Int(id))
+    (push, shove) = (analysis.pushes.moving(id, model.frame), model.shove(Int(id)))
+    expect push.map(found => Int(found.frame)) == shove?.frame
+    if push is some(found) and shove is some(expected) {
+      expect expected.targets.has(Int(found.target))
+    }
   }
 }
 
@@ -77,19 +80,23 @@ fn expect_sound_wakes(wakes: [Wake], model: Model) {
   contacts = model.contacts()
   for index, wake in wakes {
     origin = wake.trace.origin
-    if model.push_frame(Int(wake.object)) is some(frame) {
-      expect origin.cause == :push and origin.frame == frame
+    if model.shove(Int(wake.object)) is some(shove) {
+      expect origin.cause == :push and origin.frame == shove.frame
+      expect shove.targets.has(Int(origin.source))
     }
 
     by = wake.trace.by else continue
     expect contacts.has((Int(by), Int(wake.object)))
 
-    // The waker was woken earlier in the same chain, or was awake, or was taken away.
+    // The waker was woken earlier in the same chain, or was awake, or was just taken away or
+    // pushed.
     waker = model.bodies[Int(by)]
     if model.woken.has(Int(by)) {
       expect wakes[..index].any(earlier => earlier.object == by and earlier.trace.origin == origin)
-    } else if waker.removed_in is none and origin.cause != :push {
-      expect not waker.is_fixed and (waker.is_asleep != true or waker.slept_in == model.frame)
+    } else if not model.was_awake(Int(by)) {
+      expect origin.source == by and origin.frame == model.frame
+      expect (origin.cause is :removal and waker.removed_in == model.frame)
+        or (origin.cause is :push and waker.pushed_in == model.frame)
     }
   }
 }

@@ -6,6 +6,9 @@ pub type Verb = fixed | moving | begin | end | push | sleep | wake | remove
 // Only a begin or an end uses `second`.
 pub data Line { verb: Verb, first: Text, second: Text }
 
+// A push that is moving a body. If several are equally recent and near, any of them may be blamed.
+pub data Shove { frame: Int, targets: List<Int> }
+
 pub data Body {
   name: Text,
   is_fixed: Bool,
@@ -13,7 +16,7 @@ pub data Body {
   removed_in: Int? = none,
   slept_in: Int? = none,
   pushed_in: Int? = none,
-  moved_by_push_in: Int? = none,
+  shove: Shove? = none,
 }
 
 // A ghost began when one of its bodies was already gone.
@@ -34,7 +37,7 @@ pub data Model {
 pub fn Model.play_frame(edit self, frame: Int, lines: [Line]) {
   for edit body in @bodies {
     has_settled = body.is_asleep == true and body.slept_in == @frame and body.pushed_in != @frame
-    if has_settled { body.moved_by_push_in = none }
+    if has_settled { body.shove = none }
   }
 
   @frame = frame
@@ -43,8 +46,7 @@ pub fn Model.play_frame(edit self, frame: Int, lines: [Line]) {
   @spread_pushes()
   for index, blink in copy @blinks {
     if blink.frame == frame {
-      @blinks[index].is_pushed =
-        @push_frame(blink.a) is not none or @push_frame(blink.b) is not none
+      @blinks[index].is_pushed = @shove(blink.a) is not none or @shove(blink.b) is not none
     }
   }
 }
@@ -67,7 +69,10 @@ fn Model.play(edit self, line: Line) {
   if body.removed_in is not none { return }
   if line.verb is :remove { body.removed_in = @frame }
   if body.is_fixed { return }
-  if line.verb is :push { (body.pushed_in, body.moved_by_push_in) = (@frame, @frame) }
+  if line.verb is :push {
+    (body.pushed_in, body.shove) = (@frame, Shove { frame: @frame, targets: [a] })
+  }
+
   if line.verb is :sleep and body.is_asleep != true {
     (body.is_asleep, body.slept_in) = (true, @frame)
   }
@@ -117,23 +122,39 @@ pub fn Model.contacts(self) -> List<(Int, Int)> {
   existing.map(touch => (touch.a, touch.b)) + existing.map(touch => (touch.b, touch.a))
 }
 
+pub fn Model.neighbors(self, index: Int) -> List<Int> {
+  @contacts().filter(contact => contact.0 == index).map(contact => contact.1)
+}
+
+// Returns whether this is a moving body that was awake for any part of this frame.
+pub fn Model.was_awake(self, index: Int) -> Bool {
+  body = @bodies[index]
+  not body.is_fixed and (body.is_asleep != true or body.slept_in == @frame)
+}
+
+pub fn Model.can_pass_push(self, index: Int) -> Bool {
+  @was_awake(index) or @bodies[index].pushed_in == @frame
+}
+
+// In each round, every push gets one contact further.
 fn Model.spread_pushes(edit self) {
-  contacts = @contacts()
+  neighbors = List.filled_by(@bodies.size, i => @neighbors(i))
   for _ in 0..@bodies.size {
-    for (from, to) in contacts {
-      pushed_in = @push_frame(from) else continue
-      edit body = @bodies[to]
-      if not body.is_fixed and (body.is_asleep != true or body.slept_in == @frame) {
-        body.moved_by_push_in = max(pushed_in, body.moved_by_push_in else 0)
+    passed = List.filled_by(@bodies.size, i => if @can_pass_push(i) { @shove(i) } else { none })
+    for index, around in neighbors {
+      offers = around.filter_map(i => passed[i])
+      frame = offers.map(offer => offer.frame).max() else continue
+      if @was_awake(index) and frame > (@shove(index)?.frame else -1) {
+        targets = offers.filter(offer => offer.frame == frame).flat_map(offer => offer.targets)
+        @bodies[index].shove = Shove { frame, targets }
       }
     }
   }
 }
 
-// Returns the frame of the push that's moving a body, if there is one.
-pub fn Model.push_frame(self, index: Int) -> Int? {
-  frame = try @bodies[index].moved_by_push_in
-  if @frame <= frame + @settle_frames { frame } else { none }
+pub fn Model.shove(self, index: Int) -> Shove? {
+  shove = try @bodies[index].shove
+  if @frame <= shove.frame + @settle_frames { shove } else { none }
 }
 
 // Returns the groups at the end of this frame, in order.

@@ -59,6 +59,7 @@ pub fn Pushes.forget_sleepers(edit self, scene: Scene) {
 fn frontier(scene: Scene) -> Set<Id> {
   var ids = scene.changes.pushed.union(scene.changes.jostled())
   for id in scene.changes.woken { ids.add_all(scene.contacts.around(id)) }
+  ids.add_all(scene.changes.woken)
   ids
 }
 
@@ -67,6 +68,8 @@ fn Pushes.flood(edit self, scene: Scene, take queue: Deque<Id>) {
   claim if (old self).has_kept_to_contacts(scene) { @has_kept_to_contacts(scene) }
 
   while queue.pop_front() is some(id) {
+    // A sleeper is moved in the frame in which it's pushed, and then not again until it wakes.
+    if not scene.was_awake(id) and not scene.changes.pushed.has(id) { continue }
     push = @reached[id]
     for other in scene.contacts.around(id) {
       if @reached.get(other) is some(known) and known.frame >= push.frame { continue }

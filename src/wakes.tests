@@ -65,6 +65,11 @@ test "a push doesn't excuse jitter in another pile, or after its own has settled
     == ["push a: >a", "spontaneous a: >a"]
 }
 
+test "a push that left its object asleep doesn't excuse a neighbor's later wake" {
+  expect traced("{pile}; 5 push a; 5 wake b") == ["push a: a>b"]
+  expect traced("{pile}; 5 push a; {each(6, 100)} wake b") == ["spontaneous b: >b"]
+}
+
 test "losing a support isn't jitter" {
   expect traced(
     "0 {each("fixed", "moving")} shelf; 0 begin shelf a; {pile}; "
