@@ -33,6 +33,10 @@ SPEC.md leaves these open. Each has the answer that the program gives today.
 - A push doesn't wake anything by itself. The engine has to log the `wake`.
 - Of several pushes the latest is blamed, and then the nearest. Of several awake neighbors that fit
   equally, it's the one that has been awake longest.
+- If an object wakes in the frame in which it's removed, and so does something that it touched, its
+  own wake heads the removal's chain. If it wakes alone, the removal doesn't explain that.
+- An object that passes on the blame ranks by its chain's cause, and of two chains with the same
+  cause, the later one wins.
 - If a pile wakes with no outside cause, an object whose contact changed in that frame is blamed, or
   else the first that was logged.
 - A chain goes on for as long as it reaches objects that were at rest when it began, each within

@@ -1,51 +1,41 @@
 // Plays random logs through the program and through the model, and compares them after each frame.
-import random
+import ./blame_model { Accepted, Answer, Blame, Why }
 import ./helpers { analyze }
-import ./model { Line, Model, Verb }
+import ./model { Model }
+import ./random_log { Style }
 import ./report
 import ./wakes { Wake }
 
-const thresholds = Thresholds { settle_frames: 4, flicker_changes: 3, flicker_gap: 6 }
-const names: List<Text> = ["floor", "a", "b", "c", "d", "e", "f", "g"]
-
-fn random_line(edit rng: random.Rng, name_count: Int) -> Line {
-  first = rng.below(name_count)
-  second = (first + 1 + rng.below(name_count - 1)) % name_count
-  verb: Verb = match rng.below(32) {
-    0..=7 => :begin
-    8..=16 => :end
-    17..=21 => :sleep
-    22..=26 => :wake
-    27 => :push
-    28 => :remove
-    else => if first == 0 { :fixed } else { :moving }
-  }
-
-  Line { verb, first: names[first], second: names[second] }
-}
-
-fn line_text(frame: Int, line: Line) -> Text {
-  "{frame} {line.verb.name} {line.first} {if line.verb is :begin | :end { line.second } else { "" }};"
-}
-
 test "every frame of a random log agrees with the model" (seed: u32) {
-  var rng = random.new(seed), model = Model { settle_frames: thresholds.settle_frames }
-  name_count = 3 + rng.below(names.size - 2)
-  model.play_frame(0, [Line { verb: :fixed, first: "floor", second: "" }])
-  var text = "0 fixed floor;"
-  for _ in 0..20 {
-    frame = model.frame + 1 + rng.below(3)
-    lines = List.filled_by(1 + rng.below(12), _ => random_line(edit rng, name_count))
-    for line in lines { text += line_text(frame, line) }
-    model.play_frame(frame, lines)
+  _ = compare(seed, each(Style.all))
+}
 
-    analysis = analyze(text, thresholds)
+test "the random logs have every cause, in chains that go on for several frames" {
+  wakes =
+    List.filled_by(30, seed => Style.all.flat_map(style => compare(u32(seed), style))).join([])
+  for why in Why.all {
+    expect wakes.any(wake => wake.answer.blame.why == why and wake.answer.blame.frame < wake.frame)
+  }
+}
+
+// Returns the log's wakes.
+fn compare(seed: u32, style: Style) -> List<Accepted> {
+  sample = random_log.generate(seed, style)
+  thresholds = sample.thresholds
+  var model = Model { settle_frames: thresholds.settle_frames }, past = List<Accepted>()
+  for frame, lines in sample.frames {
+    model.play_frame(frame, lines)
+    analysis = analyze(sample.text_until(frame), thresholds)
+    wakes = analysis.tracer.wakes.filter(wake => wake.frame == frame)
     expect_same_groups_and_pushes(analysis, model)
-    expect_same_contact_problems(analysis, model)
-    expect_sound_wakes(analysis.tracer.wakes.filter(wake => wake.frame == frame), model)
+    expect_same_contact_problems(analysis, model, thresholds)
+    expect_sound_wakes(wakes, model)
+    past += accept_wakes(wakes, model, past)
   }
 
-  expect report.render(analyze(text, thresholds), shows_groups: true).ends_with("\n")
+  expect report.render(analyze(sample.text_until(model.frame), thresholds), shows_groups: true)
+    .ends_with("\n")
+  past
 }
 
 fn expect_same_groups_and_pushes(analysis: Analysis, model: Model) {
@@ -61,7 +51,7 @@ fn expect_same_groups_and_pushes(analysis: Analysis, model: Model) {
   }
 }
 
-fn expect_same_contact_problems(analysis: Analysis, model: Model) {
+fn expect_same_contact_problems(analysis: Analysis, model: Model, thresholds: Thresholds) {
   stale = analysis.scene.stale.list().map(contact => {
     both = [contact.removed, contact.other].sorted()
     (both, Int(contact.began_in), Int(contact.removed_in), contact.ended_in else -1)
@@ -99,4 +89,22 @@ fn expect_sound_wakes(wakes: [Wake], model: Model) {
         or (origin.cause is :push and waker.pushed_in == model.frame)
     }
   }
+}
+
+// Expects each wake to have a cause, a source and a waker that the model allows.
+fn accept_wakes(wakes: [Wake], model: Model, past: [Accepted]) -> List<Accepted> {
+  allowed = blame_model.allowed_answers(model, past)
+  wakes.map(wake => {
+    (origin, body) = (wake.trace.origin, Int(wake.object))
+    why = Why.from_name(origin.cause.name) else panic("the model has every cause")
+    blame = Blame { why, frame: origin.frame, source: Int(origin.source) }
+    answer = Answer { body, blame, by: wake.trace.by.map(by => Int(by)) }
+    expect allowed.has(answer)
+    Accepted {
+      frame: model.frame,
+      group: wake.group,
+      answer,
+      slept_in: model.bodies[body].slept_in,
+    }
+  })
 }

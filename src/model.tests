@@ -12,6 +12,8 @@ pub data Shove { frame: Int, targets: List<Int> }
 pub data Body {
   name: Text,
   is_fixed: Bool,
+  awake_since: Int,
+  declared_in: Int? = none,
   is_asleep: Bool? = none,
   removed_in: Int? = none,
   slept_in: Int? = none,
@@ -32,6 +34,10 @@ pub data Model {
   touches: List<Touch> = [],
   blinks: List<Blink> = [],
   woken: Set<Int> = Set(),
+
+  // The bodies that a push spread to in this frame, with the neighbors that it could have come
+  // from.
+  shoved_by: Map<Int, List<Int>> = Map(),
 }
 
 pub fn Model.play_frame(edit self, frame: Int, lines: [Line]) {
@@ -42,6 +48,7 @@ pub fn Model.play_frame(edit self, frame: Int, lines: [Line]) {
 
   @frame = frame
   @woken.clear()
+  @shoved_by.clear()
   for line in lines { @play(line) }
   @spread_pushes()
   for index, blink in copy @blinks {
@@ -54,7 +61,12 @@ pub fn Model.play_frame(edit self, frame: Int, lines: [Line]) {
 fn Model.play(edit self, line: Line) {
   if line.verb is :fixed | :moving {
     if not @bodies.any(body => body.name == line.first and body.removed_in is none) {
-      @bodies.push(Body { name: line.first, is_fixed: line.verb is :fixed })
+      @bodies.push(Body {
+        name: line.first,
+        is_fixed: line.verb is :fixed,
+        awake_since: @frame,
+        declared_in: @frame,
+      })
     }
 
     return
@@ -78,14 +90,14 @@ fn Model.play(edit self, line: Line) {
   }
 
   if line.verb is :wake and body.is_asleep != false {
-    body.is_asleep = false
+    (body.is_asleep, body.awake_since) = (false, @frame)
     @woken.add(a)
   }
 }
 
 fn Model.named(edit self, name: Str) -> Int {
   if @bodies.find_last_where(body => body.name == name) is some(index) { return index }
-  @bodies.push(Body { name, is_fixed: false })
+  @bodies.push(Body { name, is_fixed: false, awake_since: @frame })
   @bodies.size - 1
 }
 
@@ -147,6 +159,7 @@ fn Model.spread_pushes(edit self) {
       if @was_awake(index) and frame > (@shove(index)?.frame else -1) {
         targets = offers.filter(offer => offer.frame == frame).flat_map(offer => offer.targets)
         @bodies[index].shove = Shove { frame, targets }
+        @shoved_by[index] = around.filter(i => passed[i]?.frame == frame)
       }
     }
   }
@@ -154,8 +167,10 @@ fn Model.spread_pushes(edit self) {
 
 pub fn Model.shove(self, index: Int) -> Shove? {
   shove = try @bodies[index].shove
-  if @frame <= shove.frame + @settle_frames { shove } else { none }
+  if @is_recent(shove.frame) { shove } else { none }
 }
+
+pub fn Model.is_recent(self, frame: Int) -> Bool { @frame <= frame + @settle_frames }
 
 // Returns the groups at the end of this frame, in order.
 pub fn Model.groups(self) -> List<List<Int>> {

@@ -12,8 +12,8 @@ pub table Cause | is_jitter: Bool | description: Str {
   removal       | false           | "was removed"
   arrival       | false           | "was added"
   impact        | false           | "hit something"
-  spontaneous   | true            | "woke by itself"
   restless      | true            | "stayed awake"
+  spontaneous   | true            | "woke by itself"
 }
 
 // Wakes that have the same origin make up a chain.
@@ -147,22 +147,27 @@ fn Tracer.leads(self, scene: Scene) -> List<Lead> {
   for object in scene.changes.woken {
     for neighbor in scene.contacts.around(object) {
       origin = @origin_behind(scene, neighbor, object) else continue
-      leads.push(Lead { object, trace: Trace { origin, by: neighbor } })
+
+      // An engine may wake an object as it removes it. That wake then heads the chain.
+      if scene.changes.woken.has(neighbor) {
+        leads.push(Lead { object: neighbor, trace: Trace { origin, by: none } })
+      } else {
+        leads.push(Lead { object, trace: Trace { origin, by: neighbor } })
+      }
     }
   }
 
   leads.sorted_by(lead => {
-    origin = lead.trace.origin
-    (rank(origin), scene.objects.at(origin.source).awake_since, origin.source)
+    Trace { origin, by } = lead.trace
+    (rank(origin), scene.objects.at(by else lead.object).awake_since, origin.source)
   })
 }
 
 // Returns what's to blame if this neighbor woke an object, or none if it can't have started that.
 fn Tracer.origin_behind(self, scene: Scene, neighbor: Id, object: Id) -> Origin? {
   frame = scene.frame
-  if scene.changes.woken.has(neighbor) { return none }
   if scene.is_removed(neighbor) { return Origin { frame, cause: :removal, source: neighbor } }
-  if not scene.was_awake(neighbor) { return none }
+  if scene.changes.woken.has(neighbor) or not scene.was_awake(neighbor) { return none }
   if @disturbed.get(neighbor) is some(earlier)
       and frame - earlier.settling_since <= @settle_frames {
     return earlier.origin

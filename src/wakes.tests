@@ -23,6 +23,13 @@ test "a wake spreads along contacts from a neighbor that stayed awake" {
 test "of two awake neighbors, the one that has been awake longer is blamed" {
   expect traced("0 moving keg; 0 sleep a; 1 begin jar a; 1 begin keg a; 500 wake a")
     == ["restless keg: keg>a"]
+  expect traced("0 begin keg a; {pile}; 1 begin a c; 5 wake a; 6 wake b; 7 wake c")
+    == ["restless keg: keg>a a>b a>c"]
+}
+
+test "a neighbor that stayed awake comes before one that woke by itself" {
+  expect traced("0 begin keg b; {pile}; 5 wake a; 6 wake b")
+    == ["spontaneous a: >a", "restless keg: keg>b"]
 }
 
 test "with no other cause, the object whose contact changed woke by itself, or else the first" {
@@ -75,6 +82,10 @@ test "losing a support isn't jitter" {
     "0 {each("fixed", "moving")} shelf; 0 begin shelf a; {pile}; "
       + "5 end shelf a; 5 remove shelf; 5 wake a; 5 wake b"
   ) == ["removal shelf: shelf>a a>b"]
+}
+
+test "losing a support isn't jitter, even if the support woke as it was removed" {
+  expect traced("{pile}; 5 wake c; 5 wake b; 5 wake a; 5 remove a") == ["removal a: >a a>b b>c"]
 }
 
 test "a chain goes on over several frames, until its objects have had time to settle" {

@@ -1,0 +1,76 @@
+// Makes up logs, with thresholds that are small enough for a short log to cross.
+import random
+import ./analysis { Thresholds }
+import ./model { Line, Verb }
+
+// A busy log changes everything all the time. In a resting one, contacts last and objects mostly
+// sleep and wake, so a chain can run its whole course.
+pub type Style = busy | resting
+
+pub data Sample { thresholds: Thresholds, frames: Map<Int, List<Line>> }
+
+const names: List<Text> = ["floor", "a", "b", "c", "d", "e", "f", "g"]
+
+pub fn generate(seed: u32, style: Style) -> Sample {
+  var rng = random.new(seed), frames = Map<Int, List<Line>>(), frame = 0
+  name_count = 3 + rng.below(names.size - 2)
+  frames[0] = [Line { verb: :fixed, first: "floor", second: "" }]
+  if style is :resting {
+    for at in 1..name_count {
+      frames[0].push(Line { verb: :begin, first: names[at], second: names[at - 1] })
+      frames[0].push(Line { verb: :sleep, first: names[at], second: "" })
+    }
+  }
+
+  (frame_count, max_lines) = if style is :busy { (20, 12) } else { (40, 4) }
+  for _ in 0..frame_count {
+    frame += 1 + rng.below(3)
+    frames[frame] =
+      List.filled_by(1 + rng.below(max_lines), _ => random_line(edit rng, style, name_count))
+    if rng.below(8) == 0 { frames[frame].extend(replacement(edit rng, name_count)) }
+  }
+
+  settle_frames = [0, 2, 4, 4, 9, 20][rng.below(6)]
+  Sample { thresholds: Thresholds { settle_frames, flicker_changes: 3, flicker_gap: 6 }, frames }
+}
+
+fn random_line(edit rng: random.Rng, style: Style, name_count: Int) -> Line {
+  first = rng.below(name_count)
+  second = (first + 1 + rng.below(name_count - 1)) % name_count
+  only_sleeps_or_wakes = style is :resting and rng.below(3) > 0
+  verb: Verb = match rng.below(if only_sleeps_or_wakes { 10 } else { 32 }) {
+    0..=4 => :sleep
+    5..=9 => :wake
+    10..=17 => :begin
+    18..=24 => :end
+    25..=26 => if style is :busy { :end } else { :push }
+    27 => :push
+    28 => :remove
+    else => if first == 0 { :fixed } else { :moving }
+  }
+
+  Line { verb, first: names[first], second: names[second] }
+}
+
+// Puts a new object in place of an old one, and wakes it or its neighbor. Random lines alone would
+// seldom do that.
+fn replacement(edit rng: random.Rng, name_count: Int) -> List<Line> {
+  at = 1 + rng.below(name_count - 1)
+  verbs: List<Verb> = [:end, :remove, :moving, :begin]
+  verbs.map(verb => Line { verb, first: names[at], second: names[at - 1] })
+    + [Line { verb: :wake, first: names[at - rng.below(2)], second: "" }]
+}
+
+// Returns the lines up to the end of a frame, separated by semicolons.
+pub fn Sample.text_until(self, last_frame: Int) -> Text {
+  var text = ""
+  for frame, lines in @frames {
+    if frame > last_frame { break }
+    for line in lines {
+      second = if line.verb is :begin | :end { line.second } else { "" }
+      text += "{frame} {line.verb.name} {line.first} {second};"
+    }
+  }
+
+  text
+}
