@@ -1,9 +1,8 @@
 // Plays random logs through the program and through the model, and compares them after each frame.
-import ./blame_model { Accepted, Answer, Blame, Why }
-import ./helpers { analyze }
+import ./blame_model { Accepted, Why }
+import ./helpers { accept_wakes, analyze }
 import ./model { Model }
 import ./random_log { Style }
-import ./report
 import ./wakes { Wake }
 
 test "every frame of a random log agrees with the model" (seed: u32) {
@@ -33,8 +32,6 @@ fn compare(seed: u32, style: Style) -> List<Accepted> {
     past += accept_wakes(wakes, model, past)
   }
 
-  expect report.render(analyze(sample.text_until(model.frame), thresholds), shows_groups: true)
-    .ends_with("\n")
   past
 }
 
@@ -89,22 +86,4 @@ fn expect_sound_wakes(wakes: [Wake], model: Model) {
         or (origin.cause is :push and waker.pushed_in == model.frame)
     }
   }
-}
-
-// Expects each wake to have a cause, a source and a waker that the model allows.
-fn accept_wakes(wakes: [Wake], model: Model, past: [Accepted]) -> List<Accepted> {
-  allowed = blame_model.allowed_answers(model, past)
-  wakes.map(wake => {
-    (origin, body) = (wake.trace.origin, Int(wake.object))
-    why = Why.from_name(origin.cause.name) else panic("the model has every cause")
-    blame = Blame { why, frame: origin.frame, source: Int(origin.source) }
-    answer = Answer { body, blame, by: wake.trace.by.map(by => Int(by)) }
-    expect allowed.has(answer)
-    Accepted {
-      frame: model.frame,
-      group: wake.group,
-      answer,
-      slept_in: model.bodies[body].slept_in,
-    }
-  })
 }

@@ -1,5 +1,10 @@
 // These tests run the real main on a simulated machine.
 import server/scenarios { CommandResult, run_command, start_command }
+import ./blame_model { Accepted }
+import ./helpers { accept_wakes }
+import ./model { Model }
+import ./random_log { Sample, Style }
+import ./report_model { one_wake_each, section }
 
 fn with_tool(scene: fn()) {
   scenarios.run(main, autostart: false, files: [("calm.log", "0 begin a b\n9 sleep a\n")], scene)
@@ -38,6 +43,27 @@ test "--until shows the groups of any frame, and reads no further than it must" 
       .ends_with("end of frame 8:\n  group 1: a, b\n")
     expect run_command("--groups --until 9", input: input).stdout
       .ends_with("end of frame 9:\n  group 1: b\n  group 3: a\n")
+  })
+}
+
+test "--until stops at the log's own ends" with scenarios {
+  input = "5 wake a\n9 sleep a\n"
+  with_tool(() => {
+    expect run_command("--until 4", input: input)
+      == CommandResult { exit_code: 0, stdout: "There are no events.\n" }
+    expect run_command("--until {each(9, 10, Int.max_value())}", input: input)
+      == run_command("", input: input)
+  })
+}
+
+test "the same wakes exit with 1 as jitter, and with 0 after a push" with scenarios {
+  wakes = "0 begin a b\n1 sleep a\n1 sleep b\n5 wake a\n5 wake b\n"
+  with_tool(() => {
+    unpushed = run_command("", input: wakes)
+    expect unpushed.exit_code == 1
+    expect section(unpushed.stdout, "Jitter") == ["a woke by itself 2 wakes in 1 chain frame 5"]
+    pushed = run_command("", input: "{wakes}5 push b\n")
+    expect pushed.exit_code == 0 and not pushed.stdout.contains("Jitter")
   })
 }
 
@@ -100,4 +126,51 @@ test "a damaged log is reported on or refused, and never crashes the tool" (
       expect run.exit_code <= 1 and run.stdout != "" and run.stderr == ""
     }
   })
+}
+
+test "the report and the exit code agree with the model, up to any frame of a random log" (
+  seed: u32,
+) with scenarios {
+  sample = random_log.generate(seed, each(Style.all))
+  last_frame = sample.frames.keys().max() else panic("a sample has frames")
+  Thresholds { settle_frames, flicker_changes, flicker_gap } = sample.thresholds
+  options = "--groups --settle-frames {settle_frames} "
+    + "--flicker-changes {flicker_changes} --flicker-gap {flicker_gap} random.log"
+  with_tool(() => {
+    scenarios.write_file("random.log", sample.text_until(last_frame).replace(";", "\n"))
+    expect_report(run_command(options), sample, last_frame)
+
+    // Nearly every whole log has some problem, so it takes an early frame to exit with 0.
+    for until in [Int(seed) % 20, Int(seed) % last_frame] {
+      expect_report(run_command("--until {until} {options}"), sample, until)
+    }
+  })
+}
+
+fn expect_report(run: CommandResult, sample: Sample, last_frame: Int) {
+  Thresholds { settle_frames, flicker_changes, flicker_gap } = sample.thresholds
+  var model = Model { settle_frames }, wakes = List<Accepted>(), event_count = 0
+  traced = helpers.analyze(sample.text_until(last_frame), sample.thresholds).tracer.wakes
+  for frame in 0..=last_frame {
+    lines = sample.frames.get(frame) else []
+    model.play_frame(frame, lines)
+    event_count += lines.size
+    wakes += accept_wakes(traced.filter(wake => wake.frame == frame), model, wakes)
+  }
+
+  out = run.stdout
+  jitter = report_model.culprits(model, wakes, is_jitter: true)
+  flickering = report_model.flicker(model, flicker_changes, flicker_gap)
+  is_calm = jitter.is_empty() and flickering.is_empty() and model.stale().is_empty()
+  expect run.exit_code == (if is_calm { 0 } else { 1 }) and run.stderr == ""
+  expect out.lines()[0] == report_model.summary(model, event_count)
+  expect out.contains("No jitter, flicker or stale contacts.") == is_calm
+  expect section(out, "Jitter") == jitter
+  expect section(out, "Flickering contacts") == flickering
+  expect section(out, "Contacts that outlived their objects").size == model.stale().size
+  expect section(out, "Other wakes") == report_model.culprits(model, wakes, is_jitter: false)
+  expect one_wake_each(section(out, "Chains of waking")) == report_model.chains(model, wakes)
+  groups = section(out, "Groups at the end of frame {last_frame}")
+  expect groups.map(line => line.words().list()[2..].join(" ")).sorted()
+    == report_model.groups(model)
 }

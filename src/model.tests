@@ -172,6 +172,19 @@ pub fn Model.shove(self, index: Int) -> Shove? {
 
 pub fn Model.is_recent(self, frame: Int) -> Bool { @frame <= frame + @settle_frames }
 
+// Returns the moving bodies that this frame's contacts link to one, before the frame's splits.
+pub fn Model.pile_around(self, index: Int) -> Set<Int> {
+  links = @contacts().filter(contact => not @bodies[contact.1].is_fixed)
+  var pile = Set.of([index])
+  for _ in 0..@bodies.size {
+    for (from, to) in links {
+      if pile.has(from) { pile.add(to) }
+    }
+  }
+
+  pile
+}
+
 // Returns the groups at the end of this frame, in order.
 pub fn Model.groups(self) -> List<List<Int>> {
   members =
