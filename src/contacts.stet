@@ -35,3 +35,17 @@ pub fn Contacts.remove(edit self, a: Id, b: Id) {
   if edit @neighbors.get(a) is some(others) { others.swap_remove(b) }
   if edit @neighbors.get(b) is some(others) { others.swap_remove(a) }
 }
+
+pub fn Contacts.remove_all(edit self, id: Id) {
+  claim every x: Id, y: Id { @has(x, y) == ((old self).has(x, y) and x != id and y != id) }
+
+  others = @around(id).keys()
+  for at, other in others {
+    invariant every x: Id, y: Id {
+      is_done = (x == id and others[..at].has(y)) or (y == id and others[..at].has(x))
+      @has(x, y) == ((old self).has(x, y) and not is_done)
+    }
+
+    @remove(id, other)
+  }
+}

@@ -1,5 +1,7 @@
 // The groups of touching objects, kept up to date as contacts come and go. Only moving objects are
 // added here. Anything else has no group, so nothing is ever joined through it.
+part proofs/groups
+
 import ./contacts { Contacts }
 import ./objects { Id }
 
@@ -32,6 +34,28 @@ pub spec fn Groups.follow(self, contacts: Contacts) -> Bool {
   }
 }
 
+// Contacts between grouped objects lead from x to y, so there's no way to divide those objects
+// between two sides, with x and y apart, that doesn't cut one. Scenery's contacts don't count.
+pub spec fn Groups.are_linked(self, contacts: Contacts, x: Id, y: Id) -> Bool {
+  opaque
+  every side: SpecSet<Id> {
+    if @cuts_no_contact(contacts, side) { side.has(x) == side.has(y) }
+  }
+}
+
+pub spec fn Groups.cuts_no_contact(self, contacts: Contacts, side: SpecSet<Id>) -> Bool {
+  every a: Id, b: Id {
+    if contacts.has(a, b) and @group_of.has(a) and @group_of.has(b) { side.has(a) == side.has(b) }
+  }
+}
+
+// No group is in two pieces.
+pub spec fn Groups.are_whole(self, contacts: Contacts) -> Bool {
+  every x: Id, y: Id {
+    if @are_together(x, y) { @are_linked(contacts, x, y) }
+  }
+}
+
 pub fn Groups.new() -> Groups { Groups {} }
 
 // Puts a new object in a group of its own.
@@ -47,7 +71,7 @@ pub fn Groups.add(edit self, id: Id) {
   @move(id, @latest)
 }
 
-// This may leave its group in pieces, so `separate` the objects that it touched afterward.
+// This may leave its group in pieces, so call `separate_all` afterward.
 pub fn Groups.remove(edit self, id: Id) {
   claim not @group_of.has(id) and @latest == old @latest
   claim every other: Id {
@@ -89,12 +113,99 @@ pub fn Groups.separate(edit self, contacts: Contacts, a: Id, b: Id) -> Parts? {
     if @are_together(x, y) { (old self).are_together(x, y) }
   }
 
+  // Objects that are linked stay linked, and together.
+  claim every x: Id, y: Id {
+    @are_linked(contacts, x, y) == (old self).are_linked(contacts, x, y)
+  }
+
+  claim every x: Id, y: Id {
+    if @group_of.has(x) and @are_linked(contacts, x, y) { @are_together(x, y) }
+  } by {
+    linked_are_together(self, contacts, x, y)
+  }
+
+  // A piece that splits off gets a new number.
+  claim every x: Id, y: Id {
+    @group_of.get(x) == (old @group_of).get(x) or @group_of.get(x) != (old @group_of).get(y)
+  }
+
+  // The two stay together only if they're linked, and a piece that splits off is whole.
+  claim if @are_together(a, b) { @are_linked(contacts, a, b) }
+  claim every x: Id, y: Id {
+    if @are_together(x, y) and @group_of.get(x) != (old @group_of).get(x) {
+      @are_linked(contacts, x, y)
+    }
+  }
+
   group = try @group_of.get(a)
   if @group_of.get(b) != group { return none }
   piece = try @loose_piece(contacts, a, b)
   @latest += 1
   @move_all(piece, @latest)
   @parts(group, @latest)
+}
+
+// Splits a group that has lost an object. Every piece that's left holds one of its neighbors.
+pub fn Groups.separate_all(
+  edit self,
+  contacts: Contacts,
+  group: Group,
+  neighbors: [Id],
+) -> List<Parts> {
+  proved require @follow(contacts)
+  proved require every id in neighbors {
+    if @group_of.has(id) { @group_of.get(id) == group }
+  }
+
+  claim @follow(contacts)
+  claim every id: Id { @group_of.has(id) == (old @group_of).has(id) }
+  claim every x: Id, y: Id {
+    if @are_together(x, y) { (old self).are_together(x, y) }
+  }
+
+  claim every x in neighbors {
+    every y in neighbors {
+      if @are_together(x, y) { @are_linked(contacts, x, y) }
+    }
+  }
+
+  var splits = List<Parts>(), anchor: Id? = none
+  for at, other in neighbors {
+    invariant @follow(contacts)
+    invariant every x: Id, y: Id {
+      @are_linked(contacts, x, y) == (old self).are_linked(contacts, x, y)
+    }
+
+    invariant every id: Id { @group_of.has(id) == (old @group_of).has(id) }
+    invariant every x: Id, y: Id {
+      if @are_together(x, y) { (old self).are_together(x, y) }
+    }
+
+    // Those that have been tried, and are still in the group, are all linked to the anchor.
+    invariant every id in neighbors[..at] {
+      if @group_of.get(id) == group {
+        anchor is some(known)
+          and @are_together(id, known)
+          and (old self).are_linked(contacts, id, known)
+      }
+    }
+
+    invariant every x in neighbors {
+      every y in neighbors {
+        if @are_together(x, y) and @group_of.get(x) != group {
+          (old self).are_linked(contacts, x, y)
+        }
+      }
+    }
+
+    if anchor is some(known) and @separate(contacts, other, known) is some(parts) {
+      splits.push(parts)
+    }
+
+    if @group_of.get(other) == group { anchor = other }
+  }
+
+  splits
 }
 
 fn Groups.parts(self, kept: Group, other: Group) -> Parts {
@@ -137,9 +248,18 @@ fn Groups.loose_piece(self, contacts: Contacts, a: Id, b: Id) -> Set<Id>? {
     }
   }
 
+  claim if result is some(piece) {
+    (piece.has(a) or piece.has(b)) and every x in piece {
+      every y in piece { @are_linked(contacts, x, y) }
+    }
+  } else {
+    @are_linked(contacts, a, b)
+  }
+
   var near = Search { found: Set.of([a]) }, far = Search { found: Set.of([b]) }
   loop {
-    invariant @is_sound(contacts, a, near) and @is_sound(contacts, a, far)
+    invariant (@is_sound(contacts, a, near) and @is_sound(contacts, b, far))
+      or (@is_sound(contacts, b, near) and @is_sound(contacts, a, far))
 
     if far.work_after_next(contacts) < near.work_after_next(contacts) { swap(edit near, edit far) }
     if contacts.around(near.next()).any(id => far.found.has(id)) { return none }
@@ -180,7 +300,10 @@ spec fn Groups.has_neighbors_in(self, contacts: Contacts, id: Id, ids: Set<Id>) 
 
 spec fn Groups.is_sound(self, contacts: Contacts, start: Id, search: Search) -> Bool {
   search.visited < search.found.size
-    and (every id in search.found { @are_together(id, start) })
+    and search.found.has(start)
+    and (every id in search.found {
+      @are_together(id, start) and @are_linked(contacts, id, start)
+    })
     and every at in 0..search.visited {
       @has_neighbors_in(contacts, search.found.key_at(at), search.found)
     }

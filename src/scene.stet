@@ -1,6 +1,6 @@
 // The world as the log describes it, one frame at a time.
 import ./contacts { Contacts }
-import ./groups { Groups, Parts }
+import ./groups { Groups, Parts, whole_if_ends_are_linked }
 import ./log { Event, Frame, Kind, Mistake }
 import ./objects { Id, Objects, Pair, pair_of }
 import ./stale { StaleContact, StaleContacts }
@@ -61,6 +61,9 @@ pub type Scene {
     }
   }
   claim @groups.follow(@contacts)
+  // Two objects share a group only while contacts between moving objects lead from one to the
+  // other.
+  claim @groups.are_whole(@contacts)
   claim every a: Id, b: Id {
     if @contacts.has(a, b) { @objects.has(a) }
   }
@@ -209,27 +212,21 @@ fn Scene.drop_contact(edit self, pair: Pair) {
   (a, b) = pair
   if not @contacts.has(a, b) { return }
   @contacts.remove(a, b)
-  @record(:end(pair), @groups.separate(@contacts, a, b))
+  split = @groups.separate(@contacts, a, b)
+  proof whole_if_ends_are_linked(old @groups, old @contacts, @groups, @contacts, [a, b])
+  @record(:end(pair), split)
 }
 
 fn Scene.drop_object(edit self, id: Id) {
   proved require @objects.has(id) and @is_removed(id)
 
   neighbors = @contacts.around(id).keys()
-  for other in neighbors { @contacts.remove(id, other) }
+  @contacts.remove_all(id)
   group = @groups.group_of.get(id) else return
   @groups.remove(id)
-
-  // Every piece that's left holds a neighbor. Those that have been tried, and are still in the
-  // group, are all connected to the anchor.
-  var anchor: Id? = none
-  for other in neighbors {
-    if anchor is some(known) {
-      @record(:removal(id), @groups.separate(@contacts, other, known))
-    }
-
-    if @groups.group_of.get(other) == group { anchor = other }
-  }
+  splits = @groups.separate_all(@contacts, group, neighbors)
+  proof whole_if_ends_are_linked(old @groups, old @contacts, @groups, @contacts, neighbors)
+  for parts in splits { @record(:removal(id), parts) }
 }
 
 fn Scene.record(edit self, trigger: Trigger, change: Parts?) {
