@@ -1,6 +1,6 @@
 // The world as the log describes it, one frame at a time.
 import ./contacts { Contacts }
-import ./groups { Groups, Parts, whole_if_ends_are_linked }
+import ./groups { Groups, Parts, whole_after_join, whole_if_ends_are_linked }
 import ./log { Event, Frame, Kind, Mistake }
 import ./objects { Id, Objects, Pair, pair_of }
 import ./stale { StaleContact, StaleContacts }
@@ -67,12 +67,95 @@ pub type Scene {
   claim every a: Id, b: Id {
     if @contacts.has(a, b) { @objects.has(a) }
   }
-  claim every id in @changes.removed { @objects.has(id) and @objects.at(id).removed_in is not none }
+  claim every id in @changes.removed { @objects.has(id) and @objects.at(id).removed_in == @frame }
+  // The scene holds every open contact. Any other that it holds was closed in this very frame.
+  claim every a: Id, b: Id {
+    if @is_open(a, b) { @contacts.has(a, b) and @is_there(a) }
+  }
+  claim every a: Id, b: Id {
+    if @contacts.has(a, b) { @is_open(a, b) or @changes.have_closed(a, b) }
+  }
+  claim every change in @changes.contacts { change.pair == pair_of(change.pair.0, change.pair.1) }
+  // A removed object is out of its group by the next frame.
+  claim every id, _ in @groups.group_of { @is_there(id) or @changes.removed.has(id) }
+  // Scenery is never pushed or woken.
+  claim every id in @changes.pushed { @is_moving(id) }
+  claim every id in @changes.woken { @is_moving(id) and not @slept_all_frame(id) }
+  claim every id in @changes.slept { @objects.has(id) and @objects.at(id).last_slept == @frame }
+
+// The contact has begun, and hasn't ended or lost an object. `apply` claims just that.
+pub spec fn Scene.is_open(self, a: Id, b: Id) -> Bool { @open.has(pair_of(a, b)) }
+
+pub spec fn Scene.is_there(self, id: Id) -> Bool {
+  @objects.has(id) and @objects.at(id).removed_in is none
+}
+
+pub spec fn Scene.is_moving(self, id: Id) -> Bool {
+  @objects.has(id) and @objects.at(id).kind is :moving
+}
+
+pub spec fn Scene.slept_all_frame(self, id: Id) -> Bool {
+  @objects.has(id) and @objects.at(id).state is :asleep and not @changes.slept.has(id)
+}
+
+pub spec fn Scene.is_named(self, id: Id, name: Str) -> Bool { @objects.find(name) == id }
+
+pub spec fn Scene.are_named(self, x: Id, y: Id, a: Str, b: Str) -> Bool {
+  (@is_named(x, a) and @is_named(y, b)) or (@is_named(x, b) and @is_named(y, a))
+}
+
+pub spec fn Changes.have_closed(self, a: Id, b: Id) -> Bool {
+  @removed.has(a)
+    or @removed.has(b)
+    or any change in @contacts { change.pair == pair_of(a, b) and not change.is_begin }
+}
+
+pub spec fn Changes.are_empty(self) -> Bool {
+  @contacts.is_empty()
+    and @declared.is_empty()
+    and @pushed.is_empty()
+    and @slept.is_empty()
+    and @woken.is_empty()
+    and @removed.is_empty()
+}
 
 pub fn Scene.new() -> Scene { Scene {} }
 
 // Fails with an Oddity if the event has to be ignored, and with a Mistake if the log is unusable.
 pub fn Scene.apply(edit self, event: Event) {
+  // Only its begin opens a contact, and only its end or the removal of an object closes it.
+  claim every x: Id, y: Id {
+    was_open = (old self).is_open(x, y)
+    @is_open(x, y) == match event {
+      :begin(a, b) => was_open or (@are_named(x, y, a, b) and @is_there(x) and @is_there(y))
+      :end(a, b) => was_open and not @are_named(x, y, a, b)
+      :remove(name) => was_open and not @is_named(x, name) and not @is_named(y, name)
+      else => was_open
+    }
+  }
+
+  claim every x: Id, y: Id {
+    @contacts.has(x, y) == ((old @contacts).has(x, y) or @is_open(x, y))
+  }
+
+  // The frame's pushes and wakes are those of its events that aren't ignored.
+  claim every id: Id {
+    is_pushed = event is :push(name) and @is_named(id, name) and @is_moving(id) and @is_there(id)
+    @changes.pushed.has(id) == ((old @changes).pushed.has(id) or is_pushed)
+  }
+
+  claim every id: Id {
+    is_woken = event is :wake(name) and @is_named(id, name) and succeeds
+    @changes.woken.has(id) == ((old @changes).woken.has(id) or is_woken)
+  }
+
+  claim every id: Id {
+    is_sleeper = (old self).is_moving(id) and (old self).is_there(id) and (old self).is_asleep(id)
+    if is_sleeper and event is :wake(name) and (old self).is_named(id, name) {
+      @changes.woken.has(id)
+    }
+  }
+
   match event {
     :declare(name, kind) => @declare(name, kind)
     :begin(a, b) => @begin_contact(@mention(a), @mention(b))
@@ -87,15 +170,33 @@ pub fn Scene.apply(edit self, event: Event) {
 // Drops the contacts and the objects that didn't last to the end of this frame. Groups split only
 // here, so an object that slides from one neighbor to the next never leaves its group.
 pub fn Scene.end_frame(edit self) {
-  changes = replace(edit @changes, Changes {})
-  for id in changes.removed { @drop_object(id) }
-  for change in changes.contacts {
+  // The next frame starts with just the contacts that are still open.
+  claim @changes.are_empty()
+  claim every a: Id, b: Id { @contacts.has(a, b) == (old self).is_open(a, b) }
+
+  for at, id in copy @changes.removed {
+    invariant identical(@changes, old @changes) and identical(@open, old @open)
+    invariant every done in @changes.removed[..at] { @is_dropped(done) }
+
+    @drop_object(id)
+  }
+
+  for at, change in copy @changes.contacts {
+    invariant identical(@changes, old @changes) and identical(@open, old @open)
+    invariant every id in @changes.removed { @is_dropped(id) }
+    invariant every done in @changes.contacts[..at] {
+      @open.has(done.pair) or not @contacts.has(done.pair.0, done.pair.1)
+    }
+
     if not @open.has(change.pair) { @drop_contact(change.pair) }
   }
+
+  @changes = Changes {}
 }
 
 pub fn Scene.start_frame(edit self, frame: Frame) {
   require frame >= @frame
+  proved require @changes.are_empty()
 
   @frame = frame
 }
@@ -151,7 +252,9 @@ fn Scene.begin_contact(edit self, a: Id, b: Id) {
   @open[pair] = @frame
   @changes.contacts.push(ContactChange { pair, is_begin: true })
   @contacts.add(a, b)
-  @record(:begin(pair), @groups.join(a, b))
+  merge = @groups.join(a, b)
+  proof whole_after_join(old @groups, old @contacts, @groups, @contacts, a, b)
+  @record(:begin(pair), merge)
 }
 
 fn Scene.end_contact(edit self, a: Id, b: Id) {
@@ -190,9 +293,18 @@ fn Scene.remove(edit self, id: Id) {
   if @is_removed(id) { fail Oddity.is_removed }
   @objects.at(id).removed_in = @frame
   @changes.removed.push(id)
-  for other in @contacts.around(id).keys() {
-    if @open.swap_remove(pair_of(id, other)) is some(began_in) { @add_stale(id, other, began_in) }
+  others = @contacts.around(id).keys()
+  var unended = List<(Id, Frame)>()
+  for at, other in others {
+    invariant every x: Id, y: Id {
+      is_done = (x == id and others[..at].has(y)) or (y == id and others[..at].has(x))
+      @open.has(pair_of(x, y)) == ((old self).is_open(x, y) and not is_done)
+    }
+
+    if @open.swap_remove(pair_of(id, other)) is some(began_in) { unended.push((other, began_in)) }
   }
+
+  for (other, began_in) in unended { @add_stale(id, other, began_in) }
 }
 
 // If both objects are gone, the contact is listed under the one that went first.
@@ -209,6 +321,13 @@ fn Scene.add_stale(edit self, a: Id, b: Id, began_in: Frame) {
 }
 
 fn Scene.drop_contact(edit self, pair: Pair) {
+  proved require not @is_open(pair.0, pair.1)
+  claim every x: Id, y: Id {
+    @contacts.has(x, y) == ((old @contacts).has(x, y) and pair_of(x, y) != pair_of(pair.0, pair.1))
+  }
+
+  claim every id: Id { @groups.group_of.has(id) == (old @groups).group_of.has(id) }
+
   (a, b) = pair
   if not @contacts.has(a, b) { return }
   @contacts.remove(a, b)
@@ -219,6 +338,10 @@ fn Scene.drop_contact(edit self, pair: Pair) {
 
 fn Scene.drop_object(edit self, id: Id) {
   proved require @objects.has(id) and @is_removed(id)
+  claim @is_dropped(id)
+  claim every other: Id {
+    if (old self).is_dropped(other) { @is_dropped(other) }
+  }
 
   neighbors = @contacts.around(id).keys()
   @contacts.remove_all(id)
@@ -227,6 +350,10 @@ fn Scene.drop_object(edit self, id: Id) {
   splits = @groups.separate_all(@contacts, group, neighbors)
   proof whole_if_ends_are_linked(old @groups, old @contacts, @groups, @contacts, neighbors)
   for parts in splits { @record(:removal(id), parts) }
+}
+
+spec fn Scene.is_dropped(self, id: Id) -> Bool {
+  not @groups.group_of.has(id) and every other: Id { not @contacts.has(id, other) }
 }
 
 fn Scene.record(edit self, trigger: Trigger, change: Parts?) {

@@ -58,3 +58,35 @@ proof fn linked_are_together(groups: Groups, contacts: Contacts, x: Id, y: Id) {
   prove groups.cuts_no_contact(contacts, pile)
   prove pile.has(x) == pile.has(y)
 }
+
+pub proof fn whole_after_join(
+  before: Groups,
+  had: Contacts,
+  after: Groups,
+  contacts: Contacts,
+  a: Id,
+  b: Id,
+) {
+  require before.are_whole(had), contacts.has(a, b)
+  require every id: Id { before.group_of.has(id) == after.group_of.has(id) }
+  require every x: Id, y: Id {
+    if had.has(x, y) { contacts.has(x, y) }
+  }
+
+  require every x: Id, y: Id {
+    if after.are_together(x, y) and not before.are_together(x, y) {
+      (before.are_together(x, a) and before.are_together(y, b))
+        or (before.are_together(x, b) and before.are_together(y, a))
+    }
+  }
+
+  claim after.are_whole(contacts)
+
+  prove every x: Id, y: Id, side: SpecSet<Id> {
+    if after.are_together(x, y) and after.cuts_no_contact(contacts, side) {
+      side.has(x) == side.has(y)
+    }
+  } by {
+    prove before.cuts_no_contact(had, side)
+  }
+}
