@@ -25,6 +25,7 @@ pub type Analysis {
   pub readonly first_frame: Frame? = none,
   pub readonly ignored: Map<Oddity, IgnoredLines> = Map(),
 }
+  claim every push in @pushes.logged { push.frame <= @scene.frame }
 
 pub fn Analysis.new(thresholds: Thresholds) -> Analysis {
   Analysis {
