@@ -1,9 +1,10 @@
 // Plays a log's entries in order, and collects what there is to report.
 import ./flicker { Flicker, MinChanges }
 import ./log { Entry, Frame, FrameCount, Mistake }
+import ./objects { Id }
 import ./pushes { Pushes }
 import ./scene { Oddity, Scene }
-import ./wakes { Tracer }
+import ./wakes { Tracer, is_no_invented_push }
 
 pub data Thresholds {
   settle_frames: FrameCount,
@@ -26,6 +27,8 @@ pub type Analysis {
   pub readonly ignored: Map<Oddity, IgnoredLines> = Map(),
 }
   claim every push in @pushes.logged { push.frame <= @scene.frame }
+  // A wake is only ever blamed on a push of that object, in that frame, that was in the log.
+  claim every wake in @tracer.wakes { is_no_invented_push(@pushes, wake.trace.origin) }
 
 pub fn Analysis.new(thresholds: Thresholds) -> Analysis {
   Analysis {
@@ -61,10 +64,26 @@ pub fn Analysis.advance_to(edit self, frame: Frame) {
 }
 
 fn Analysis.end_frame(edit self) {
-  // An object that wakes as it's pushed is never put down to jitter.
-  claim every wake in @tracer.wakes[old @tracer.wakes.size..] {
-    if (old @scene).changes.pushed.has(wake.object) { not wake.trace.origin.cause.is_jitter }
+  spec scene = old @scene
+
+  // Each of the frame's wakes is recorded once, and earlier ones are kept.
+  claim (old @tracer.wakes).is_prefix_of(@tracer.wakes)
+  claim every id in scene.changes.woken {
+    @tracer.wakes[old @tracer.wakes.size..].count(wake => wake.object == id) == 1
   }
+
+  // An object that wakes as it's pushed, or as one that it touches is, is never put down to jitter.
+  claim every wake in @tracer.wakes[old @tracer.wakes.size..] {
+    every target in scene.changes.pushed {
+      if wake.object == target or scene.contacts.has(target, wake.object) {
+        wake.trace.origin.cause is :push and not wake.trace.origin.cause.is_jitter
+      }
+    }
+  }
+
+  // No contact that has ended, or lost an object, is left for the next frame's wakes.
+  claim @scene.changes.are_empty()
+  claim every a: Id, b: Id { @scene.contacts.has(a, b) == scene.is_open(a, b) }
 
   @pushes.spread(@scene)
   @tracer.record_frame(@scene, @pushes)

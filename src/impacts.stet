@@ -20,8 +20,18 @@ pub fn Impacts.record_frame(edit self, scene: Scene) {
   }
 }
 
-// Returns whether the two met in this frame, or lately and after the sleeper had gone to sleep.
+// The two met in this frame, or lately and after the sleeper had gone to sleep.
+pub spec fn Impacts.is_hit(self, scene: Scene, striker: Id, sleeper: Id) -> Bool {
+  met_in = @meetings.get(pair_of(striker, sleeper))?.met_in else return false
+  was_asleep = scene.objects.has(sleeper)
+    and scene.objects.at(sleeper).last_slept is some(frame)
+    and frame < met_in
+  met_in == scene.frame or (was_asleep and scene.frame <= met_in + @settle_frames)
+}
+
 pub fn Impacts.has_hit(self, scene: Scene, striker: Id, sleeper: Id) -> Bool {
+  claim result == @is_hit(scene, striker, sleeper)
+
   met_in = @meetings[pair_of(striker, sleeper)].met_in
   if met_in == scene.frame { return true }
   slept_in = scene.objects.at(sleeper).last_slept else return false

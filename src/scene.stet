@@ -76,7 +76,10 @@ pub type Scene {
     if @contacts.has(a, b) { @is_open(a, b) or @changes.have_closed(a, b) }
   }
   claim every change in @changes.contacts { change.pair == pair_of(change.pair.0, change.pair.1) }
-  // A removed object is out of its group by the next frame.
+  // By the next frame, a removed object has no contacts and no group.
+  claim every a: Id, b: Id {
+    if @contacts.has(a, b) { @is_there(a) or @changes.removed.has(a) }
+  }
   claim every id, _ in @groups.group_of { @is_there(id) or @changes.removed.has(id) }
   // Scenery is never pushed or woken.
   claim every id in @changes.pushed { @is_moving(id) }

@@ -1,9 +1,11 @@
 // Traces each wake to the neighbor that caused it, and to whatever began its chain.
+part wake_rules, proofs/wakes
+
 import ./groups { Group }
 import ./impacts { Impacts }
 import ./log { Frame, FrameCount }
 import ./objects { Id }
-import ./pushes { Pushes }
+import ./pushes { Push, Pushes }
 import ./scene { Scene }
 
 // If several of these could explain a wake, the first wins, so jitter is the last resort.
@@ -36,32 +38,24 @@ pub type Tracer {
   impacts: Impacts,
   disturbed: Map<Id, Disturbance> = Map(),
 }
+  // An object settles from its wake in a chain, or from the start of that chain.
+  claim every id, state in @disturbed {
+    any wake in @wakes {
+      wake.object == id
+        and wake.trace.origin == state.origin
+        and (state.settling_since == wake.frame or state.settling_since == state.origin.frame)
+    }
+  }
 
 pub fn Tracer.new(settle_frames: FrameCount) -> Tracer {
   Tracer { settle_frames, impacts: Impacts(settle_frames) }
 }
 
-// The object woke in this frame, and whatever is said to have woken it touched it in this frame.
-spec fn is_possible(scene: Scene, object: Id, trace: Trace) -> Bool {
-  scene.changes.woken.has(object) and if trace.by is some(by) { scene.contacts.has(by, object) }
-}
-
-spec fn blames_any_push(scene: Scene, pushes: Pushes, object: Id, trace: Trace) -> Bool {
-  if pushes.moving(object, scene.frame) is not none {
-    trace.origin.cause is :push and not trace.origin.cause.is_jitter
-  }
-}
-
-spec fn are_sound(scene: Scene, pushes: Pushes, traces: Map<Id, Trace>) -> Bool {
-  (every id, trace in traces {
-    is_possible(scene, id, trace) and blames_any_push(scene, pushes, id, trace)
-  })
-    and every id in scene.changes.woken { traces.has(id) or pushes.moving(id, scene.frame) is none }
-}
-
 // Call this once a frame's events are all in, since engines may log a wake before its cause.
 pub fn Tracer.record_frame(edit self, scene: Scene, pushes: Pushes) {
   proved require pushes.has_kept_to_contacts(scene)
+  proved require every wake in @wakes { is_no_invented_push(pushes, wake.trace.origin) }
+  claim every wake in @wakes { is_no_invented_push(pushes, wake.trace.origin) }
 
   // Earlier wakes are kept, and each object that woke in this frame gets exactly one more.
   claim @wakes.size >= old @wakes.size and @wakes[..old @wakes.size] == old @wakes
@@ -75,8 +69,54 @@ pub fn Tracer.record_frame(edit self, scene: Scene, pushes: Pushes) {
       and blames_any_push(scene, pushes, wake.object, wake.trace)
   }
 
+  // Each wake has a true cause, and the first that fits. With no excuse for any, all are jitter.
+  claim @as_traced(old self).explains(scene, pushes, @wakes[old @wakes.size..])
+  claim every wake in @wakes[old @wakes.size..] {
+    @as_traced(old self).is_first_cause(scene, wake.object, wake.trace.origin.cause)
+  }
+
+  claim if every id in scene.changes.woken {
+    @as_traced(old self).has_no_excuse(scene, pushes, id)
+  } {
+    every wake in @wakes[old @wakes.size..] { wake.trace.origin.cause.is_jitter }
+  }
+
   @impacts.record_frame(scene)
-  for object, trace in @trace_frame(scene, pushes) {
+  spec before = self
+  traces = @trace_frame(scene, pushes)
+  @add_wakes(scene, traces)
+
+  spec added = @wakes[old @wakes.size..]
+  prove identical(before, @as_traced(old self))
+  prove before.explains(scene, pushes, added)
+  proof causes_pass_down(before, scene, pushes, added, added.size)
+}
+
+fn Tracer.add_wakes(edit self, scene: Scene, traces: Map<Id, Trace>) {
+  claim @wakes.size == old @wakes.size + traces.size and @wakes[..old @wakes.size] == old @wakes
+  claim every at, wake in @wakes[old @wakes.size..] {
+    wake.frame == scene.frame
+      and wake.object == traces.key_at(at)
+      and wake.trace == traces.value_at(at)
+  }
+
+  claim every id, _ in traces {
+    @wakes[old @wakes.size..].count(wake => wake.object == id) == 1
+  }
+
+  // Only a wake puts an object in a chain, and waking it again doesn't prolong that chain.
+  claim every id: Id {
+    traces.has(id) or @disturbed.get(id) == (old @disturbed).get(id)
+  }
+
+  claim every id, trace in traces {
+    was_at_rest =
+      scene.objects.has(id) and (scene.objects.at(id).last_slept else 0) <= trace.origin.frame
+    settling_since = if was_at_rest { scene.frame } else { trace.origin.frame }
+    @disturbed.get(id) == Disturbance { origin: trace.origin, settling_since }
+  }
+
+  for object, trace in traces {
     @wakes.push(Wake { frame: scene.frame, object, group: scene.groups.group_of[object], trace })
     @disturbed[object] = disturbance(scene, object, trace.origin)
   }
@@ -94,22 +134,45 @@ fn Tracer.trace_frame(self, scene: Scene, pushes: Pushes) -> Map<Id, Trace> {
   proved require pushes.has_kept_to_contacts(scene)
   claim every id in scene.changes.woken { result.has(id) }
   claim are_sound(scene, pushes, result)
+  claim @are_grounded(scene, pushes, result)
+  claim every object, trace in result { @is_first_cause(scene, object, trace.origin.cause) }
 
   var traces = push_traces(scene, pushes)
-  for equally_likely in @leads(scene).chunks_by(lead => rank(lead.trace.origin)) {
-    invariant are_sound(scene, pushes, traces)
+  spec pushed = traces
+  leads = @leads(scene)
+  follow_in_order(scene, leads, edit traces)
+  spec led = traces
+  prove every id, trace in led {
+    pushed.get(id) == trace or (not pushed.has(id) and is_possible(scene, id, trace))
+  }
 
-    follow(scene, equally_likely, edit traces)
+  prove every lead in leads {
+    led.get(lead.object) is some(trace) and row(trace.origin.cause) <= row(lead.trace.origin.cause)
+  }
+
+  prove every object in scene.changes.woken {
+    every neighbor: Id {
+      if @cause_from(scene, neighbor, object) is some(cause) {
+        led.get(object) is some(trace) and row(trace.origin.cause) <= row(cause)
+      }
+    }
   }
 
   likeliest_first = suspects(scene)
   for at, object in likeliest_first {
     invariant are_sound(scene, pushes, traces)
+    invariant @are_grounded(scene, pushes, traces)
+    invariant every id, trace in led { traces.get(id) == trace }
     invariant every done in likeliest_first[..at] { traces.has(done) }
 
     cause: Cause = if scene.changes.declared.has(object) { :arrival } else { :spontaneous }
     origin = Origin { frame: scene.frame, cause, source: object }
     follow(scene, [Lead { object, trace: Trace { origin, by: none } }], edit traces)
+  }
+
+  prove every object, _ in traces { scene.changes.woken.has(object) }
+  prove every object, trace in traces { @is_first_cause(scene, object, trace.origin.cause) } by {
+    cases led.has(object)
   }
 
   traces
@@ -119,12 +182,15 @@ fn Tracer.trace_frame(self, scene: Scene, pushes: Pushes) -> Map<Id, Trace> {
 fn push_traces(scene: Scene, pushes: Pushes) -> Map<Id, Trace> {
   proved require pushes.has_kept_to_contacts(scene)
   claim are_sound(scene, pushes, result)
+  claim every id, _ in result { pushes.moving(id, scene.frame) is not none }
 
   var traces = Map<Id, Trace>()
   in_order = scene.changes.woken.keys().sorted_by(id => pushes.came_from.position(id) else -1)
   for at, id in in_order {
     invariant every object, trace in traces {
-      is_possible(scene, object, trace) and trace.origin.cause is :push
+      is_possible(scene, object, trace)
+        and blames_any_push(scene, pushes, object, trace)
+        and pushes.moving(object, scene.frame) is not none
     }
 
     invariant every done in in_order[..at] {
@@ -139,28 +205,54 @@ fn push_traces(scene: Scene, pushes: Pushes) -> Map<Id, Trace> {
   traces
 }
 
-// Lists the neighbors that could have started this frame's wakes, likeliest first.
+// Lists the neighbors that could have started this frame's wakes, the longest awake first.
 fn Tracer.leads(self, scene: Scene) -> List<Lead> {
-  claim every lead in result { is_possible(scene, lead.object, lead.trace) }
+  claim every lead in result {
+    is_possible(scene, lead.object, lead.trace) and @has_grounds(scene, lead.object, lead.trace)
+  }
+
+  claim every object in scene.changes.woken {
+    every neighbor: Id { @has_lead(scene, result, neighbor, object) }
+  }
 
   var leads = List<Lead>()
   for object in scene.changes.woken {
-    for neighbor in scene.contacts.around(object) {
-      origin = @origin_behind(scene, neighbor, object) else continue
-
-      // An engine may wake an object as it removes it. That wake then heads the chain.
-      if scene.changes.woken.has(neighbor) {
-        leads.push(Lead { object: neighbor, trace: Trace { origin, by: none } })
-      } else {
-        leads.push(Lead { object, trace: Trace { origin, by: neighbor } })
-      }
+    invariant every done in scene.changes.woken {
+      _rest.has(done) or every neighbor: Id { @has_lead(scene, leads, neighbor, done) }
     }
+
+    @add_leads(scene, object, edit leads)
   }
 
   leads.sorted_by(lead => {
-    Trace { origin, by } = lead.trace
-    (rank(origin), scene.objects.at(by else lead.object).awake_since, origin.source)
+    (scene.objects.at(lead.trace.by else lead.object).awake_since, lead.trace.origin.source)
   })
+}
+
+fn Tracer.add_leads(self, scene: Scene, object: Id, edit leads: List<Lead>) {
+  proved require scene.changes.woken.has(object)
+  claim every lead in old leads { leads.has(lead) }
+  claim every lead in leads {
+    (old leads).has(lead)
+      or (is_possible(scene, lead.object, lead.trace)
+        and @has_grounds(scene, lead.object, lead.trace))
+  }
+
+  claim every neighbor: Id { @has_lead(scene, leads, neighbor, object) }
+
+  neighbors = scene.contacts.around(object)
+  for neighbor in neighbors {
+    invariant every done: Id { _rest.has(done) or @has_lead(scene, leads, done, object) }
+
+    origin = @origin_behind(scene, neighbor, object) else continue
+
+    // An engine may wake an object as it removes it. That wake then heads the chain.
+    if scene.changes.woken.has(neighbor) {
+      leads.push(Lead { object: neighbor, trace: Trace { origin, by: none } })
+    } else {
+      leads.push(Lead { object, trace: Trace { origin, by: neighbor } })
+    }
+  }
 }
 
 // Returns what's to blame if this neighbor woke an object, or none if it can't have started that.
@@ -191,23 +283,68 @@ fn suspects(scene: Scene) -> List<Id> {
     .sorted_by(id => (not scene.changes.declared.has(id), not jostled.has(id)))
 }
 
+// Follows the leads a rank at a time, so that each wake goes to the best one that can reach it.
+fn follow_in_order(scene: Scene, leads: [Lead], edit traces: Map<Id, Trace>) {
+  proved require every lead in leads { is_possible(scene, lead.object, lead.trace) }
+  claim has_followed(scene, leads, old traces, traces)
+
+  claim every lead in leads {
+    (old traces).has(lead.object)
+      or (traces.get(lead.object) is some(trace) and rank(trace.origin) <= rank(lead.trace.origin))
+  }
+
+  by_rank = leads.group_by(lead => rank(lead.trace.origin))
+  ranks = by_rank.keys().sorted()
+  for at, next in ranks {
+    invariant has_followed(scene, leads, old traces, traces)
+
+    invariant every id, trace in traces {
+      (old traces).has(id) or every later in ranks[at..] { rank(trace.origin) <= later }
+    }
+
+    invariant every lead in leads {
+      if ranks[..at].has(rank(lead.trace.origin)) {
+        (old traces).has(lead.object)
+          or (traces.get(lead.object) is some(trace)
+            and rank(trace.origin) <= rank(lead.trace.origin))
+      }
+    }
+
+    prove every lead in by_rank[next] { rank(lead.trace.origin) == next }
+    prove every lead in leads {
+      if rank(lead.trace.origin) == next { by_rank[next].has(lead) }
+    }
+
+    follow(scene, by_rank[next], edit traces)
+    prove every id, trace in traces { (old traces).has(id) or rank(trace.origin) <= next }
+  }
+}
+
 // Accepts each lead whose object has no trace yet, and then goes on, nearest first, to the other
 // objects that woke in this frame and are in touch with those.
 fn follow(scene: Scene, leads: [Lead], edit traces: Map<Id, Trace>) {
   proved require every lead in leads { is_possible(scene, lead.object, lead.trace) }
   claim every lead in leads { traces.has(lead.object) }
-  claim every id, trace in old traces { traces.get(id) == trace }
-  claim every id, trace in traces { (old traces).has(id) or is_possible(scene, id, trace) }
+
+  claim has_followed(scene, leads, old traces, traces)
 
   var queue = Deque<Id>()
   for lead in leads {
+    invariant has_followed(scene, leads, old traces, traces)
+
     if traces.has(lead.object) { continue }
     traces[lead.object] = lead.trace
     queue.push_back(lead.object)
   }
 
   while queue.pop_front() is some(waker) {
+    invariant has_followed(scene, leads, old traces, traces)
+    invariant every id in queue { scene.changes.woken.has(id) and not (old traces).has(id) }
+
     for object in scene.contacts.around(waker) {
+      invariant has_followed(scene, leads, old traces, traces)
+      invariant every id in queue { scene.changes.woken.has(id) and not (old traces).has(id) }
+
       if traces.has(object) or not scene.changes.woken.has(object) { continue }
       traces[object] = Trace { origin: traces[waker].origin, by: waker }
       queue.push_back(object)

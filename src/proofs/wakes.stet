@@ -1,0 +1,66 @@
+// What holds partway through the tracing of a frame.
+part of wakes
+
+spec fn are_sound(scene: Scene, pushes: Pushes, traces: Map<Id, Trace>) -> Bool {
+  (every id, trace in traces {
+    is_possible(scene, id, trace) and blames_any_push(scene, pushes, id, trace)
+  })
+    and every id in scene.changes.woken { traces.has(id) or pushes.moving(id, scene.frame) is none }
+}
+
+spec fn Tracer.has_lead(self, scene: Scene, leads: [Lead], neighbor: Id, object: Id) -> Bool {
+  if @cause_from(scene, neighbor, object) is some(cause) {
+    any lead in leads { lead.object == object and lead.trace.origin.cause == cause }
+  }
+}
+
+spec fn Tracer.are_grounded(self, scene: Scene, pushes: Pushes, traces: Map<Id, Trace>) -> Bool {
+  every id, trace in traces {
+    pushes.moving(id, scene.frame) is not none
+      or @has_grounds(scene, id, trace)
+      or follows_waker(traces, id, trace)
+  }
+}
+
+spec fn follows_waker(traces: Map<Id, Trace>, id: Id, trace: Trace) -> Bool {
+  trace.by is some(by)
+    and traces.get(by) is some(earlier)
+    and earlier.origin == trace.origin
+    and traces.position(by) is some(first)
+    and traces.position(id) is some(second)
+    and first < second
+}
+
+// Traces have only been added, and each of those is a lead or follows from its waker's.
+spec fn has_followed(
+  scene: Scene,
+  leads: [Lead],
+  before: Map<Id, Trace>,
+  traces: Map<Id, Trace>,
+) -> Bool {
+  (every id, trace in before {
+    traces.get(id) == trace and traces.position(id) == before.position(id)
+  })
+    and every object, trace in traces {
+      before.has(object)
+        or (is_possible(scene, object, trace)
+          and (any lead in leads { lead.trace.origin == trace.origin })
+          and (leads.has(Lead { object, trace }) or follows_waker(traces, object, trace)))
+    }
+}
+
+proof fn causes_pass_down(tracer: Tracer, scene: Scene, pushes: Pushes, wakes: [Wake], count: Int) {
+  require 0 <= count <= wakes.size, tracer.explains(scene, pushes, wakes)
+  require every wake in wakes {
+    is_possible(scene, wake.object, wake.trace)
+      and blames_any_push(scene, pushes, wake.object, wake.trace)
+  }
+
+  require every wake in tracer.wakes { is_no_invented_push(pushes, wake.trace.origin) }
+  claim every at in 0..count { is_no_invented_push(pushes, wakes[at].trace.origin) }
+  claim if every id in scene.changes.woken { tracer.has_no_excuse(scene, pushes, id) } {
+    every at in 0..count { wakes[at].trace.origin.cause.is_jitter }
+  }
+
+  if count > 0 { causes_pass_down(tracer, scene, pushes, wakes, count - 1) }
+}
