@@ -51,7 +51,14 @@ pub fn Analysis.add(edit self, entry: Entry, line_number: Int) {
 // Call this after the last entry, since nothing else says that the last frame is complete.
 pub fn Analysis.finish(edit self) { @end_frame() }
 
+// Only these two causes make a wake a problem, so a push never does.
+pub spec fn Analysis.has_jitter(self) -> Bool {
+  any wake in @tracer.wakes { wake.trace.origin.cause is :restless | :spontaneous }
+}
+
 pub fn Analysis.has_problems(self) -> Bool {
+  claim result == (@has_jitter() or @flicker.runs().size > 0 or @scene.stale.list().size > 0)
+
   @tracer.wakes.any(wake => wake.trace.origin.cause.is_jitter)
     or not @flicker.runs().is_empty()
     or not @scene.stale.list().is_empty()

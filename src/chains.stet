@@ -14,18 +14,55 @@ pub data Culprit {
   wake_count: Int = 0,
 }
 
+pub spec fn Culprit.began(self, origin: Origin) -> Bool {
+  @source == origin.source and @cause == origin.cause
+}
+
 // Returns the chains in the order in which they began.
 pub fn of(wakes: [Wake]) -> List<Chain> {
+  // Every wake is in exactly one chain, which has just the wakes of its origin, in their order.
+  claim every wake in wakes { result.count(chain => chain.wakes.has(wake)) == 1 }
+  claim every chain in result {
+    not chain.wakes.is_empty()
+      and chain.wakes == wakes.filter(wake => wake.trace.origin == chain.origin)
+  }
+
   by_origin = wakes.group_by(wake => wake.trace.origin)
-  by_origin
-    .map((origin, members) => Chain { origin, wakes: members })
-    .sorted_by(chain => chain.origin.frame)
+  chains = by_origin.map((origin, members) => Chain { origin, wakes: members })
+  prove every wake in wakes { chains.count(chain => chain.wakes.has(wake)) == 1 } by {
+    place = by_origin.position(wake.trace.origin) else 0
+    prove chains[place].wakes.has(wake)
+    prove every at, chain in chains { chain.wakes.has(wake) == (at == place) }
+  }
+
+  chains.sorted_by(chain => chain.origin.frame)
 }
 
 // Takes chains in the order in which they began, and puts whatever woke the most objects first.
 pub fn culprits(chains: [Chain]) -> List<Culprit> {
+  // Each chain has its culprit, each culprit began a chain, and the counts lose nothing.
+  claim every chain in chains {
+    any culprit in result { culprit.began(chain.origin) }
+  }
+
+  claim every culprit in result {
+    any chain in chains { culprit.began(chain.origin) }
+  }
+
+  claim result.sum(culprit => culprit.chain_count) == chains.size
+  claim result.sum(culprit => culprit.wake_count) == chains.sum(chain => chain.wakes.size)
+
   var found = Map<(Id, Cause), Culprit>()
-  for chain in chains {
+  for at, chain in chains {
+    invariant every done in chains[..at] { found.has((done.origin.source, done.origin.cause)) }
+    invariant every key, known in found {
+      key == (known.source, known.cause) and any done in chains { known.began(done.origin) }
+    }
+
+    invariant found.values().sum(known => known.chain_count) == at
+    invariant found.values().sum(known => known.wake_count)
+      == chains[..at].sum(done => done.wakes.size)
+
     Origin { frame, cause, source } = chain.origin
     edit culprit = found.get_or_insert((source, cause), Culprit {
       source,

@@ -56,6 +56,14 @@ fn read_log(options: Options) -> Analysis {
 }
 
 fn main() -> u8 {
+  // Once the report is out, the exit code is 1 for jitter, flicker or a stale contact, and else 0.
+  claim not (io.with_stdout returned _) or any read_log(_) returned found {
+    is_calm = not found.has_jitter()
+      and found.flicker.runs().is_empty()
+      and found.scene.stale.list().is_empty()
+    result == if is_calm { 0 } else { 1 }
+  }
+
   options = cli.read<Options>("settle") catch e { return cli.report(e) }
   analysis = read_log(options) catch e {
     return report_error(exit_bad_input, match e {

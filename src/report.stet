@@ -10,7 +10,26 @@ import ./scene { Regrouping, Scene }
 import ./stale { StaleContact }
 import ./wakes { Cause }
 
+const jitter_title = "Jitter"
+
 pub fn render(analysis: Analysis, shows_groups: Bool = false) -> Text {
+  // The Jitter section has the source of every wake that is jitter, nothing else, and no push.
+  claim before culprit_section(title, _, listed) {
+    if title == jitter_title {
+      (every culprit in listed {
+        culprit.cause is :restless | :spontaneous
+          and any wake in analysis.tracer.wakes { culprit.began(wake.trace.origin) }
+      })
+        and every wake in analysis.tracer.wakes {
+          if wake.trace.origin.cause.is_jitter {
+            any culprit in listed { culprit.began(wake.trace.origin) }
+          }
+        }
+    }
+  }
+
+  claim if analysis.first_frame is not none { culprit_section(title: jitter_title) called }
+
   first_frame = analysis.first_frame else return "There are no events.\n"
   objects = analysis.scene.objects
   all_chains = chains.of(analysis.tracer.wakes)
@@ -18,7 +37,7 @@ pub fn render(analysis: Analysis, shows_groups: Bool = false) -> Text {
 
   var report = summary(analysis, first_frame)
   if not analysis.has_problems() { report += "No jitter, flicker or stale contacts.\n" }
-  report += culprit_section("Jitter", objects, culprits.filter(one => one.cause.is_jitter))
+  report += culprit_section(jitter_title, objects, culprits.filter(one => one.cause.is_jitter))
   report += flicker_section(analysis.scene, analysis.flicker)
   report += stale_section(analysis.scene.stale.list())
   report += culprit_section("Other wakes", objects, culprits.filter(one => not one.cause.is_jitter))
