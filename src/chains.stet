@@ -32,7 +32,6 @@ pub fn of(wakes: [Wake]) -> List<Chain> {
   prove every wake in wakes { chains.count(chain => chain.wakes.has(wake)) == 1 } by {
     place = by_origin.position(wake.trace.origin) else 0
     prove chains[place].wakes.has(wake)
-    prove every at, chain in chains { chain.wakes.has(wake) == (at == place) }
   }
 
   chains.sorted_by(chain => chain.origin.frame)

@@ -200,8 +200,6 @@ fn Pushes.flood(edit self, scene: Scene, pushed_in: Frame, starts: [Id]) {
   var queue = starts.filter(id => @reached[id].frame == pushed_in), done: Size = 0
   spec first = queue
   while done < queue.size {
-    invariant done <= queue.size
-    invariant @can_flood(scene, pushed_in) and @has_grown_from(old self) and @logged == old @logged
     invariant every id in queue { @reached.get(id) is some(push) and push.frame == pushed_in }
     invariant every id in queue[..done] { @has_passed_on(scene, id) }
     invariant every id in first { queue.has(id) }

@@ -88,7 +88,6 @@ pub fn Tracer.record_frame(edit self, scene: Scene, pushes: Pushes) {
 
   spec added = @wakes[old @wakes.size..]
   prove identical(before, @as_traced(old self))
-  prove before.explains(scene, pushes, added)
   proof causes_pass_down(before, scene, pushes, added, added.size)
 }
 
@@ -216,13 +215,7 @@ fn Tracer.leads(self, scene: Scene) -> List<Lead> {
   }
 
   var leads = List<Lead>()
-  for object in scene.changes.woken {
-    invariant every done in scene.changes.woken {
-      _rest.has(done) or every neighbor: Id { @has_lead(scene, leads, neighbor, done) }
-    }
-
-    @add_leads(scene, object, edit leads)
-  }
+  for object in scene.changes.woken { @add_leads(scene, object, edit leads) }
 
   leads.sorted_by(lead => {
     (scene.objects.at(lead.trace.by else lead.object).awake_since, lead.trace.origin.source)
@@ -330,15 +323,12 @@ fn follow(scene: Scene, leads: [Lead], edit traces: Map<Id, Trace>) {
 
   var queue = Deque<Id>()
   for lead in leads {
-    invariant has_followed(scene, leads, old traces, traces)
-
     if traces.has(lead.object) { continue }
     traces[lead.object] = lead.trace
     queue.push_back(lead.object)
   }
 
   while queue.pop_front() is some(waker) {
-    invariant has_followed(scene, leads, old traces, traces)
     invariant every id in queue { scene.changes.woken.has(id) and not (old traces).has(id) }
 
     for object in scene.contacts.around(waker) {

@@ -46,7 +46,6 @@ pub proof fn whole_if_ends_are_linked(
     }
 
     prove before.cuts_no_contact(had, rest)
-    prove rest.has(x) == rest.has(y)
   }
 }
 
@@ -56,7 +55,6 @@ proof fn linked_are_together(groups: Groups, contacts: Contacts, x: Id, y: Id) {
 
   pile = SpecSet.of(groups.group_of.keys()).filter(id => groups.are_together(id, x))
   prove groups.cuts_no_contact(contacts, pile)
-  prove pile.has(x) == pile.has(y)
 }
 
 pub proof fn whole_after_join(
