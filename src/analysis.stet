@@ -39,6 +39,8 @@ pub fn Analysis.new(thresholds: Thresholds) -> Analysis {
 }
 
 pub fn Analysis.add(edit self, entry: Entry, line_number: Int) {
+  claim if succeeds { @scene.frame == entry.frame and @first_frame is not none }
+
   if entry.frame < @scene.frame { fail Mistake.frame_goes_back }
   @advance_to(entry.frame)
   if @first_frame is none { @first_frame = entry.frame }

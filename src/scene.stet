@@ -61,8 +61,7 @@ pub type Scene {
     }
   }
   claim @groups.follow(@contacts)
-  // Two objects share a group only while contacts between moving objects lead from one to the
-  // other.
+  // Two objects share a group only while contacts between moving objects link them.
   claim @groups.are_whole(@contacts)
   claim every a: Id, b: Id {
     if @contacts.has(a, b) { @objects.has(a) }

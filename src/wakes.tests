@@ -20,6 +20,12 @@ test "a wake spreads along contacts from a neighbor that stayed awake" {
     == ["restless barrel: barrel>a a>b b>c"]
 }
 
+test "in a ring, a wake takes the shorter way round" {
+  ring = "0 begin c d; 0 begin d e; 0 begin e a; {pile}; 1 sleep d; 1 sleep e"
+  expect traced("{ring}; 5 wake a; 5 wake b; 5 wake c; 5 wake d; 5 wake e")
+    == ["spontaneous a: >a a>e a>b e>d b>c"]
+}
+
 test "of two awake neighbors, the one that has been awake longer is blamed" {
   expect traced("0 moving keg; 0 sleep a; 1 begin jar a; 1 begin keg a; 500 wake a")
     == ["restless keg: keg>a"]
