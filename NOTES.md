@@ -18,10 +18,12 @@ SPEC.md leaves these open. Each has the answer that the program gives today.
 ## What must always hold
 1. Fixed scenery never joins two piles into one group.
 2. Each moving object belongs to exactly one group per frame, along with all that it touches.
-3. A wake is traced only through contacts that existed in that frame.
+3. A wake is traced only through contacts that existed in that frame. Neither a wake nor a push
+   passes through scenery or an object that slept all frame, unless that was just removed or pushed.
 4. A deliberate push is never reported as jitter, nor as flicker.
 5. Every wake is in exactly one chain.
 6. A contact is reported as outliving its object if, and only if, it did.
+7. A wake is only blamed on something that happened, and one that nothing excuses is jitter.
 
 ## Other rules
 - A malformed line, a frame that goes back, or a live name that's declared as the other kind refuses
@@ -40,7 +42,8 @@ SPEC.md leaves these open. Each has the answer that the program gives today.
 - If a pile wakes with no outside cause, an object whose contact changed in that frame is blamed, or
   else the first that was logged.
 - A chain goes on for as long as it reaches objects that were at rest when it began, each within
-  `--settle-frames` of the last. Waking the same object again doesn't prolong it.
+  `--settle-frames` of the last. Waking the same object again doesn't prolong it. An object that
+  fell asleep in the chain's first frame counts as at rest.
 - A contact is a hit if it began in that frame, or within `--settle-frames` and after the object fell
   asleep. It isn't if the two had been apart for no more than `--settle-frames`.
 - A begin or an end under a push doesn't count as flicker, and stops that contact's run.

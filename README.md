@@ -86,18 +86,41 @@ An object that was woken passes on the blame: whatever it wakes, in that frame o
 goes in the same chain. NOTES.md has the finer rules.
 
 ## What's proved
-- **Groups.** Each moving object is in exactly one group until it's removed, and two that touch are
-  in the same one. Scenery is in none, and touching it joins nothing. A merge joins just the two
-  groups that touched. That a group does split when its last link goes is only tested.
+- **Groups.** Each moving object is in exactly one group until the end of the frame that removes it,
+  and scenery is in none. Two objects share a group if, and only if, contacts between moving objects
+  lead from one to the other. So piles that share only the floor are never one group.
+- **Contacts.** Only its `begin` opens a contact, and only its `end` or the removal of one of its
+  objects closes it. It counts for the rest of that frame, and is gone in the next.
 - **Wakes.** Each object that wakes in a frame is traced exactly once, and whatever is said to have
-  woken it is among its contacts in that frame. Finding a frame's wakes and contacts from the log is
-  only tested.
-- **Pushes.** An object that wakes in the frame in which it's pushed is never put down to jitter. Nor
-  is any other that a push was found to be moving, and their contacts gain no flicker meanwhile.
-  Finding how far a push spreads, and how long it lasts, is only tested.
+  woken it touched it in that frame. That's never scenery or an object that slept all frame, except
+  one that was removed in that frame, or a sleeper that was pushed in it.
+- **Pushes.** A wake is only blamed on a push that was logged, with that object and frame. An object
+  has its own push, or the one that a neighbor passed to it. Only an awake, moving object takes one
+  from a neighbor, and only such an object, or one that was just pushed, passes it on. Whatever wakes
+  as it's pushed, or next to an object that's passing a push on, is put down to a push. A contact
+  gains no flicker while a push is moving one of its objects. That a push gets to every other awake
+  object that it should, which of several wins, and that it lasts until its time is up or its object
+  sleeps, are only tested.
+- **Causes.** A wake that no push is moving goes in its waker's chain, or begins a chain whose cause
+  was found in that frame. No neighbor that didn't itself wake in that frame offers a cause that's
+  higher in the table. If none of a frame's wakes has a push, a removal, an arrival or a hit behind
+  it, or a neighbor that's settling from one, they're all jitter. An object passes on the blame for
+  `--settle-frames` from its wake, or from the chain's start if it has slept since. Finding when two
+  objects met, the order of causes among neighbors that wake together, and ties are only tested.
+- **Chains and the report.** Every wake is in exactly one chain. The Jitter section is given the
+  source of each wake that's put down to "stayed awake" or "woke by itself", and nothing else, so
+  never a push. Once the report is written, the exit code is 1 if there's such a wake, or flicker or
+  a stale contact was found, and otherwise 0. The report's text, order and counts are only tested.
 - **Stale contacts.** None is listed that ended in or before the frame of its removal. That every
   stale contact is found is only tested.
 
-All that's called tested there, and finding flicker, is compared with a plain model on random logs.
-Reading lines, choosing among the other causes and wording the report are tested by examples.
-test/large.sh runs piles of 100,000 objects.
+The proofs start from events that have been read, and are about runs that finish. Overflow, indexes
+and lookups are checked at run time wherever the compiler can't rule a failure out.
+
+## What's tested
+All that's called tested above is compared with a plain model on random logs, frame by frame. So are
+finding flicker, finding the object that a name means, and following declarations, sleeps and
+removals. The command's report and exit code are compared with the model too, with and without
+`--until`. Reading lines, the numbers of groups, the list of merges and splits, the ignored lines and
+the wording of stale contacts are tested only by examples. test/large.sh runs piles of 100,000
+objects.
