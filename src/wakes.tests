@@ -49,6 +49,12 @@ test "an object that wakes as it's added isn't jitter" {
     == ["arrival ball: >ball ball>a"]
 }
 
+test "what an added object wakes isn't jitter, though the pile has an awake neighbor" {
+  dropped = "500 moving ball; 500 begin ball a; 500 wake ball; 500 wake a; 500 wake b"
+  expect traced("0 begin keg {each("a", "b")}; {pile}; {dropped}")
+    == ["arrival ball: >ball ball>a a>b"]
+}
+
 test "a wake doesn't cross scenery, or an object that stays asleep" {
   apart: List<Text> = ["spontaneous a: >a", "spontaneous c: >c"]
   expect traced("{pile}; 5 wake a; 5 wake c") == apart
