@@ -72,6 +72,11 @@ fn expect_sound_wakes(wakes: [Wake], model: Model) {
       expect shove.targets.has(Int(origin.source))
     }
 
+    pile = [Int(wake.object)] + model.neighbors(Int(wake.object)).filter(i => model.woken.has(i))
+    if pile.any(i => model.bodies[i].declared_in == model.frame) {
+      expect not origin.cause.is_jitter
+    }
+
     by = wake.trace.by else continue
     expect contacts.has((Int(by), Int(wake.object)))
 

@@ -53,7 +53,7 @@ pub fn Tracer.new(settle_frames: FrameCount) -> Tracer {
 
 // Call this once a frame's events are all in, since engines may log a wake before its cause.
 pub fn Tracer.record_frame(edit self, scene: Scene, pushes: Pushes) {
-  proved require pushes.has_kept_to_contacts(scene)
+  proved require pushes.has_kept_to_contacts(scene) and pushes.has_reached_wakes(scene)
   proved require every wake in @wakes { is_no_invented_push(pushes, wake.trace.origin) }
   claim every wake in @wakes { is_no_invented_push(pushes, wake.trace.origin) }
 
@@ -79,6 +79,20 @@ pub fn Tracer.record_frame(edit self, scene: Scene, pushes: Pushes) {
     @as_traced(old self).has_no_excuse(scene, pushes, id)
   } {
     every wake in @wakes[old @wakes.size..] { wake.trace.origin.cause.is_jitter }
+  }
+
+  // Objects that touch and wake together have the same cause, so one excuse covers them all. Being
+  // added is such an excuse.
+  claim every one in @wakes[old @wakes.size..] {
+    every other in @wakes[old @wakes.size..] {
+      if scene.contacts.has(one.object, other.object) {
+        one.trace.origin.cause == other.trace.origin.cause
+      }
+    }
+  }
+
+  claim every wake in @wakes[old @wakes.size..] {
+    if scene.changes.declared.has(wake.object) { not wake.trace.origin.cause.is_jitter }
   }
 
   @impacts.record_frame(scene)
