@@ -37,6 +37,8 @@ SPEC.md leaves these open. Each has the answer that the program gives today.
   equally, it's the one that has been awake longest.
 - If an object wakes in the frame in which it's removed, and so does something that it touched, its
   own wake heads the removal's chain. If it wakes alone, the removal doesn't explain that.
+- An object that wakes as it's added goes in a neighbor's chain if that isn't jitter. Otherwise it
+  heads a chain of its own, with all that it touches and that wakes with it.
 - An object that passes on the blame ranks by its chain's cause, and of two chains with the same
   cause, the later one wins.
 - If a pile wakes with no outside cause, an object whose contact changed in that frame is blamed, or
@@ -50,5 +52,5 @@ SPEC.md leaves these open. Each has the answer that the program gives today.
 - Groups merge as contacts begin, and split at the end of the frame. A wake is listed with the group
   that its object had before the frame's splits, and `--groups` lists them after.
 - In a merge the larger group keeps its number. In a split the part with more contacts usually does.
-- A contact that begins on a removed object is stale too, and joins and wakes nothing. An `end` closes
-  the latest open contact between its two names, even if one of them has been reused.
+- A contact that begins on a removed object is stale too, and joins and wakes nothing. An `end`
+  closes the latest open contact between its two names, even if one of them has been reused.

@@ -77,7 +77,7 @@ A wake may be logged before or after its cause, within a frame. The first of the
 |-|-|-|
 | was pushed | A push has reached the object, directly or through awake objects that touch | no |
 | was removed | Something that it touched was removed | no |
-| was added | It woke in the frame that declared it, and no neighbor explains that | no |
+| was added | It woke in the frame that declared it, and no neighbor explains that, except as jitter | no |
 | hit something | An awake object has newly come into contact with it | no |
 | stayed awake | An object that was already touching it was awake | yes |
 | woke by itself | Nothing else explains it | yes |
@@ -103,10 +103,12 @@ goes in the same chain. NOTES.md has the finer rules.
   sleeps, are only tested.
 - **Causes.** A wake that no push is moving goes in its waker's chain, or begins a chain whose cause
   was found in that frame. No neighbor that didn't itself wake in that frame offers a cause that's
-  higher in the table. If none of a frame's wakes has a push, a removal, an arrival or a hit behind
-  it, or a neighbor that's settling from one, they're all jitter. An object passes on the blame for
-  `--settle-frames` from its wake, or from the chain's start if it has slept since. Finding when two
-  objects met, the order of causes among neighbors that wake together, and ties are only tested.
+  higher in the table. Objects that touch and wake in the same frame have the same cause, and it's
+  never jitter if one of them was just added. If none of a frame's wakes has a push, a removal, an
+  arrival or a hit behind it, or a neighbor that's settling from one, they're all jitter. An object
+  passes on the blame for `--settle-frames` from its wake, or from the chain's start if it has slept
+  since. Finding when two objects met, the order of causes among neighbors that wake together, and
+  ties are only tested.
 - **Chains and the report.** Every wake is in exactly one chain. The Jitter section is given the
   source of each wake that's put down to "stayed awake" or "woke by itself", and nothing else, so
   never a push. Once the report is written, the exit code is 1 if there's such a wake, or flicker or

@@ -59,6 +59,11 @@ fn best_starts(model: Model, past: [Accepted], left: [Int]) -> List<Answer> {
   })
 
   best = starts.map(start => place(start.blame)).min() else return [by_itself(model, left)]
+  is_any_added = left.any(body => model.bodies[body].declared_in == model.frame)
+  if is_any_added and starts.all(start => start.blame.why.is_jitter) {
+    return [by_itself(model, left)]
+  }
+
   equals = starts.filter(start => place(start.blame) == best)
   equals.filter(start => {
     equals.all(other => other.body != start.body or woke_in(model, start) <= woke_in(model, other))

@@ -144,57 +144,96 @@ fn disturbance(scene: Scene, object: Id, origin: Origin) -> Disturbance {
 }
 
 fn Tracer.trace_frame(self, scene: Scene, pushes: Pushes) -> Map<Id, Trace> {
-  proved require pushes.has_kept_to_contacts(scene)
+  proved require pushes.has_kept_to_contacts(scene) and pushes.has_reached_wakes(scene)
   claim every id in scene.changes.woken { result.has(id) }
-  claim are_sound(scene, pushes, result)
-  claim @are_grounded(scene, pushes, result)
+  claim @are_valid(scene, pushes, result)
   claim every object, trace in result { @is_first_cause(scene, object, trace.origin.cause) }
+  claim every object, trace in result {
+    if scene.changes.declared.has(object) { not trace.origin.cause.is_jitter }
+  }
 
-  var traces = push_traces(scene, pushes)
-  spec pushed = traces
   leads = @leads(scene)
-  follow_in_order(scene, leads, edit traces)
-  spec led = traces
-  prove every id, trace in led {
-    pushed.get(id) == trace or (not pushed.has(id) and is_possible(scene, id, trace))
-  }
+  likeliest_first = suspects(scene)
+  var traces = push_traces(scene, pushes)
 
+  // Every excuse comes ahead of any jitter, and being added is the last of them.
+  excuses = leads.filter(lead => not lead.trace.origin.cause.is_jitter)
+  added = likeliest_first.filter(id => scene.changes.declared.has(id))
+  @explain(scene, pushes, excuses, added, edit traces)
+  spec excused = traces
+  prove every _, trace in excused { not trace.origin.cause.is_jitter }
   prove every lead in leads {
-    led.get(lead.object) is some(trace) and row(trace.origin.cause) <= row(lead.trace.origin.cause)
+    lead.trace.origin.cause.is_jitter or is_as_good(excused, lead)
   }
 
+  @explain(scene, pushes, leads, likeliest_first, edit traces)
+  prove every lead in leads { is_as_good(traces, lead) }
   prove every object in scene.changes.woken {
     every neighbor: Id {
       if @cause_from(scene, neighbor, object) is some(cause) {
-        led.get(object) is some(trace) and row(trace.origin.cause) <= row(cause)
+        traces.get(object) is some(trace) and row(trace.origin.cause) <= row(cause)
       }
     }
   }
 
-  likeliest_first = suspects(scene)
-  for at, object in likeliest_first {
-    invariant are_sound(scene, pushes, traces)
-    invariant @are_grounded(scene, pushes, traces)
-    invariant every id, trace in led { traces.get(id) == trace }
-    invariant every done in likeliest_first[..at] { traces.has(done) }
-
-    cause: Cause = if scene.changes.declared.has(object) { :arrival } else { :spontaneous }
-    origin = Origin { frame: scene.frame, cause, source: object }
-    follow(scene, [Lead { object, trace: Trace { origin, by: none } }], edit traces)
-  }
-
   prove every object, _ in traces { scene.changes.woken.has(object) }
-  prove every object, trace in traces { @is_first_cause(scene, object, trace.origin.cause) } by {
-    cases led.has(object)
+  prove every object, _ in traces {
+    if scene.changes.declared.has(object) { excused.has(object) }
+  } by {
+    prove likeliest_first.has(object)
+    prove if scene.changes.declared.has(object) { added.has(object) }
   }
 
   traces
 }
 
+// Follows the leads, and then starts a chain from each of the objects that has no trace yet.
+fn Tracer.explain(
+  self,
+  scene: Scene,
+  pushes: Pushes,
+  leads: [Lead],
+  objects: [Id],
+  edit traces: Map<Id, Trace>,
+) {
+  proved require every lead in leads {
+    is_possible(scene, lead.object, lead.trace) and @has_grounds(scene, lead.object, lead.trace)
+  }
+
+  proved require every id in objects { scene.changes.woken.has(id) }
+  proved require @are_valid(scene, pushes, traces)
+  claim @are_valid(scene, pushes, traces)
+  claim every id, trace in old traces { traces.get(id) == trace }
+  claim every id in objects { traces.has(id) }
+  claim every lead in leads { (old traces).has(lead.object) or is_as_good(traces, lead) }
+  claim if are_excuses(scene, leads, objects) {
+    every id, trace in traces { (old traces).has(id) or not trace.origin.cause.is_jitter }
+  }
+
+  follow_in_order(scene, leads, edit traces)
+  spec led = traces
+  proof stay_valid(self, scene, pushes, leads, old traces, led)
+  for at, object in objects {
+    invariant @are_valid(scene, pushes, traces)
+    invariant every id, trace in led { traces.get(id) == trace }
+    invariant every done in objects[..at] { traces.has(done) }
+    invariant if are_excuses(scene, leads, objects) {
+      every id, trace in traces { (old traces).has(id) or not trace.origin.cause.is_jitter }
+    }
+
+    cause: Cause = if scene.changes.declared.has(object) { :arrival } else { :spontaneous }
+    origin = Origin { frame: scene.frame, cause, source: object }
+    lead = Lead { object, trace: Trace { origin, by: none } }
+    spec before = traces
+    follow(scene, [lead], edit traces)
+    proof stay_valid(self, scene, pushes, [lead], before, traces)
+  }
+}
+
 // Traces the wakes that a push accounts for, in the order in which it spread.
 fn push_traces(scene: Scene, pushes: Pushes) -> Map<Id, Trace> {
-  proved require pushes.has_kept_to_contacts(scene)
-  claim are_sound(scene, pushes, result)
+  proved require pushes.has_kept_to_contacts(scene) and pushes.has_reached_wakes(scene)
+  claim are_sound(scene, pushes, result) and are_shared(scene, result)
   claim every id, _ in result { pushes.moving(id, scene.frame) is not none }
 
   var traces = Map<Id, Trace>()
@@ -286,14 +325,14 @@ fn suspects(scene: Scene) -> List<Id> {
 
   if scene.changes.woken.is_empty() { return [] }
   jostled = scene.changes.jostled()
-  scene.changes.woken.keys()
-    .sorted_by(id => (not scene.changes.declared.has(id), not jostled.has(id)))
+  scene.changes.woken.keys().sorted_by(id => not jostled.has(id))
 }
 
 // Follows the leads a rank at a time, so that each wake goes to the best one that can reach it.
 fn follow_in_order(scene: Scene, leads: [Lead], edit traces: Map<Id, Trace>) {
   proved require every lead in leads { is_possible(scene, lead.object, lead.trace) }
-  claim has_followed(scene, leads, old traces, traces)
+  proved require are_shared(scene, traces)
+  claim are_shared(scene, traces) and has_followed(scene, leads, old traces, traces)
 
   claim every lead in leads {
     (old traces).has(lead.object)
@@ -303,7 +342,7 @@ fn follow_in_order(scene: Scene, leads: [Lead], edit traces: Map<Id, Trace>) {
   by_rank = leads.group_by(lead => rank(lead.trace.origin))
   ranks = by_rank.keys().sorted()
   for at, next in ranks {
-    invariant has_followed(scene, leads, old traces, traces)
+    invariant are_shared(scene, traces) and has_followed(scene, leads, old traces, traces)
 
     invariant every id, trace in traces {
       (old traces).has(id) or every later in ranks[at..] { rank(trace.origin) <= later }
@@ -331,9 +370,10 @@ fn follow_in_order(scene: Scene, leads: [Lead], edit traces: Map<Id, Trace>) {
 // objects that woke in this frame and are in touch with those.
 fn follow(scene: Scene, leads: [Lead], edit traces: Map<Id, Trace>) {
   proved require every lead in leads { is_possible(scene, lead.object, lead.trace) }
+  proved require every lead in leads { lead.trace.origin.cause == leads[0].trace.origin.cause }
+  proved require are_shared(scene, traces)
   claim every lead in leads { traces.has(lead.object) }
-
-  claim has_followed(scene, leads, old traces, traces)
+  claim are_shared(scene, traces) and has_followed(scene, leads, old traces, traces)
 
   var queue = Deque<Id>()
   for lead in leads {
@@ -344,8 +384,18 @@ fn follow(scene: Scene, leads: [Lead], edit traces: Map<Id, Trace>) {
 
   while queue.pop_front() is some(waker) {
     invariant every id in queue { scene.changes.woken.has(id) and not (old traces).has(id) }
+    invariant every id, _ in traces { queue.has(id) or has_spread(scene, traces, id) }
 
-    for object in scene.contacts.around(waker) {
+    neighbors = scene.contacts.around(waker)
+    for object in neighbors {
+      invariant every id, _ in traces {
+        id == waker or queue.has(id) or has_spread(scene, traces, id)
+      }
+
+      invariant every done in scene.changes.woken {
+        if scene.contacts.has(waker, done) { _rest.has(done) or traces.has(done) }
+      }
+
       invariant has_followed(scene, leads, old traces, traces)
       invariant every id in queue { scene.changes.woken.has(id) and not (old traces).has(id) }
 
@@ -354,4 +404,7 @@ fn follow(scene: Scene, leads: [Lead], edit traces: Map<Id, Trace>) {
       queue.push_back(object)
     }
   }
+
+  prove every id, _ in traces { has_spread(scene, traces, id) }
+  proof stay_shared(scene, leads, old traces, traces)
 }
