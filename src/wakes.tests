@@ -49,6 +49,13 @@ test "an object that wakes as it's added isn't jitter" {
     == ["arrival ball: >ball ball>a"]
 }
 
+test "an added object's wake may be logged before its declaration" {
+  expect traced("5 wake ball; 5 moving ball") == ["arrival ball: >ball"]
+  expect traced("5 begin ball a; 5 sleep a; 5 moving ball; 5 wake ball; 5 wake a")
+    == ["arrival ball: >ball ball>a"]
+  expect traced("4 sleep ball; 5 wake ball; 5 moving ball") == ["spontaneous ball: >ball"]
+}
+
 test "what an added object wakes isn't jitter, though the pile has an awake neighbor" {
   dropped = "500 moving ball; 500 begin ball a; 500 wake ball; 500 wake a; 500 wake b"
   expect traced("0 begin keg {each("a", "b")}; {pile}; {dropped}")
