@@ -2,7 +2,7 @@
 import ./blame_model { Accepted, Why }
 import ./helpers { accept_wakes, analyze }
 import ./model { Model }
-import ./random_log { Style }
+import ./random_log { Sample, Style }
 import ./wakes { Wake }
 
 test "every frame of a random log agrees with the model" (seed: u32) {
@@ -15,6 +15,22 @@ test "the random logs have every cause, in chains that go on for several frames"
   for why in Why.all {
     expect wakes.any(wake => wake.answer.blame.why == why and wake.answer.blame.frame < wake.frame)
   }
+}
+
+test "a wake has the same cause whether it's logged before or after that cause" (seed: u32) {
+  sample = random_log.generate(seed, each(Style.all))
+  expect causes(sample.with_wakes_first()) == causes(sample)
+}
+
+// Returns each wake's frame, object and cause.
+fn causes(sample: Sample) -> List<(Int, Text, Text)> {
+  analysis = analyze(sample.text_until(Int.max_value()), sample.thresholds)
+  analysis.tracer.wakes
+    .map(wake => {
+      name = analysis.scene.objects.at(wake.object).name
+      (Int(wake.frame), name, "{wake.trace.origin.cause.name}")
+    })
+    .sorted()
 }
 
 // Returns the log's wakes.

@@ -28,6 +28,9 @@ pub fn generate(seed: u32, style: Style) -> Sample {
     frames[frame] =
       List.filled_by(1 + rng.below(max_lines), _ => random_line(edit rng, style, name_count))
     if rng.below(8) == 0 { frames[frame].extend(replacement(edit rng, name_count)) }
+    if rng.below(20) == 0 {
+      frames[frame].extend(newcomer("new{frame}", edit rng, name_count))
+    }
   }
 
   settle_frames = [0, 2, 4, 4, 9, 20][rng.below(6)]
@@ -59,6 +62,33 @@ fn replacement(edit rng: random.Rng, name_count: Int) -> List<Line> {
   verbs: List<Verb> = [:end, :remove, :moving, :begin]
   verbs.map(verb => Line { verb, first: names[at], second: names[at - 1] })
     + [Line { verb: :wake, first: names[at - rng.below(2)], second: "" }]
+}
+
+// Drops an object with an unused name on another, and wakes both.
+fn newcomer(name: Str, edit rng: random.Rng, name_count: Int) -> List<Line> {
+  other = names[rng.below(name_count)]
+  verbs: List<Verb> = [:moving, :begin, :wake]
+  verbs.map(verb => Line { verb, first: name, second: other })
+    + [Line { verb: :wake, first: other, second: "" }]
+}
+
+// Moves each wake to the start of its frame, unless that would change what it means: after a sleep
+// of the object in that frame, or once its name may have been reused.
+pub fn Sample.with_wakes_first(self) -> Sample {
+  var frames = Map<Int, List<Line>>(), removed = Set<Text>()
+  for frame, lines in @frames {
+    var wakes = List<Line>(), rest = List<Line>()
+    for line in lines {
+      if line.verb is :remove { removed.add(line.first) }
+      has_slept = rest.any(earlier => earlier.verb is :sleep and earlier.first == line.first)
+      can_move = line.verb is :wake and not has_slept and not removed.has(line.first)
+      if can_move { wakes.push(line) } else { rest.push(line) }
+    }
+
+    frames[frame] = wakes + rest
+  }
+
+  Sample { ..self, frames }
 }
 
 // Returns the lines up to the end of a frame, separated by semicolons.
