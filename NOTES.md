@@ -28,6 +28,8 @@ SPEC.md leaves these open. Each has the answer that the program gives today.
 ## Other rules
 - A malformed line, a frame that goes back, or a live name that's declared as the other kind refuses
   the whole log. Any other event that contradicts the log is ignored, and counted in the report.
+- A moving object with a new name may be declared anywhere in the first frame that names it. A reused
+  name means the removed object until the line that declares it again.
 - Two objects have one contact, however many points they touch at. A second `begin` is ignored, and
   the first `end` ends it.
 - An object is awake until it's logged asleep, but a first `wake` is believed without a `sleep`.

@@ -12,6 +12,7 @@ pub data Shove { frame: Int, targets: List<Int> }
 pub data Body {
   name: Text,
   is_fixed: Bool,
+  named_in: Int,
   awake_since: Int,
   declared_in: Int? = none,
   is_asleep: Bool? = none,
@@ -64,11 +65,13 @@ fn Model.play(edit self, line: Line) {
       @bodies.push(Body {
         name: line.first,
         is_fixed: line.verb is :fixed,
+        named_in: @frame,
         awake_since: @frame,
-        declared_in: @frame,
       })
     }
 
+    edit declared = @bodies[@named(line.first)]
+    if declared.named_in == @frame { declared.declared_in = @frame }
     return
   }
 
@@ -97,7 +100,7 @@ fn Model.play(edit self, line: Line) {
 
 fn Model.named(edit self, name: Str) -> Int {
   if @bodies.find_last_where(body => body.name == name) is some(index) { return index }
-  @bodies.push(Body { name, is_fixed: false, awake_since: @frame })
+  @bodies.push(Body { name, is_fixed: false, named_in: @frame, awake_since: @frame })
   @bodies.size - 1
 }
 

@@ -10,6 +10,7 @@ pub type State = unknown | awake | asleep
 pub data Object {
   name: Text,
   kind: Kind,
+  named_in: Frame,
   awake_since: Frame,
   state: State = :unknown,
   last_slept: Frame? = none,
@@ -31,7 +32,7 @@ pub fn Objects.new() -> Objects { Objects { all: [], latest: Map() } }
 pub fn Objects.find(self, name: Str) -> Id? { @latest.get(name) }
 
 pub fn Objects.add(edit self, name: Str, kind: Kind, frame: Frame) -> Id {
-  @all.push(Object { name, kind, awake_since: frame })
+  @all.push(Object { name, kind, named_in: frame, awake_since: frame })
   id = Id.at(@all, @all.size - 1)
   @latest[name] = id
   id

@@ -224,7 +224,14 @@ fn Scene.add(edit self, name: Str, kind: Kind) -> Id {
 fn Scene.declare(edit self, name: Str, kind: Kind) {
   if @objects.find(name) is some(id) and not @is_removed(id) {
     if @objects.at(id).kind != kind { fail Mistake.kind_changes }
-    fail Oddity.already_declared
+
+    // An engine may log a new object's wake or contacts first, and declare it later in the frame.
+    if @objects.at(id).named_in < @frame or @changes.declared.has(id) {
+      fail Oddity.already_declared
+    }
+
+    @changes.declared.add(id)
+    return
   }
 
   id = @add(name, kind)

@@ -32,7 +32,9 @@ test "a removed object's name can be declared again, for an object with no past"
 
 test "events that contradict earlier ones are ignored" {
   expect oddities("0 wake a; 1 sleep a; 1 wake a; 2 sleep b") == []
-  expect oddities("0 fixed f; 1 fixed f") == [:already_declared]
+  expect oddities("0 wake a; 0 moving a") == []
+  expect oddities("0 fixed f; {each(0, 1)} fixed f") == [:already_declared]
+  expect oddities("0 wake a; 1 moving a") == [:already_declared]
   expect oddities("0 begin a b; 1 begin b a") == [:already_touching]
   expect oddities("0 end a b") == [:not_touching]
   expect oddities("0 wake a; 1 wake a") == [:already_awake]
