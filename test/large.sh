@@ -33,3 +33,11 @@ check 0 'd0 was pushed  100,000 wakes in 1 chain' '
 check 0 'when raft and c99999 parted' '
   for (i = 0; i < 100000; i++) print "0 begin raft c" i "\n0 sleep c" i
   for (i = 0; i < 100000; i++) print i + 1 " end raft c" i'
+
+# A deck is removed from under a layer of 100,000 crates, which landed on it in no special order.
+check 0 'No jitter' '
+  for (i = 1; i < 100000; i++) print "0 begin c" i " c" i - 1
+  for (i = 400; i < 100000; i++) print "0 begin c" i " c" i - 400
+  for (i = 0; i < 100000; i++) print "1 begin deck c" i * 38197 % 100000
+  print "5 remove deck"
+  for (i = 0; i < 100000; i++) print "5 end deck c" i'
