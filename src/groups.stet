@@ -105,8 +105,17 @@ pub fn Groups.join(edit self, a: Id, b: Id) -> Parts? {
 }
 
 // Splits the group of two objects, if no path of contacts leads from one to the other any more.
-pub fn Groups.separate(edit self, contacts: Contacts, a: Id, b: Id) -> Parts? {
+// `linked` holds objects that are known to be linked to b, and gains those that the search finds.
+pub fn Groups.separate(
+  edit self,
+  contacts: Contacts,
+  a: Id,
+  b: Id,
+  edit linked: Set<Id>,
+) -> Parts? {
   proved require @follow(contacts)
+  proved require every id in linked { @are_linked(contacts, id, b) }
+  claim every id in linked { @are_linked(contacts, id, b) }
   claim @follow(contacts)
   claim every id: Id { @group_of.has(id) == (old @group_of).has(id) }
   claim every x: Id, y: Id {
@@ -139,7 +148,7 @@ pub fn Groups.separate(edit self, contacts: Contacts, a: Id, b: Id) -> Parts? {
 
   group = try @group_of.get(a)
   if @group_of.get(b) != group { return none }
-  piece = try @loose_piece(contacts, a, b)
+  piece = try @loose_piece(contacts, a, b, edit linked)
   @latest += 1
   @move_all(piece, @latest)
   @parts(group, @latest)
@@ -169,9 +178,14 @@ pub fn Groups.separate_all(
     }
   }
 
-  var splits = List<Parts>(), anchor: Id? = none
+  // The searches share what they find, or each neighbor could cost a walk of the whole group.
+  var splits = List<Parts>(), anchor: Id? = none, linked = Set<Id>()
   for at, other in neighbors {
     invariant @follow(contacts)
+    invariant every id in linked {
+      anchor is some(known) and @group_of.get(known) == group and @are_linked(contacts, id, known)
+    }
+
     invariant every x: Id, y: Id {
       @are_linked(contacts, x, y) == (old self).are_linked(contacts, x, y)
     }
@@ -198,8 +212,9 @@ pub fn Groups.separate_all(
       }
     }
 
-    if anchor is some(known) and @separate(contacts, other, known) is some(parts) {
-      splits.push(parts)
+    if anchor is some(known) {
+      if @separate(contacts, other, known, edit linked) is some(parts) { splits.push(parts) }
+      if @group_of.get(known) != group { linked = Set() }
     }
 
     if @group_of.get(other) == group { anchor = other }
@@ -240,8 +255,10 @@ type Search { found: Set<Id>, visited: Size = 0, work: Int = 0 }
 
 // Returns all that's still connected to one of a and b, or none if they're connected to each other.
 // The two searches take turns, so a barrel that leaves a huge pile doesn't cost a walk of the pile.
-fn Groups.loose_piece(self, contacts: Contacts, a: Id, b: Id) -> Set<Id>? {
+fn Groups.loose_piece(self, contacts: Contacts, a: Id, b: Id, edit linked: Set<Id>) -> Set<Id>? {
   proved require @follow(contacts) and @are_together(a, b)
+  proved require every id in linked { @are_linked(contacts, id, b) }
+  claim every id in linked { @are_linked(contacts, id, b) }
   claim if result is some(piece) {
     every id in piece {
       @are_together(id, a) and @has_neighbors_in(contacts, id, piece)
@@ -261,11 +278,15 @@ fn Groups.loose_piece(self, contacts: Contacts, a: Id, b: Id) -> Set<Id>? {
     invariant (@is_sound(contacts, a, near) and @is_sound(contacts, b, far))
       or (@is_sound(contacts, b, near) and @is_sound(contacts, a, far))
 
+    if linked.has(near.next()) and near.found.has(a) { break }
     if far.work_after_next(contacts) < near.work_after_next(contacts) { swap(edit near, edit far) }
-    if contacts.around(near.next()).any(id => far.found.has(id)) { return none }
+    if contacts.around(near.next()).any(id => far.found.has(id)) { break }
     @visit_next(contacts, edit near)
     if near.visited == near.found.size { return near.found }
   }
+
+  linked.add_all(if near.found.has(a) { near.found } else { far.found })
+  none
 }
 
 fn Groups.visit_next(self, contacts: Contacts, edit search: Search) {

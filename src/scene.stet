@@ -340,7 +340,8 @@ fn Scene.drop_contact(edit self, pair: Pair) {
   (a, b) = pair
   if not @contacts.has(a, b) { return }
   @contacts.remove(a, b)
-  split = @groups.separate(@contacts, a, b)
+  var linked = Set<Id>()
+  split = @groups.separate(@contacts, a, b, edit linked)
   proof whole_if_ends_are_linked(old @groups, old @contacts, @groups, @contacts, [a, b])
   @record(:end(pair), split)
 }
