@@ -38,6 +38,12 @@ test "merges, splits and the groups at the end" {
     """
 }
 
+test "flicker has stopped once either object is removed" {
+  blinks = List.filled_by(5, i => "{i} begin a b; {i} end a b").join(";")
+  expect render(analyze("{blinks}; 5 remove z")).contains("frames 0-4  still going")
+  expect render(analyze("{blinks}; 5 remove {each("a", "b")}")).contains("frames 0-4  stopped")
+}
+
 test "jitter is ranked apart from pushes, and each chain is listed" {
   analysis = analyze(
     "0 begin keg a; 0 begin keg b; 1 sleep a; 1 sleep b; 2 wake z; "
