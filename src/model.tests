@@ -106,7 +106,9 @@ fn Model.named(edit self, name: Str) -> Int {
 
 fn Model.names(self, a: Int, b: Int) -> List<Text> { [@bodies[a].name, @bodies[b].name].sorted() }
 
-fn Model.are_there(self, a: Int, b: Int) -> Bool { [a, b].all(i => @bodies[i].removed_in is none) }
+pub fn Model.are_there(self, a: Int, b: Int) -> Bool {
+  [a, b].all(i => @bodies[i].removed_in is none)
+}
 
 fn Model.change_touch(edit self, first: Int, second: Int, is_begin: Bool) {
   (a, b) = (min(first, second), max(first, second))

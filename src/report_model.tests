@@ -56,7 +56,8 @@ pub fn flicker(model: Model, min_changes: Int, max_gap: Int) -> List<Text> {
   runs = model.flicker(min_changes, max_gap).sorted_by(run => (-run.4, run.2))
   runs.map(((a, b, first, last, changes)) => {
     is_latest = not model.blinks.any(blink => (blink.a, blink.b) == (a, b) and blink.frame > last)
-    state = if is_latest and model.frame <= last + max_gap { "still going" } else { "stopped" }
+    can_go_on = is_latest and model.are_there(a, b) and model.frame <= last + max_gap
+    state = if can_go_on { "still going" } else { "stopped" }
     names = "{model.bodies[a].name} and {model.bodies[b].name}"
     "{names} {changes} changes {span(first, last)} {state}"
   })
