@@ -50,7 +50,8 @@ SPEC.md leaves these open. Each has the answer that the program gives today.
   fell asleep in the chain's first frame counts as at rest.
 - A contact is a hit if it began in that frame, or within `--settle-frames` and after the object fell
   asleep. It isn't if the two had been apart for no more than `--settle-frames`.
-- A begin or an end under a push doesn't count as flicker, and stops that contact's run.
+- A begin or an end under a push doesn't count as flicker, and stops that contact's run. So does the
+  removal of either object.
 - Groups merge as contacts begin, and split at the end of the frame. A wake is listed with the group
   that its object had before the frame's splits, and `--groups` lists them after.
 - In a merge the larger group keeps its number. In a split the part with more contacts usually does.

@@ -45,15 +45,18 @@ pub fn Flicker.runs(self) -> List<Run> {
   found.sorted_by(run => (-run.changes, run.first_frame, run.pair))
 }
 
-// Returns whether a change in this frame would still be part of the run.
-pub fn Flicker.is_going(self, run: Run, frame: Frame) -> Bool {
-  @current.get(run.pair) == run and frame - run.last_frame <= @max_gap
+// Returns whether the contact could change in this frame, and that would still be part of the run.
+pub fn Flicker.is_going(self, run: Run, scene: Scene) -> Bool {
+  is_gone = scene.is_removed(run.pair.0) or scene.is_removed(run.pair.1)
+  not is_gone and @current.get(run.pair) == run and @is_recent(run, scene.frame)
 }
+
+fn Flicker.is_recent(self, run: Run, frame: Frame) -> Bool { frame - run.last_frame <= @max_gap }
 
 fn Flicker.is_long(self, run: Run) -> Bool { run.changes >= @min_changes }
 
 fn Flicker.count(edit self, pair: Pair, frame: Frame) {
-  if @current.get(pair) is some(run) and not @is_going(run, frame) { @end_run(pair) }
+  if @current.get(pair) is some(run) and not @is_recent(run, frame) { @end_run(pair) }
   edit run = @current.get_or_insert(pair, Run { pair, first_frame: frame, last_frame: frame })
   run.last_frame = frame
   run.changes += 1

@@ -7,7 +7,7 @@ const small = Thresholds { settle_frames: 2, flicker_changes: 4, flicker_gap: 5 
 fn flickers(lines: Str) -> List<Text> {
   analysis = analyze(lines, small)
   analysis.flicker.runs().map(run => {
-    mark = if analysis.flicker.is_going(run, analysis.scene.frame) { "+" } else { "" }
+    mark = if analysis.flicker.is_going(run, analysis.scene) { "+" } else { "" }
     "{run.changes} in {run.first_frame}-{run.last_frame}{mark}"
   })
 }

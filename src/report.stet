@@ -93,7 +93,7 @@ fn flicker_section(scene: Scene, flicker: Flicker) -> Text {
     both(scene.objects, run.pair),
     run.changes.with_noun("change"),
     frames(run.first_frame, run.last_frame),
-    if flicker.is_going(run, scene.frame) { "still going" } else { "stopped" },
+    if flicker.is_going(run, scene) { "still going" } else { "stopped" },
   ]))
 }
 
