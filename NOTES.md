@@ -14,6 +14,27 @@ SPEC.md leaves these open. Each has the answer that the program gives today.
   engine that moves sleepers without waking them may need longer.
 - **When is flicker endless, in a log that ends?** After 10 begins and ends (`--flicker-changes`),
   each within 30 frames of the last (`--flicker-gap`). The report says whether it ever stopped.
+- **Does a push excuse flicker in all that it wakes?** Only for 120 frames from the push. A crate
+  that it wakes in the last of those frames, and that then bounces five times, is reported as
+  flicker.
+- **Does a removal explain the removed object's own wake?** Only if a neighbor wakes too. Alone, it
+  "woke by itself", or is ignored if it's logged after the `remove`. An engine that wakes whatever
+  it removes gets false alarms.
+- **Can a wake come a frame after its cause?** Not after a removal, or a hit that has bounced off,
+  since the contact is gone. An engine that logs its wakes a step late gets false alarms.
+- **Does a hit or a removal carry through an object that's already awake?** No, only a push does. If
+  a ball hits an awake crate, and the crate's neighbor wakes, the crate "stayed awake".
+- **What if the log leaves out a `sleep` or a `moving`?** An object counts as awake until its first
+  `sleep`, so it can be blamed for staying awake even if it's later logged waking. A new name that
+  wakes with no `moving` line in that frame wasn't "added", so it may be jitter.
+- **Can scenery be pushed?** No, that line is ignored, so what a fixed door or lift wakes is jitter.
+- **Which contact does an `end` close, if a name has been reused?** The latest open one. An engine
+  that logs the new object's `begin` before the old one's `end` loses the new contact, and has the
+  old one reported as stale.
+- **How large can a busy pile be?** Each merge or split walks the smaller pile, and each push walks
+  all that's awake and linked to it. With a change in every frame of an hour's log, a contact
+  between two piles of 1,000 takes about a minute, and a push on one pile of 1,000 about 20 s. The
+  time grows with the pile. Doing better needs another design for groups and pushes, and new proofs.
 
 ## What must always hold
 1. Fixed scenery never joins two piles into one group.
@@ -38,7 +59,7 @@ SPEC.md leaves these open. Each has the answer that the program gives today.
 - Of several pushes the latest is blamed, and then the nearest. Of several awake neighbors that fit
   equally, it's the one that has been awake longest.
 - If an object wakes in the frame in which it's removed, and so does something that it touched, its
-  own wake heads the removal's chain. If it wakes alone, the removal doesn't explain that.
+  own wake heads the removal's chain.
 - An object that wakes as it's added goes in a neighbor's chain if that isn't jitter. Otherwise it
   heads a chain of its own, with all that it touches and that wakes with it.
 - An object that passes on the blame ranks by its chain's cause, and of two chains with the same
@@ -55,5 +76,4 @@ SPEC.md leaves these open. Each has the answer that the program gives today.
 - Groups merge as contacts begin, and split at the end of the frame. A wake is listed with the group
   that its object had before the frame's splits, and `--groups` lists them after.
 - In a merge the larger group keeps its number. In a split the part with more contacts usually does.
-- A contact that begins on a removed object is stale too, and joins and wakes nothing. An `end`
-  closes the latest open contact between its two names, even if one of them has been reused.
+- A contact that begins on a removed object is stale too, and joins and wakes nothing.

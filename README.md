@@ -86,9 +86,9 @@ An object that was woken passes on the blame: whatever it wakes, in that frame o
 goes in the same chain. NOTES.md has the finer rules.
 
 ## What's proved
-- **Groups.** Each moving object is in exactly one group until the end of the frame that removes it,
-  and scenery is in none. Two objects share a group if, and only if, contacts between moving objects
-  lead from one to the other. So piles that share only the floor are never one group.
+- **Groups.** Each moving object that hasn't been removed is in exactly one group, and scenery is in
+  none. Two objects share a group if, and only if, contacts between moving objects lead from one to
+  the other. So piles that share only the floor are never one group.
 - **Contacts.** Only its `begin` opens a contact, and only its `end` or the removal of one of its
   objects closes it. It counts for the rest of that frame, and is gone in the next.
 - **Wakes.** Each object that wakes in a frame is traced exactly once, and whatever is said to have
@@ -113,16 +113,19 @@ goes in the same chain. NOTES.md has the finer rules.
   source of each wake that's put down to "stayed awake" or "woke by itself", and nothing else, so
   never a push. Once the report is written, the exit code is 1 if there's such a wake, or flicker or
   a stale contact was found, and otherwise 0. The report's text, order and counts are only tested.
-- **Stale contacts.** None is listed that ended in or before the frame of its removal. That every
-  stale contact is found is only tested.
+- **Stale contacts.** One that's listed as having ended did so after the frame of its removal. That
+  every stale contact is found, and that one listed as "never ended" never did, are only tested.
 
-The proofs start from events that have been read, and are about runs that finish. Overflow, indexes
-and lookups are checked at run time wherever the compiler can't rule a failure out.
+The proofs start from events that have been read, and are about runs that finish. That the command
+plays every event, finishes the last frame, and spreads a frame's pushes before it counts flicker is
+only tested. Overflow, indexes and lookups are checked at run time wherever the compiler can't rule
+a failure out.
 
 ## What's tested
 All that's called tested above is compared with a plain model on random logs, frame by frame. So are
 finding flicker, finding the object that a name means, and following declarations, sleeps and
 removals. The command's report and exit code are compared with the model too, with and without
 `--until`. Reading lines, the numbers of groups, the list of merges and splits, the ignored lines and
-the wording of stale contacts are tested only by examples. test/large.sh runs piles of 100,000
-objects.
+the wording of stale contacts are tested only by examples. Moving a wake to the start of its frame is
+tested to leave its cause the same. test/large.sh runs piles of 100,000 objects, and
+test/teardown.sh takes piles of several shapes apart. NOTES.md says which large logs are slow.
