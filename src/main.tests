@@ -10,6 +10,11 @@ fn with_tool(scene: fn()) {
   scenarios.run(main, autostart: false, files: [("calm.log", "0 begin a b\n9 sleep a\n")], scene)
 }
 
+// Runs the tool on a log whose lines are separated by semicolons.
+fn run_log(lines: Str, options: Str = "") -> CommandResult {
+  run_command(options, input: lines.replace(";", "\n"))
+}
+
 test "the log comes from a file or from standard input" with scenarios {
   with_tool(() => {
     from_file = run_command("calm.log")
@@ -97,6 +102,53 @@ test "the thresholds are options" with scenarios {
     expect run_command("--settle-frames 49 --flicker-gap 40", input: input).exit_code == 0
     expect run_command("--settle-frames 49 --flicker-changes 3", input: input).exit_code == 0
     expect run_command("--flicker-changes 2", input: input).exit_code == 2
+  })
+}
+
+test "a pushed sleeper is blamed, though its neighbor wakes first" with scenarios {
+  lines = "0 begin cart crate; 1 sleep cart; 1 sleep crate; 5 push cart; 6 wake crate; 7 wake cart"
+  stdout = """
+    6 events in frames 0-7, with 2 moving objects and 0 fixed.
+    No jitter, flicker or stale contacts.
+
+    Other wakes:
+      cart was pushed  2 wakes in 1 chain  frame 5
+
+    Chains of waking:
+      frame 5: cart was pushed
+        frame 6, group 1: cart woke crate
+        frame 7, group 1: cart woke
+
+    """
+  with_tool(() => {
+    expect run_log(lines) == CommandResult { exit_code: 0, stdout }
+  })
+}
+
+test "a sleeper's push stops at other sleepers, and when its time is up" with scenarios {
+  lines = "0 begin cart crate; 0 begin cart keg; 0 begin crate jar; 1 sleep cart; 1 sleep crate; "
+    + "1 sleep keg; 1 sleep jar; 5 push cart; 8 wake jar; 15 wake crate; 16 wake keg"
+  stdout = """
+    11 events in frames 0-16, with 4 moving objects and 0 fixed.
+
+    Jitter:
+      jar woke by itself  1 wake in 1 chain  frame 8
+      keg woke by itself  1 wake in 1 chain  frame 16
+
+    Other wakes:
+      cart was pushed  1 wake in 1 chain  frame 5
+
+    Chains of waking:
+      frame 5: cart was pushed
+        frame 15, group 1: cart woke crate
+      frame 8: jar woke by itself
+        frame 8, group 1: jar woke
+      frame 16: keg woke by itself
+        frame 16, group 1: keg woke
+
+    """
+  with_tool(() => {
+    expect run_log(lines, options: "--settle-frames 10") == CommandResult { exit_code: 1, stdout }
   })
 }
 
