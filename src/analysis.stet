@@ -81,10 +81,11 @@ fn Analysis.end_frame(edit self) {
     @tracer.wakes[old @tracer.wakes.size..].count(wake => wake.object == id) == 1
   }
 
-  // An object that wakes as it's pushed, or as one that it touches is, is never put down to jitter.
+  // While a pushed object has its push, awake or not, no wake of it or next to it is ever jitter.
   claim every wake in @tracer.wakes[old @tracer.wakes.size..] {
-    every target in scene.changes.pushed {
-      if wake.object == target or scene.contacts.has(target, wake.object) {
+    every target: Id {
+      is_pushed = scene.changes.pushed.has(target) or (old @pushes).has_own(target, scene.frame)
+      if is_pushed and (wake.object == target or scene.contacts.has(target, wake.object)) {
         wake.trace.origin.cause is :push and not wake.trace.origin.cause.is_jitter
       }
     }

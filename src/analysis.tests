@@ -93,18 +93,26 @@ fn expect_sound_wakes(wakes: [Wake], model: Model) {
       expect not origin.cause.is_jitter
     }
 
+    if ([Int(wake.object)] + model.neighbors(Int(wake.object))).any(i => model.has_own_push(i)) {
+      expect origin.cause == :push
+    }
+
     by = wake.trace.by else continue
     expect contacts.has((Int(by), Int(wake.object)))
 
-    // The waker was woken earlier in the same chain, or was awake, or was just taken away or
-    // pushed.
+    // The waker was woken earlier in the same chain, or was awake, or was just taken away, or is
+    // passing on its own push.
     waker = model.bodies[Int(by)]
     if model.woken.has(Int(by)) {
       expect wakes[..index].any(earlier => earlier.object == by and earlier.trace.origin == origin)
     } else if not model.was_awake(Int(by)) {
-      expect origin.source == by and origin.frame == model.frame
-      expect (origin.cause is :removal and waker.removed_in == model.frame)
-        or (origin.cause is :push and waker.pushed_in == model.frame)
+      expect origin.source == by
+      if origin.cause is :push {
+        expect model.has_own_push(Int(by)) and waker.pushed_in == origin.frame
+      } else {
+        expect origin.cause is :removal and origin.frame == model.frame
+        expect waker.removed_in == model.frame
+      }
     }
   }
 }

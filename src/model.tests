@@ -149,8 +149,12 @@ pub fn Model.was_awake(self, index: Int) -> Bool {
   not body.is_fixed and (body.is_asleep != true or body.slept_in == @frame)
 }
 
-pub fn Model.can_pass_push(self, index: Int) -> Bool {
-  @was_awake(index) or @bodies[index].pushed_in == @frame
+pub fn Model.can_pass_push(self, index: Int) -> Bool { @was_awake(index) or @has_own_push(index) }
+
+// The body was pushed lately, and hasn't fallen asleep in a later frame.
+pub fn Model.has_own_push(self, index: Int) -> Bool {
+  body = @bodies[index]
+  body.pushed_in is some(frame) and @is_recent(frame) and (body.slept_in else 0) <= frame
 }
 
 // In each round, every push gets one contact further.

@@ -35,6 +35,10 @@ pub fn Pushes.is_moving_either(self, pair: Pair, frame: Frame) -> Bool {
   @moving(pair.0, frame) is not none or @moving(pair.1, frame) is not none
 }
 
+pub spec fn Pushes.has_own(self, id: Id, frame: Frame) -> Bool {
+  @reached.get(id) is some(push) and push.target == id and frame <= push.frame + @settle_frames
+}
+
 spec fn can_take_push(scene: Scene, id: Id) -> Bool {
   scene.is_moving(id) and not scene.slept_all_frame(id)
 }
@@ -113,6 +117,13 @@ pub fn Pushes.spread(edit self, scene: Scene) {
 // An object that has gone to sleep has come to rest, so what it does next isn't the push's doing.
 pub fn Pushes.forget_sleepers(edit self, scene: Scene) {
   claim @logged == old @logged
+
+  // An object loses its push only by falling asleep, and not in the frame in which it's pushed.
+  claim every id: Id {
+    has_settled = scene.changes.slept.has(id) and scene.is_asleep(id)
+    is_lost = has_settled and not scene.changes.pushed.has(id)
+    @reached.get(id) == if is_lost { none } else { (old @reached).get(id) }
+  }
 
   for id in scene.changes.slept {
     if scene.is_asleep(id) and not scene.changes.pushed.has(id) { @reached.swap_remove(id) }
