@@ -9,9 +9,6 @@ SPEC.md leaves these open. Each has the answer that the program gives today.
   that was removed in that frame. Otherwise a crate that lost its support would be blamed itself.
 - **How long is a push to blame?** For 120 frames (`--settle-frames`), or until the object sleeps.
   If there were no end, a barrel that was pushed once could tremble for ever and go unreported.
-- **Can an object that is pushed, and stays asleep, wake its neighbors?** Only in the frame of the
-  push. After that it passes nothing on until it wakes, so a neighbor that wakes first is jitter. An
-  engine that moves sleepers without waking them may need longer.
 - **When is flicker endless, in a log that ends?** After 10 begins and ends (`--flicker-changes`),
   each within 30 frames of the last (`--flicker-gap`). The report says whether it ever stopped.
 - **Does a push excuse flicker in all that it wakes?** Only for 120 frames from the push. A crate
@@ -40,7 +37,8 @@ SPEC.md leaves these open. Each has the answer that the program gives today.
 1. Fixed scenery never joins two piles into one group.
 2. Each moving object belongs to exactly one group per frame, along with all that it touches.
 3. A wake is traced only through contacts that existed in that frame. Neither a wake nor a push
-   passes through scenery or an object that slept all frame, unless that was just removed or pushed.
+   passes through scenery or an object that slept all frame. Those can only start one, by being
+   removed or by passing on a push of their own.
 4. A deliberate push is never reported as jitter, nor as flicker.
 5. Every wake is in exactly one chain.
 6. A contact is reported as outliving its object if, and only if, it did.
@@ -56,6 +54,8 @@ SPEC.md leaves these open. Each has the answer that the program gives today.
 - An object is awake until it's logged asleep, but a first `wake` is believed without a `sleep`.
 - An object that wakes twice in one frame has one wake.
 - A push doesn't wake anything by itself. The engine has to log the `wake`.
+- A pushed object passes its own push on for the settling time, even while it stays asleep. It loses
+  the push by falling asleep in a later frame. The push stops at any other sleeper.
 - Of several pushes the latest is blamed, and then the nearest. Of several awake neighbors that fit
   equally, it's the one that has been awake longest.
 - If an object wakes in the frame in which it's removed, and so does something that it touched, its

@@ -75,7 +75,7 @@ A wake may be logged before or after its cause, within a frame. The first of the
 
 | The report says | When | Jitter? |
 |-|-|-|
-| was pushed | A push has reached the object, directly or through awake objects that touch | no |
+| was pushed | A push has reached the object: directly, from a pushed neighbor even if that's asleep, or through awake objects that touch | no |
 | was removed | Something that it touched was removed | no |
 | was added | It woke in the frame that declared it, and no neighbor explains that, except as jitter | no |
 | hit something | An awake object has newly come into contact with it | no |
@@ -93,14 +93,14 @@ goes in the same chain. NOTES.md has the finer rules.
   objects closes it. It counts for the rest of that frame, and is gone in the next.
 - **Wakes.** Each object that wakes in a frame is traced exactly once, and whatever is said to have
   woken it touched it in that frame. That's never scenery or an object that slept all frame, except
-  one that was removed in that frame, or a sleeper that was pushed in it.
+  one that was removed in that frame, or that is passing on a push of its own.
 - **Pushes.** A wake is only blamed on a push that was logged, with that object and frame. An object
   has its own push, or the one that a neighbor passed to it. Only an awake, moving object takes one
-  from a neighbor, and only such an object, or one that was just pushed, passes it on. Whatever wakes
-  as it's pushed, or next to an object that's passing a push on, is put down to a push. A contact
-  gains no flicker while a push is moving one of its objects. That a push gets to every other awake
-  object that it should, which of several wins, and that it lasts until its time is up or its object
-  sleeps, are only tested.
+  from a neighbor, and any other object passes on only its own. A pushed object keeps its own push
+  for the settling time, unless it takes another or falls asleep in a later frame. Whatever wakes
+  while it has its own push, or next to an object that's passing a push on, is put down to a push. A
+  contact gains no flicker while a push is moving one of its objects. That a push gets to every other
+  awake object that it should, how long it lasts there, and which of several wins, are only tested.
 - **Causes.** A wake that no push is moving goes in its waker's chain, or begins a chain whose cause
   was found in that frame. No neighbor that didn't itself wake in that frame offers a cause that's
   higher in the table. Objects that touch and wake in the same frame have the same cause, and it's

@@ -43,8 +43,8 @@ spec fn can_take_push(scene: Scene, id: Id) -> Bool {
   scene.is_moving(id) and not scene.slept_all_frame(id)
 }
 
-pub spec fn can_pass_push(scene: Scene, id: Id) -> Bool {
-  can_take_push(scene, id) or scene.changes.pushed.has(id)
+pub spec fn Pushes.can_pass(self, scene: Scene, id: Id) -> Bool {
+  can_take_push(scene, id) or @has_own(id, scene.frame)
 }
 
 // In this frame a push has only gone along contacts, and never through scenery or a sleeper. Each
@@ -52,7 +52,7 @@ pub spec fn can_pass_push(scene: Scene, id: Id) -> Bool {
 pub spec fn Pushes.has_kept_to_contacts(self, scene: Scene) -> Bool {
   every id, neighbor in @came_from {
     scene.contacts.has(neighbor, id)
-      and can_pass_push(scene, neighbor)
+      and @can_pass(scene, neighbor)
       and can_take_push(scene, id)
       and @moving(id, scene.frame) is some(push)
       and @moving(neighbor, scene.frame) == push
@@ -64,7 +64,7 @@ pub spec fn Pushes.has_reached_wakes(self, scene: Scene) -> Bool {
   every id in scene.changes.woken {
     every neighbor: Id {
       if scene.contacts.has(neighbor, id)
-          and can_pass_push(scene, neighbor)
+          and @can_pass(scene, neighbor)
           and @moving(neighbor, scene.frame) is not none {
         @moving(id, scene.frame) is not none
       }
@@ -235,9 +235,9 @@ fn Pushes.pass_on(edit self, scene: Scene, id: Id, edit queue: List<Id>) {
 
   claim every other, _ in @came_from { (old @came_from).has(other) or queue.has(other) }
 
-  // A sleeper is moved in the frame in which it's pushed, and then not again until it wakes.
-  if not scene.was_awake(id) and not scene.changes.pushed.has(id) { return }
+  // An object that isn't awake passes on no push but its own.
   push = @reached[id]
+  if not scene.was_awake(id) and push.target != id { return }
   others = scene.contacts.around(id)
   for other in others {
     invariant @reached.get(id) == push and @can_flood(scene, push.frame)

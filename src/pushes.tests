@@ -27,11 +27,12 @@ test "a push goes on through later contacts and wakes" {
   expect moved("{row}; 1 sleep c; 5 push a; 9 wake c") == "a<a b<a c<a d<a"
 }
 
-test "a pushed sleeper passes the push on in that frame, and then only once it wakes" {
+test "a pushed sleeper passes its push on, whether or not it wakes" {
   expect moved("{row}; 1 sleep a; 5 push a") == "a<a b<a c<a d<a"
   asleep = "{row}; 1 sleep a; 1 sleep b; 5 push a; 100 wake b"
-  expect moved(asleep) == "a<a"
+  expect moved(asleep) == "a<a b<a c<a d<a"
   expect moved("{asleep}; 101 wake a") == "a<a b<a c<a d<a"
+  expect moved("1 sleep a; 5 push a; 9 begin ball a") == "a<a ball<a"
 }
 
 test "a push wears off with time or sleep" {

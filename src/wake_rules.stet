@@ -2,15 +2,30 @@
 part of wakes
 
 // The object woke in this frame, and whatever is said to have woken it touched it in this frame.
-// That's never scenery or an object that slept all frame, unless it was just pushed or removed.
+// That's never scenery or an object that slept all frame, unless it was just removed.
 spec fn is_possible(scene: Scene, object: Id, trace: Trace) -> Bool {
   scene.changes.woken.has(object)
     and if trace.by is some(by) {
       scene.contacts.has(by, object)
         and ((scene.is_moving(by) and not scene.slept_all_frame(by))
-          or (trace.origin.cause is :push and scene.changes.pushed.has(by))
           or (trace.origin.cause is :removal and scene.changes.removed.has(by)))
     }
+}
+
+// The one other way: a neighbor, awake or not, woke the object by a push of its own that still
+// lasts.
+spec fn is_from_pushed_neighbor(scene: Scene, pushes: Pushes, object: Id, trace: Trace) -> Bool {
+  Origin { frame, cause, source } = trace.origin
+  scene.changes.woken.has(object)
+    and cause is :push
+    and trace.by == source
+    and scene.contacts.has(source, object)
+    and pushes.moving(source, scene.frame) == Push { target: source, frame }
+}
+
+spec fn is_sound(scene: Scene, pushes: Pushes, object: Id, trace: Trace) -> Bool {
+  (is_possible(scene, object, trace) or is_from_pushed_neighbor(scene, pushes, object, trace))
+    and blames_any_push(scene, pushes, object, trace)
 }
 
 // If a push is moving the object, that very push is blamed.

@@ -64,9 +64,7 @@ pub fn Tracer.record_frame(edit self, scene: Scene, pushes: Pushes) {
   }
 
   claim every wake in @wakes[old @wakes.size..] {
-    wake.frame == scene.frame
-      and is_possible(scene, wake.object, wake.trace)
-      and blames_any_push(scene, pushes, wake.object, wake.trace)
+    wake.frame == scene.frame and is_sound(scene, pushes, wake.object, wake.trace)
   }
 
   // Each wake has a true cause, and the first that fits. With no excuse for any, all are jitter.
@@ -240,9 +238,7 @@ fn push_traces(scene: Scene, pushes: Pushes) -> Map<Id, Trace> {
   in_order = scene.changes.woken.keys().sorted_by(id => pushes.came_from.position(id) else -1)
   for at, id in in_order {
     invariant every object, trace in traces {
-      is_possible(scene, object, trace)
-        and blames_any_push(scene, pushes, object, trace)
-        and pushes.moving(object, scene.frame) is not none
+      is_sound(scene, pushes, object, trace) and pushes.moving(object, scene.frame) is not none
     }
 
     invariant every done in in_order[..at] {

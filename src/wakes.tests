@@ -91,9 +91,18 @@ test "a push doesn't excuse jitter in another pile, or after its own has settled
     == ["push a: >a", "spontaneous a: >a"]
 }
 
-test "a push that left its object asleep doesn't excuse a neighbor's later wake" {
-  expect traced("{pile}; 5 push a; 5 wake b") == ["push a: a>b"]
-  expect traced("{pile}; 5 push a; {each(6, 100)} wake b") == ["spontaneous b: >b"]
+test "a push that left its object asleep excuses a neighbor's wake, until its time is up" {
+  expect traced("{pile}; 5 push a; {each(5, 6, 100, 125)} wake b") == ["push a: a>b"]
+  expect traced("{pile}; 5 push a; 126 wake b") == ["spontaneous b: >b"]
+}
+
+test "a pushed object that falls asleep in a later frame has nothing to pass on" {
+  expect traced("0 begin a b; 1 sleep b; 5 push a; 5 sleep a; 9 wake b") == ["push a: a>b"]
+  expect traced("0 begin a b; 1 sleep b; 5 push a; 6 sleep a; 9 wake b") == ["spontaneous b: >b"]
+}
+
+test "a pushed sleeper doesn't carry another object's push" {
+  expect traced("{pile}; 5 push b; 6 push a; 7 wake c") == ["push b: b>c"]
 }
 
 test "losing a support isn't jitter" {

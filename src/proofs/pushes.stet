@@ -26,7 +26,7 @@ spec fn Pushes.has_grown_from(self, before: Pushes) -> Bool {
 
 spec fn Pushes.has_passed_on(self, scene: Scene, id: Id) -> Bool {
   every other: Id {
-    if can_pass_push(scene, id) and scene.contacts.has(id, other) and can_take_push(scene, other) {
+    if @can_pass(scene, id) and scene.contacts.has(id, other) and can_take_push(scene, other) {
       @moving(other, scene.frame) is not none
     }
   }

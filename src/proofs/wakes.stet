@@ -2,9 +2,7 @@
 part of wakes
 
 spec fn are_sound(scene: Scene, pushes: Pushes, traces: Map<Id, Trace>) -> Bool {
-  (every id, trace in traces {
-    is_possible(scene, id, trace) and blames_any_push(scene, pushes, id, trace)
-  })
+  (every id, trace in traces { is_sound(scene, pushes, id, trace) })
     and every id in scene.changes.woken { traces.has(id) or pushes.moving(id, scene.frame) is none }
 }
 
@@ -118,11 +116,7 @@ proof fn stay_valid(
 
 proof fn causes_pass_down(tracer: Tracer, scene: Scene, pushes: Pushes, wakes: [Wake], count: Int) {
   require 0 <= count <= wakes.size, tracer.explains(scene, pushes, wakes)
-  require every wake in wakes {
-    is_possible(scene, wake.object, wake.trace)
-      and blames_any_push(scene, pushes, wake.object, wake.trace)
-  }
-
+  require every wake in wakes { is_sound(scene, pushes, wake.object, wake.trace) }
   require every wake in tracer.wakes { is_no_invented_push(pushes, wake.trace.origin) }
   claim every at in 0..count { is_no_invented_push(pushes, wakes[at].trace.origin) }
   claim if every id in scene.changes.woken { tracer.has_no_excuse(scene, pushes, id) } {
