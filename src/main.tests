@@ -152,6 +152,58 @@ test "a sleeper's push stops at other sleepers, and when its time is up" with sc
   })
 }
 
+test "a pushed lift is blamed for what it carries, and joins no groups" with scenarios {
+  lines = "0 fixed lift; 0 begin crate lift; 0 begin keg lift; 1 sleep crate; 1 sleep keg; "
+    + "1 sleep lift; 5 push lift; 5 wake crate; 6 wake keg"
+  stdout = """
+    9 events in frames 0-6, with 2 moving objects and 1 fixed.
+    No jitter, flicker or stale contacts.
+
+    Other wakes:
+      lift was pushed  2 wakes in 1 chain  frame 5
+
+    Chains of waking:
+      frame 5: lift was pushed
+        frame 5, group 1: lift woke crate
+        frame 6, group 2: lift woke keg
+
+    Groups at the end of frame 6:
+      group 1: crate
+      group 2: keg
+
+    Ignored lines:
+      sleep or wake of fixed scenery  1 time  first on line 6
+
+    """
+  with_tool(() => {
+    expect run_log(lines, options: "--groups") == CommandResult { exit_code: 0, stdout }
+  })
+}
+
+test "a pushed door wakes what it meets, and the floor doesn't carry its push" with scenarios {
+  lines = "0 fixed floor; 0 fixed door; 0 begin door floor; 0 begin cart floor; 0 begin jar floor; "
+    + "1 sleep cart; 1 sleep jar; 5 push door; 8 begin door cart; 8 wake cart; 9 wake jar"
+  stdout = """
+    11 events in frames 0-9, with 2 moving objects and 2 fixed.
+
+    Jitter:
+      jar woke by itself  1 wake in 1 chain  frame 9
+
+    Other wakes:
+      door was pushed  1 wake in 1 chain  frame 5
+
+    Chains of waking:
+      frame 5: door was pushed
+        frame 8, group 1: door woke cart
+      frame 9: jar woke by itself
+        frame 9, group 2: jar woke
+
+    """
+  with_tool(() => {
+    expect run_log(lines) == CommandResult { exit_code: 1, stdout }
+  })
+}
+
 const cellar_log: Str = embed "../examples/cellar.log"
 const cellar_report: Str = embed "../examples/cellar.txt"
 
