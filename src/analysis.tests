@@ -2,6 +2,7 @@
 import ./blame_model { Accepted, Why }
 import ./helpers { accept_wakes, analyze }
 import ./model { Model }
+import ./objects { Id }
 import ./random_log { Sample, Style }
 import ./wakes { Wake }
 
@@ -54,8 +55,9 @@ fn compare(seed: u32, style: Style) -> List<Accepted> {
 fn expect_same_groups_and_pushes(analysis: Analysis, model: Model) {
   groups = analysis.scene.groups.members.map((_, ids) => ids.map(id => Int(id)).sorted())
   expect groups.sorted() == model.groups()
-  for id, _ in analysis.scene.groups.group_of {
-    if analysis.scene.is_asleep(id) { continue }  // The model forgets these a frame later.
+  for id: Id, object in analysis.scene.objects.all {
+    // The model forgets these a frame later.
+    if object.state is :asleep and object.last_slept == model.frame { continue }
     (push, shove) = (analysis.pushes.moving(id, model.frame), model.shove(Int(id)))
     expect push.map(found => Int(found.frame)) == shove?.frame
     if push is some(found) and shove is some(expected) {

@@ -83,11 +83,11 @@ fn Model.play(edit self, line: Line) {
   edit body = @bodies[a]
   if body.removed_in is not none { return }
   if line.verb is :remove { body.removed_in = @frame }
-  if body.is_fixed { return }
   if line.verb is :push {
     (body.pushed_in, body.shove) = (@frame, Shove { frame: @frame, targets: [a] })
   }
 
+  if body.is_fixed { return }
   if line.verb is :sleep and body.is_asleep != true {
     (body.is_asleep, body.slept_in) = (true, @frame)
   }

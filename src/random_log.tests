@@ -31,6 +31,10 @@ pub fn generate(seed: u32, style: Style) -> Sample {
     if rng.below(20) == 0 {
       frames[frame].extend(newcomer("new{frame}", edit rng, name_count))
     }
+
+    if rng.below(30) == 0 {
+      frames[frame].extend(door("door{frame}", edit rng, name_count))
+    }
   }
 
   settle_frames = [0, 2, 4, 4, 9, 20][rng.below(6)]
@@ -70,6 +74,14 @@ fn newcomer(name: Str, edit rng: random.Rng, name_count: Int) -> List<Line> {
   verbs: List<Verb> = [:moving, :begin, :wake]
   verbs.map(verb => Line { verb, first: name, second: other })
     + [Line { verb: :wake, first: other, second: "" }]
+}
+
+// Pushes new scenery against two objects, which may be in different piles or be the floor.
+fn door(name: Str, edit rng: random.Rng, name_count: Int) -> List<Line> {
+  (one, other) = (names[rng.below(name_count)], names[rng.below(name_count)])
+  verbs: List<Verb> = [:fixed, :push, :begin]
+  verbs.map(verb => Line { verb, first: name, second: one })
+    + [Line { verb: :begin, first: other, second: name }]
 }
 
 // Moves each wake to the start of its frame, unless that would change what it means: after a sleep

@@ -140,9 +140,9 @@ pub fn Scene.apply(edit self, event: Event) {
     @contacts.has(x, y) == ((old @contacts).has(x, y) or @is_open(x, y))
   }
 
-  // The frame's pushes and wakes are those of its events that aren't ignored.
+  // Every push of an object that's there counts, and so does every wake that isn't ignored.
   claim every id: Id {
-    is_pushed = event is :push(name) and @is_named(id, name) and @is_moving(id) and @is_there(id)
+    is_pushed = event is :push(name) and @is_named(id, name) and @is_there(id)
     @changes.pushed.has(id) == ((old @changes).pushed.has(id) or is_pushed)
   }
 
