@@ -24,7 +24,6 @@ SPEC.md leaves these open. Each has the answer that the program gives today.
 - **What if the log leaves out a `sleep` or a `moving`?** An object counts as awake until its first
   `sleep`, so it can be blamed for staying awake even if it's later logged waking. A new name that
   wakes with no `moving` line in that frame wasn't "added", so it may be jitter.
-- **Can scenery be pushed?** No, that line is ignored, so what a fixed door or lift wakes is jitter.
 - **Which contact does an `end` close, if a name has been reused?** The latest open one. An engine
   that logs the new object's `begin` before the old one's `end` loses the new contact, and has the
   old one reported as stale.
@@ -34,12 +33,14 @@ SPEC.md leaves these open. Each has the answer that the program gives today.
   time grows with the pile. Doing better needs another design for groups and pushes, and new proofs.
 
 ## What must always hold
-1. Fixed scenery never joins two piles into one group.
+1. Fixed scenery, pushed or not, never joins two piles into one group, or carries one pile's push or
+   wake to another.
 2. Each moving object belongs to exactly one group per frame, along with all that it touches.
 3. A wake is traced only through contacts that existed in that frame. Neither a wake nor a push
    passes through scenery or an object that slept all frame. Those can only start one, by being
    removed or by passing on a push of their own.
-4. A deliberate push is never reported as jitter, nor as flicker.
+4. A deliberate push is never reported as jitter, nor as flicker, whether it's on an awake object, a
+   sleeper or scenery.
 5. Every wake is in exactly one chain.
 6. A contact is reported as outliving its object if, and only if, it did.
 7. A wake is only blamed on something that happened, and one that nothing excuses is jitter.
@@ -56,6 +57,9 @@ SPEC.md leaves these open. Each has the answer that the program gives today.
 - A push doesn't wake anything by itself. The engine has to log the `wake`.
 - A pushed object passes its own push on for the settling time, even while it stays asleep. It loses
   the push by falling asleep in a later frame. The push stops at any other sleeper.
+- For the settling time, pushed scenery passes its push to the awake moving objects that touch it,
+  also by contacts that begin later. Scenery never takes a push from a neighbor, and its `sleep` and
+  `wake` are ignored.
 - Of several pushes the latest is blamed, and then the nearest. Of several awake neighbors that fit
   equally, it's the one that has been awake longest.
 - If an object wakes in the frame in which it's removed, and so does something that it touched, its

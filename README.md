@@ -65,7 +65,7 @@ start with `#`, are skipped.
 | `0 moving crate` | Declares a moving object. Any new name is taken for one, but a removed object's name has to be declared to be used again |
 | `5 begin crate floor` | Two objects start to touch |
 | `9 end crate floor` | They stop. The names may be in either order |
-| `9 push crate` | The game or a player moves an object on purpose |
+| `9 push crate` | The game or a player moves an object on purpose. It may be scenery, such as a door or a lift |
 | `40 sleep crate` | The engine puts it to sleep. Log this for objects that start asleep too |
 | `41 wake crate` | The engine wakes it |
 | `99 remove crate` | An object, moving or fixed, leaves the world |
@@ -75,7 +75,7 @@ A wake may be logged before or after its cause, within a frame. The first of the
 
 | The report says | When | Jitter? |
 |-|-|-|
-| was pushed | A push has reached the object: directly, from a pushed neighbor even if that's asleep, or through awake objects that touch | no |
+| was pushed | A push has reached the object: directly, from a pushed neighbor even if that's asleep or fixed, or through awake objects that touch | no |
 | was removed | Something that it touched was removed | no |
 | was added | It woke in the frame that declared it, and no neighbor explains that, except as jitter | no |
 | hit something | An awake object has newly come into contact with it | no |
@@ -94,7 +94,8 @@ goes in the same chain. NOTES.md has the finer rules.
 - **Wakes.** Each object that wakes in a frame is traced exactly once, and whatever is said to have
   woken it touched it in that frame. That's never scenery or an object that slept all frame, except
   one that was removed in that frame, or that is passing on a push of its own.
-- **Pushes.** A wake is only blamed on a push that was logged, with that object and frame. An object
+- **Pushes.** Every push of an object that's there counts, whether it's awake, asleep or fixed.
+  A wake is only blamed on a push that was logged, with that object and frame. An object
   has its own push, or the one that a neighbor passed to it. Only an awake, moving object takes one
   from a neighbor, and any other object passes on only its own. A pushed object keeps its own push
   for the settling time, unless it takes another or falls asleep in a later frame. Whatever wakes

@@ -39,3 +39,8 @@ test "what a push shakes isn't flicker, until it has had time to settle" {
   expect flickers("1 push a; {blinks([1, 2, 3, 4, 5, 6, 7])}") == ["4 in 4-7+"]
   expect flickers("{blinks([1, 2, 3, 4, 5])}; 5 push a") == ["4 in 1-4"]
 }
+
+test "the contacts of pushed scenery gain no flicker, until it has had time to settle" {
+  start = "0 fixed a; 0 {each("fixed", "sleep", "wake")} b; 1 push a"
+  expect flickers("{start}; {blinks([1, 2, 3, 4, 5, 6, 7])}") == ["4 in 4-7+"]
+}

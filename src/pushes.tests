@@ -35,6 +35,14 @@ test "a pushed sleeper passes its push on, whether or not it wakes" {
   expect moved("1 sleep a; 5 push a; 9 begin ball a") == "a<a ball<a"
 }
 
+test "pushed scenery passes on its own push, and never takes another" {
+  expect moved("0 fixed b; {row}; 5 push b") == "b<b a<b c<b d<b"
+  expect moved("0 fixed b; {row}; 5 push b; 6 push a") == "b<b a<a c<b d<b"
+  expect moved("0 fixed b; 0 fixed c; {row}; 5 push b") == "b<b a<b"
+  expect moved("0 fixed door; 5 push door; 125 begin a door") == "door<door a<door"
+  expect moved("0 fixed door; 5 push door; 126 begin a door") == ""
+}
+
 test "a push wears off with time or sleep" {
   expect moved("5 push a; 125 moving z") == "a<a"
   expect moved("5 push a; 126 moving z") == ""

@@ -8,8 +8,8 @@ test "the summary, and the lines that were ignored" {
     No jitter, flicker or stale contacts.
 
     Ignored lines:
-      end of a contact that hadn't begun    2 times  first on line 2
-      push, sleep or wake of fixed scenery  1 time   first on line 3
+      end of a contact that hadn't begun  2 times  first on line 2
+      sleep or wake of fixed scenery      1 time   first on line 3
 
     """
 }

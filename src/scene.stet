@@ -12,7 +12,7 @@ pub table Oddity   | description: Str {
   not_touching     | "end of a contact that hadn't begun"
   already_awake    | "wake of an object that was awake"
   already_asleep   | "sleep of an object that was asleep"
-  is_scenery       | "push, sleep or wake of fixed scenery"
+  is_scenery       | "sleep or wake of fixed scenery"
   is_removed       | "push, sleep, wake or removal of a removed object"
 }
 
@@ -80,8 +80,8 @@ pub type Scene {
     if @contacts.has(a, b) { @is_there(a) or @changes.removed.has(a) }
   }
   claim every id, _ in @groups.group_of { @is_there(id) or @changes.removed.has(id) }
-  // Scenery is never pushed or woken.
-  claim every id in @changes.pushed { @is_moving(id) }
+  claim every id in @changes.pushed { @objects.has(id) }
+  // Scenery is never woken.
   claim every id in @changes.woken { @is_moving(id) and not @slept_all_frame(id) }
   claim every id in @changes.slept { @objects.has(id) and @objects.at(id).last_slept == @frame }
 
@@ -276,12 +276,12 @@ fn Scene.end_contact(edit self, a: Id, b: Id) {
 }
 
 fn Scene.push(edit self, id: Id) {
-  @check_can_move(id)
+  if @is_removed(id) { fail Oddity.is_removed }
   @changes.pushed.add(id)
 }
 
 fn Scene.sleep(edit self, id: Id) {
-  @check_can_move(id)
+  @check_can_sleep(id)
   edit object = @objects.at(id)
   if object.state is :asleep { fail Oddity.already_asleep }
   object.state = :asleep
@@ -290,7 +290,7 @@ fn Scene.sleep(edit self, id: Id) {
 }
 
 fn Scene.wake(edit self, id: Id) {
-  @check_can_move(id)
+  @check_can_sleep(id)
   edit object = @objects.at(id)
   if object.state is :awake { fail Oddity.already_awake }
   object.state = :awake
@@ -370,7 +370,7 @@ fn Scene.record(edit self, trigger: Trigger, change: Parts?) {
   if change is some(parts) { @history.push(Regrouping { frame: @frame, trigger, parts }) }
 }
 
-fn Scene.check_can_move(self, id: Id) {
+fn Scene.check_can_sleep(self, id: Id) {
   if @is_removed(id) { fail Oddity.is_removed }
   if @objects.at(id).kind is :fixed { fail Oddity.is_scenery }
 }

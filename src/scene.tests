@@ -39,7 +39,9 @@ test "events that contradict earlier ones are ignored" {
   expect oddities("0 end a b") == [:not_touching]
   expect oddities("0 wake a; 1 wake a") == [:already_awake]
   expect oddities("0 sleep a; 1 sleep a") == [:already_asleep]
-  expect oddities("0 fixed f; 1 push f; 1 sleep f; 1 wake f") == [:is_scenery]
+  expect oddities("0 fixed f; 1 {each("sleep", "wake")} f") == [:is_scenery]
+  expect oddities("0 fixed f; 1 push f") == []
+  expect oddities("0 fixed f; 1 remove f; 1 push f") == [:is_removed]
   expect oddities("0 remove a; 1 {each("push", "sleep", "wake", "remove")} a") == [:is_removed]
 }
 
