@@ -204,6 +204,29 @@ test "a pushed door wakes what it meets, and the floor doesn't carry its push" w
   })
 }
 
+test "an object that wakes as it's removed is put down to its removal" with scenarios {
+  lines = "0 begin barrel jar; 1 sleep jar; 1 sleep vase; 5 wake jar; 5 end barrel jar; "
+    + "5 remove jar; 9 wake vase; 9 remove vase"
+  stdout = """
+    8 events in frames 0-9, with 3 moving objects and 0 fixed.
+    No jitter, flicker or stale contacts.
+
+    Other wakes:
+      jar was removed   1 wake in 1 chain  frame 5
+      vase was removed  1 wake in 1 chain  frame 9
+
+    Chains of waking:
+      frame 5: jar was removed
+        frame 5, group 1: jar woke
+      frame 9: vase was removed
+        frame 9, group 3: vase woke
+
+    """
+  with_tool(() => {
+    expect run_log(lines) == CommandResult { exit_code: 0, stdout }
+  })
+}
+
 const cellar_log: Str = embed "../examples/cellar.log"
 const cellar_report: Str = embed "../examples/cellar.txt"
 
