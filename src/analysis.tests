@@ -95,6 +95,10 @@ fn expect_sound_wakes(wakes: [Wake], model: Model) {
       expect not origin.cause.is_jitter
     }
 
+    if pile.any(i => model.bodies[i].removed_in == model.frame) {
+      expect origin.cause is :push | :removal
+    }
+
     if ([Int(wake.object)] + model.neighbors(Int(wake.object))).any(i => model.has_own_push(i)) {
       expect origin.cause == :push
     }

@@ -54,10 +54,7 @@ fn pushed(model: Model, body: Int) -> List<Answer> {
 }
 
 fn best_starts(model: Model, past: [Accepted], left: [Int]) -> List<Answer> {
-  starts = left.flat_map(body => {
-    model.neighbors(body).filter_map(by => start_from(model, past, by, body))
-  })
-
+  starts = left.flat_map(body => starts_for(model, past, body))
   best = starts.map(start => place(start.blame)).min() else return [by_itself(model, left)]
   is_any_added = left.any(body => model.bodies[body].declared_in == model.frame)
   if is_any_added and starts.all(start => start.blame.why.is_jitter) {
@@ -68,6 +65,15 @@ fn best_starts(model: Model, past: [Accepted], left: [Int]) -> List<Answer> {
   equals.filter(start => {
     equals.all(other => other.body != start.body or woke_in(model, start) <= woke_in(model, other))
   })
+}
+
+// A body's own removal fits too, unless a neighbor gives it another.
+fn starts_for(model: Model, past: [Accepted], body: Int) -> List<Answer> {
+  starts = model.neighbors(body).filter_map(by => start_from(model, past, by, body))
+  has_another = starts.any(start => start.body == body and start.blame.why is :removal)
+  if model.bodies[body].removed_in != model.frame or has_another { return starts }
+  blame = Blame { why: :removal, frame: model.frame, source: body }
+  starts + [Answer { body, blame, by: none }]
 }
 
 fn place(blame: Blame) -> (Int, Int) { (Int(blame.why), -blame.frame) }

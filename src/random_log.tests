@@ -35,6 +35,8 @@ pub fn generate(seed: u32, style: Style) -> Sample {
     if rng.below(30) == 0 {
       frames[frame].extend(door("door{frame}", edit rng, name_count))
     }
+
+    if rng.below(20) == 0 { frames[frame].extend(departure(edit rng, name_count)) }
   }
 
   settle_frames = [0, 2, 4, 4, 9, 20][rng.below(6)]
@@ -66,6 +68,13 @@ fn replacement(edit rng: random.Rng, name_count: Int) -> List<Line> {
   verbs: List<Verb> = [:end, :remove, :moving, :begin]
   verbs.map(verb => Line { verb, first: names[at], second: names[at - 1] })
     + [Line { verb: :wake, first: names[at - rng.below(2)], second: "" }]
+}
+
+// Wakes an object as it's removed, and puts a new one in its place.
+fn departure(edit rng: random.Rng, name_count: Int) -> List<Line> {
+  at = 1 + rng.below(name_count - 1)
+  verbs: List<Verb> = [:wake, :end, :remove, :moving, :begin]
+  verbs.map(verb => Line { verb, first: names[at], second: names[at - 1] })
 }
 
 // Drops an object with an unused name on another, and wakes both.

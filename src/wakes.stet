@@ -93,6 +93,11 @@ pub fn Tracer.record_frame(edit self, scene: Scene, pushes: Pushes) {
     if scene.changes.declared.has(wake.object) { not wake.trace.origin.cause.is_jitter }
   }
 
+  // Only a push comes ahead of a removal, for an object that wakes as it's removed.
+  claim every wake in @wakes[old @wakes.size..] {
+    if scene.changes.removed.has(wake.object) { wake.trace.origin.cause is :push | :removal }
+  }
+
   @impacts.record_frame(scene)
   spec before = self
   traces = @trace_frame(scene, pushes)
