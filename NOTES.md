@@ -14,9 +14,6 @@ SPEC.md leaves these open. Each has the answer that the program gives today.
 - **Does a push excuse flicker in all that it wakes?** Only for 120 frames from the push. A crate
   that it wakes in the last of those frames, and that then bounces five times, is reported as
   flicker.
-- **Does a removal explain the removed object's own wake?** Only if a neighbor wakes too. Alone, it
-  "woke by itself", or is ignored if it's logged after the `remove`. An engine that wakes whatever
-  it removes gets false alarms.
 - **Can a wake come a frame after its cause?** Not after a removal, or a hit that has bounced off,
   since the contact is gone. An engine that logs its wakes a step late gets false alarms.
 - **Does a hit or a removal carry through an object that's already awake?** No, only a push does. If
@@ -62,8 +59,10 @@ SPEC.md leaves these open. Each has the answer that the program gives today.
   `wake` are ignored.
 - Of several pushes the latest is blamed, and then the nearest. Of several awake neighbors that fit
   equally, it's the one that has been awake longest.
-- If an object wakes in the frame in which it's removed, and so does something that it touched, its
-  own wake heads the removal's chain.
+- If an object wakes in the frame in which it's removed, its own wake heads the removal's chain,
+  unless a push explains it. If nothing that it touched wakes too, it also gives way to a neighbor's
+  removal, or to a removal's chain from which a neighbor is still settling. A `wake` that's logged
+  after the `remove` is ignored.
 - An object that wakes as it's added goes in a neighbor's chain if that isn't jitter. Otherwise it
   heads a chain of its own, with all that it touches and that wakes with it.
 - An object that passes on the blame ranks by its chain's cause, and of two chains with the same

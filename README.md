@@ -76,7 +76,7 @@ A wake may be logged before or after its cause, within a frame. The first of the
 | The report says | When | Jitter? |
 |-|-|-|
 | was pushed | A push has reached the object: directly, from a pushed neighbor even if that's asleep or fixed, or through awake objects that touch | no |
-| was removed | Something that it touched was removed | no |
+| was removed | It was removed in that frame, or something that it touched was | no |
 | was added | It woke in the frame that declared it, and no neighbor explains that, except as jitter | no |
 | hit something | An awake object has newly come into contact with it | no |
 | stayed awake | An object that was already touching it was awake | yes |
@@ -105,7 +105,8 @@ goes in the same chain. NOTES.md has the finer rules.
 - **Causes.** A wake that no push is moving goes in its waker's chain, or begins a chain whose cause
   was found in that frame. No neighbor that didn't itself wake in that frame offers a cause that's
   higher in the table. Objects that touch and wake in the same frame have the same cause, and it's
-  never jitter if one of them was just added. If none of a frame's wakes has a push, a removal, an
+  never jitter if one of them was just added. It's a push or a removal if one was just removed.
+  If none of a frame's wakes has a push, a removal, an
   arrival or a hit behind it, or a neighbor that's settling from one, they're all jitter. An object
   passes on the blame for `--settle-frames` from its wake, or from the chain's start if it has slept
   since. Finding when two objects met, the order of causes among neighbors that wake together, and

@@ -155,6 +155,12 @@ fn Tracer.trace_frame(self, scene: Scene, pushes: Pushes) -> Map<Id, Trace> {
     if scene.changes.declared.has(object) { not trace.origin.cause.is_jitter }
   }
 
+  claim every object in scene.changes.woken {
+    if scene.changes.removed.has(object) {
+      result.get(object) is some(trace) and trace.origin.cause is :push | :removal
+    }
+  }
+
   leads = @leads(scene)
   likeliest_first = suspects(scene)
   var traces = push_traces(scene, pushes)
@@ -258,7 +264,7 @@ fn push_traces(scene: Scene, pushes: Pushes) -> Map<Id, Trace> {
   traces
 }
 
-// Lists the neighbors that could have started this frame's wakes, the longest awake first.
+// Lists the objects that could have started this frame's wakes, the longest awake first.
 fn Tracer.leads(self, scene: Scene) -> List<Lead> {
   claim every lead in result {
     is_possible(scene, lead.object, lead.trace) and @has_grounds(scene, lead.object, lead.trace)
@@ -268,8 +274,11 @@ fn Tracer.leads(self, scene: Scene) -> List<Lead> {
     every neighbor: Id { @has_lead(scene, result, neighbor, object) }
   }
 
+  claim every object in scene.changes.woken { has_removal_lead(scene, result, object) }
+
   var leads = List<Lead>()
   for object in scene.changes.woken { @add_leads(scene, object, edit leads) }
+  add_own_removals(scene, edit leads)
 
   leads.sorted_by(lead => {
     (scene.objects.at(lead.trace.by else lead.object).awake_since, lead.trace.origin.source)
@@ -299,6 +308,34 @@ fn Tracer.add_leads(self, scene: Scene, object: Id, edit leads: List<Lead>) {
     } else {
       leads.push(Lead { object, trace: Trace { origin, by: neighbor } })
     }
+  }
+}
+
+// An object's own removal explains its wake, but gives way to any other removal that does.
+fn add_own_removals(scene: Scene, edit leads: List<Lead>) {
+  claim every lead in old leads { leads.has(lead) }
+  claim every lead in leads {
+    own = Origin { frame: scene.frame, cause: :removal, source: lead.object }
+    (old leads).has(lead)
+      or (lead.trace == Trace { origin: own, by: none }
+        and scene.changes.woken.has(lead.object)
+        and scene.changes.removed.has(lead.object))
+  }
+
+  claim every object in scene.changes.woken { has_removal_lead(scene, leads, object) }
+
+  removals = leads.filter(lead => lead.trace.origin.cause is :removal)
+  explained = Set.of(removals.map(lead => lead.object))
+  prove every object in explained { has_removal_lead(scene, leads, object) }
+  for at, object in scene.changes.removed {
+    invariant every lead in old leads { leads.has(lead) }
+    invariant every done in scene.changes.removed[..at] {
+      if scene.changes.woken.has(done) { has_removal_lead(scene, leads, done) }
+    }
+
+    if explained.has(object) or not scene.changes.woken.has(object) { continue }
+    origin = Origin { frame: scene.frame, cause: :removal, source: object }
+    leads.push(Lead { object, trace: Trace { origin, by: none } })
   }
 }
 

@@ -116,6 +116,26 @@ test "losing a support isn't jitter, even if the support woke as it was removed"
   expect traced("{pile}; 5 wake c; 5 wake b; 5 wake a; 5 remove a") == ["removal a: >a a>b b>c"]
 }
 
+test "an object's own removal comes after a push, and before any later cause" {
+  gone = "5 wake a; 5 remove a"
+  expect traced("1 sleep a; 5 push a; {gone}") == ["push a: >a"]
+  expect traced("0 begin cart a; 1 sleep a; 5 push cart; {gone}") == ["push cart: cart>a"]
+  expect traced("5 moving a; {gone}") == ["removal a: >a"]
+  expect traced("1 sleep a; {each(1, 5)} begin keg a; {gone}") == ["removal a: >a"]
+}
+
+test "an object's own removal gives way to another, of that frame or still settling" {
+  expect traced("{pile}; 5 wake a; 5 remove a; 5 remove b") == ["removal b: b>a"]
+  start = "{pile}; 5 remove a; 5 wake b"
+  expect traced("{start}; 125 wake c; 125 remove c") == ["removal a: a>b b>c"]
+  expect traced("{start}; 126 wake c; 126 remove c") == ["removal a: a>b", "removal c: >c"]
+}
+
+test "a removal explains no wake of an earlier frame, and one logged after it is ignored" {
+  expect traced("1 sleep a; 4 wake a; 5 remove a") == ["spontaneous a: >a"]
+  expect traced("1 sleep a; 5 remove a; 5 wake a") == []
+}
+
 test "a chain goes on over several frames, until its objects have had time to settle" {
   start = "0 begin keg a; {pile}; 5 wake a; 6 wake b"
   expect traced("{start}; 126 wake c") == ["restless keg: keg>a a>b b>c"]

@@ -45,6 +45,14 @@ spec fn Tracer.has_lead(self, scene: Scene, leads: [Lead], neighbor: Id, object:
   }
 }
 
+spec fn has_removal_lead(scene: Scene, leads: [Lead], object: Id) -> Bool {
+  if scene.changes.removed.has(object) {
+    any lead in leads {
+      lead.object == object and lead.trace.origin.cause is :removal
+    }
+  }
+}
+
 spec fn Tracer.are_grounded(self, scene: Scene, pushes: Pushes, traces: Map<Id, Trace>) -> Bool {
   every id, trace in traces {
     pushes.moving(id, scene.frame) is not none
