@@ -227,6 +227,71 @@ test "an object that wakes as it's removed is put down to its removal" with scen
   })
 }
 
+test "a dropped ball's bounces aren't flicker" with scenarios {
+  lines = "0 fixed floor; 600 moving ball; 630 begin ball floor; 631 end ball floor; "
+    + "660 begin ball floor; 661 end ball floor; 681 begin ball floor; 682 end ball floor; "
+    + "695 begin ball floor; 696 end ball floor; 704 begin ball floor; 705 end ball floor; "
+    + "710 begin ball floor; 740 sleep ball"
+  stdout = """
+    14 events in frames 0-740, with 1 moving object and 1 fixed.
+    No jitter, flicker or stale contacts.
+
+    """
+  with_tool(() => {
+    expect run_log(lines) == CommandResult { exit_code: 0, stdout }
+  })
+}
+
+test "a keg that a push reaches late has its own time to bounce" with scenarios {
+  lines = "0 fixed floor; 0 begin cart floor; 0 begin keg floor; 30 sleep cart; 30 sleep keg; "
+    + "100 push cart; 100 wake cart; 215 begin cart keg; 215 wake keg; 222 end keg floor; "
+    + "224 begin keg floor; 226 end keg floor; 228 begin keg floor; 230 end keg floor; "
+    + "232 begin keg floor; 234 end keg floor; 236 begin keg floor; 238 end keg floor; "
+    + "240 begin keg floor; 270 sleep cart; 270 sleep keg"
+  stdout = """
+    21 events in frames 0-270, with 2 moving objects and 1 fixed.
+    No jitter, flicker or stale contacts.
+
+    Other wakes:
+      cart was pushed  2 wakes in 1 chain  frame 100
+
+    Chains of waking:
+      frame 100: cart was pushed
+        frame 100, group 1: cart woke
+        frame 215, group 1: cart woke keg
+
+    """
+  with_tool(() => {
+    expect run_log(lines) == CommandResult { exit_code: 0, stdout }
+  })
+}
+
+test "flicker counts once an added object has had time to settle, and after jitter" with scenarios {
+  lines = "0 fixed floor; 0 moving barrel; 0 begin barrel floor; 1 sleep keg; 5 end barrel floor; "
+    + "10 begin barrel floor; 11 end barrel floor; 15 begin barrel floor; 20 end barrel floor; "
+    + "25 begin barrel floor; 30 wake keg; 31 begin keg floor; 32 end keg floor; "
+    + "33 begin keg floor; 34 end keg floor; 35 begin keg floor"
+  stdout = """
+    16 events in frames 0-35, with 2 moving objects and 1 fixed.
+
+    Jitter:
+      keg woke by itself  1 wake in 1 chain  frame 30
+
+    Flickering contacts:
+      floor and keg     5 changes  frames 31-35  still going
+      floor and barrel  4 changes  frames 11-25  still going
+
+    Chains of waking:
+      frame 30: keg woke by itself
+        frame 30, group 2: keg woke
+
+    """
+  with_tool(() => {
+    expect run_log(lines, options: "--settle-frames 10 --flicker-changes 4")
+      == CommandResult { exit_code: 1, stdout }
+  })
+}
+
 const cellar_log: Str = embed "../examples/cellar.log"
 const cellar_report: Str = embed "../examples/cellar.txt"
 
