@@ -18,6 +18,14 @@ test "the random logs have every cause, in chains that go on for several frames"
   }
 }
 
+test "the random logs still have flicker, though most changes have an excuse" {
+  with_flicker = List.filled_by(30, seed => random_log.generate(u32(seed), :busy)).count(sample => {
+    not analyze(sample.text_until(Int.max_value()), sample.thresholds).flicker.runs().is_empty()
+  })
+
+  expect with_flicker >= 10
+}
+
 test "a wake has the same cause whether it's logged before or after that cause" (seed: u32) {
   sample = random_log.generate(seed, each(Style.all))
   expect causes(sample.with_wakes_first()) == causes(sample)
@@ -44,9 +52,9 @@ fn compare(seed: u32, style: Style) -> List<Accepted> {
     analysis = analyze(sample.text_until(frame), thresholds)
     wakes = analysis.tracer.wakes.filter(wake => wake.frame == frame)
     expect_same_groups_and_pushes(analysis, model)
-    expect_same_contact_problems(analysis, model, thresholds)
     expect_sound_wakes(wakes, model)
     past += accept_wakes(wakes, model, past)
+    expect_same_contact_problems(analysis, model, past, thresholds)
   }
 
   past
@@ -66,7 +74,12 @@ fn expect_same_groups_and_pushes(analysis: Analysis, model: Model) {
   }
 }
 
-fn expect_same_contact_problems(analysis: Analysis, model: Model, thresholds: Thresholds) {
+fn expect_same_contact_problems(
+  analysis: Analysis,
+  model: Model,
+  wakes: [Accepted],
+  thresholds: Thresholds,
+) {
   stale = analysis.scene.stale.list().map(contact => {
     both = [contact.removed, contact.other].sorted()
     (both, Int(contact.began_in), Int(contact.removed_in), contact.ended_in else -1)
@@ -77,7 +90,8 @@ fn expect_same_contact_problems(analysis: Analysis, model: Model, thresholds: Th
     (Int(run.pair.0), Int(run.pair.1), Int(run.first_frame), Int(run.last_frame), run.changes)
   })
 
-  expect flicker.sorted() == model.flicker(thresholds.flicker_changes, thresholds.flicker_gap)
+  expect flicker.sorted()
+    == model.flicker(wakes, thresholds.flicker_changes, thresholds.flicker_gap)
 }
 
 fn expect_sound_wakes(wakes: [Wake], model: Model) {

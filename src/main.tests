@@ -352,7 +352,7 @@ fn expect_report(run: CommandResult, sample: Sample, last_frame: Int) {
 
   out = run.stdout
   jitter = report_model.culprits(model, wakes, is_jitter: true)
-  flickering = report_model.flicker(model, flicker_changes, flicker_gap)
+  flickering = report_model.flicker(model, wakes, flicker_changes, flicker_gap)
   is_calm = jitter.is_empty() and flickering.is_empty() and model.stale().is_empty()
   expect run.exit_code == (if is_calm { 0 } else { 1 }) and run.stderr == ""
   expect out.lines()[0] == report_model.summary(model, event_count)

@@ -1,5 +1,6 @@
 // A slow, plain account of a log, for analysis.tests to compare with. It keeps every contact's
 // whole life in a list, works each frame out from scratch, and shares no logic with the program.
+import ./blame_model { Accepted }
 
 pub type Verb = fixed | moving | begin | end | push | sleep | wake | remove
 
@@ -220,12 +221,17 @@ pub fn Model.stale(self) -> List<(List<Text>, Int, Int, Int)> {
 }
 
 // Returns the bodies of each run of flicker, its first and last frames, and its number of changes.
-pub fn Model.flicker(self, min_changes: Int, max_gap: Int) -> List<(Int, Int, Int, Int, Int)> {
+pub fn Model.flicker(
+  self,
+  wakes: [Accepted],
+  min_changes: Int,
+  max_gap: Int,
+) -> List<(Int, Int, Int, Int, Int)> {
   var runs = List<List<Blink>>()
   for _, blinks in @blinks.group_by(blink => (blink.a, blink.b)) {
-    for unpushed in blinks.split_where(blink => blink.is_pushed) {
-      for index, blink in unpushed {
-        if index == 0 or blink.frame > unpushed[index - 1].frame + max_gap { runs.push([]) }
+    for counted in blinks.split_where(blink => blink.is_pushed or @is_bounce(blink, wakes)) {
+      for index, blink in counted {
+        if index == 0 or blink.frame > counted[index - 1].frame + max_gap { runs.push([]) }
         runs[runs.size - 1].push(blink)
       }
     }
@@ -235,4 +241,22 @@ pub fn Model.flicker(self, min_changes: Int, max_gap: Int) -> List<(Int, Int, In
     .filter(run => run.size >= min_changes)
     .map(run => (run[0].a, run[0].b, run[0].frame, run[run.size - 1].frame, run.size))
     .sorted()
+}
+
+// Either body was lately declared as moving, or its latest wake was recent and wasn't jitter.
+pub fn Model.is_bounce(self, blink: Blink, wakes: [Accepted]) -> Bool {
+  [blink.a, blink.b].any(index => {
+    body = @bodies[index]
+    added_in = if body.is_fixed { none } else { body.declared_in }
+    latest = wakes.last_where(wake => wake.answer.body == index and wake.frame <= blink.frame)
+    woke_in = if latest is some(wake) and not wake.answer.blame.why.is_jitter {
+      some(wake.frame)
+    } else {
+      none
+    }
+
+    [added_in, woke_in].any(
+      start => start is some(frame) and frame <= blink.frame <= frame + @settle_frames
+    )
+  })
 }

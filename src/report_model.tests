@@ -52,8 +52,8 @@ pub fn culprits(model: Model, wakes: [Accepted], is_jitter: Bool) -> List<Text> 
   rows.sorted_by(row => -row.0).map(row => row.1)
 }
 
-pub fn flicker(model: Model, min_changes: Int, max_gap: Int) -> List<Text> {
-  runs = model.flicker(min_changes, max_gap).sorted_by(run => (-run.4, run.2))
+pub fn flicker(model: Model, wakes: [Accepted], min_changes: Int, max_gap: Int) -> List<Text> {
+  runs = model.flicker(wakes, min_changes, max_gap).sorted_by(run => (-run.4, run.2))
   runs.map(((a, b, first, last, changes)) => {
     is_latest = not model.blinks.any(blink => (blink.a, blink.b) == (a, b) and blink.frame > last)
     can_go_on = is_latest and model.are_there(a, b) and model.frame <= last + max_gap
