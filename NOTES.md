@@ -11,9 +11,6 @@ SPEC.md leaves these open. Each has the answer that the program gives today.
   If there were no end, a barrel that was pushed once could tremble for ever and go unreported.
 - **When is flicker endless, in a log that ends?** After 10 begins and ends (`--flicker-changes`),
   each within 30 frames of the last (`--flicker-gap`). The report says whether it ever stopped.
-- **Does a push excuse flicker in all that it wakes?** Only for 120 frames from the push. A crate
-  that it wakes in the last of those frames, and that then bounces five times, is reported as
-  flicker.
 - **Can a wake come a frame after its cause?** Not after a removal, or a hit that has bounced off,
   since the contact is gone. An engine that logs its wakes a step late gets false alarms.
 - **Does a hit or a removal carry through an object that's already awake?** No, only a push does. If
@@ -41,6 +38,7 @@ SPEC.md leaves these open. Each has the answer that the program gives today.
 5. Every wake is in exactly one chain.
 6. A contact is reported as outliving its object if, and only if, it did.
 7. A wake is only blamed on something that happened, and one that nothing excuses is jitter.
+8. Flicker that nothing excuses is reported.
 
 ## Other rules
 - A malformed line, a frame that goes back, or a live name that's declared as the other kind refuses
@@ -76,6 +74,9 @@ SPEC.md leaves these open. Each has the answer that the program gives today.
   asleep. It isn't if the two had been apart for no more than `--settle-frames`.
 - A begin or an end under a push doesn't count as flicker, and stops that contact's run. So does the
   removal of either object.
+- Sleeping doesn't cut short an object's time to bounce, and the order of lines within a frame
+  doesn't matter to it. An ignored `moving` line, a `fixed` line and a name that's never declared
+  excuse no bounce.
 - Groups merge as contacts begin, and split at the end of the frame. A wake is listed with the group
   that its object had before the frame's splits, and `--groups` lists them after.
 - In a merge the larger group keeps its number. In a split the part with more contacts usually does.

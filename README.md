@@ -47,7 +47,7 @@ To see the groups as they were in frame 112, and how they came about:
 |-|-|
 | `--groups` | Also list each merge and split, and the groups at the end |
 | `--until FRAME` | Stop at the end of this frame |
-| `--settle-frames N` | How long a push or a knock can explain what follows (120) |
+| `--settle-frames N` | How long a push, a knock or a new object can explain what follows (120) |
 | `--flicker-changes N` | How many begins and ends in a row make flicker (10) |
 | `--flicker-gap N` | The most frames between two of those (30) |
 
@@ -85,6 +85,12 @@ A wake may be logged before or after its cause, within a frame. The first of the
 An object that was woken passes on the blame: whatever it wakes, in that frame or while it settles,
 goes in the same chain. NOTES.md has the finer rules.
 
+## What counts as flicker
+A contact flickers if it begins and ends `--flicker-changes` times in a row, each within
+`--flicker-gap` frames of the last. A change doesn't count, and stops the run, while a push is moving
+either object. Nor does a bounce, which is a change within `--settle-frames` of either object's
+`moving` line, or of its latest wake if that isn't jitter.
+
 ## What's proved
 - **Groups.** Each moving object that hasn't been removed is in exactly one group, and scenery is in
   none. Two objects share a group if, and only if, contacts between moving objects lead from one to
@@ -94,23 +100,26 @@ goes in the same chain. NOTES.md has the finer rules.
 - **Wakes.** Each object that wakes in a frame is traced exactly once, and whatever is said to have
   woken it touched it in that frame. That's never scenery or an object that slept all frame, except
   one that was removed in that frame, or that is passing on a push of its own.
-- **Pushes.** Every push of an object that's there counts, whether it's awake, asleep or fixed.
-  A wake is only blamed on a push that was logged, with that object and frame. An object
-  has its own push, or the one that a neighbor passed to it. Only an awake, moving object takes one
-  from a neighbor, and any other object passes on only its own. A pushed object keeps its own push
-  for the settling time, unless it takes another or falls asleep in a later frame. Whatever wakes
-  while it has its own push, or next to an object that's passing a push on, is put down to a push. A
-  contact gains no flicker while a push is moving one of its objects. That a push gets to every other
-  awake object that it should, how long it lasts there, and which of several wins, are only tested.
+- **Pushes.** Every push of an object that's there counts, whether it's awake, asleep or fixed. A
+  wake is only blamed on a push that was logged, with that object and frame. An object has its own
+  push, or the one that a neighbor passed to it. Only an awake, moving object takes one from a
+  neighbor, and any other object passes on only its own. A pushed object keeps its own push for the
+  settling time, unless it takes another or falls asleep in a later frame. Whatever wakes while it
+  has its own push, or next to an object that's passing a push on, is put down to a push. That a
+  push gets to every other awake object that it should, how long it lasts there, and which of
+  several wins, are only tested.
 - **Causes.** A wake that no push is moving goes in its waker's chain, or begins a chain whose cause
   was found in that frame. No neighbor that didn't itself wake in that frame offers a cause that's
   higher in the table. Objects that touch and wake in the same frame have the same cause, and it's
-  never jitter if one of them was just added. It's a push or a removal if one was just removed.
-  If none of a frame's wakes has a push, a removal, an
-  arrival or a hit behind it, or a neighbor that's settling from one, they're all jitter. An object
-  passes on the blame for `--settle-frames` from its wake, or from the chain's start if it has slept
-  since. Finding when two objects met, the order of causes among neighbors that wake together, and
-  ties are only tested.
+  never jitter if one of them was just added. It's a push or a removal if one was just removed. If
+  none of a frame's wakes has a push, a removal, an arrival or a hit behind it, or a neighbor that's
+  settling from one, they're all jitter. An object passes on the blame for `--settle-frames` from
+  its wake, or from the chain's start if it has slept since. Finding when two objects met, the order
+  of causes among neighbors that wake together, and ties are only tested.
+- **Flicker.** A contact gains no flicker while a push is moving one of its objects, or one of them
+  may be bouncing. Each of its other changes starts or prolongs a run. Only a declaration as moving,
+  or a latest wake that isn't jitter, starts an object's time to bounce. How long that time lasts,
+  the counts of changes, and which runs are reported are only tested.
 - **Chains and the report.** Every wake is in exactly one chain. The Jitter section is given the
   source of each wake that's put down to "stayed awake" or "woke by itself", and nothing else, so
   never a push. Once the report is written, the exit code is 1 if there's such a wake, or flicker or
@@ -119,9 +128,9 @@ goes in the same chain. NOTES.md has the finer rules.
   every stale contact is found, and that one listed as "never ended" never did, are only tested.
 
 The proofs start from events that have been read, and are about runs that finish. That the command
-plays every event, finishes the last frame, and spreads a frame's pushes before it counts flicker is
-only tested. Overflow, indexes and lookups are checked at run time wherever the compiler can't rule
-a failure out.
+plays every event, finishes the last frame, and takes in a frame's pushes, declarations and wakes
+before it counts flicker is only tested. Overflow, indexes and lookups are checked at run time
+wherever the compiler can't rule a failure out.
 
 ## What's tested
 All that's called tested above is compared with a plain model on random logs, frame by frame. So are

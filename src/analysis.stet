@@ -1,4 +1,5 @@
 // Plays a log's entries in order, and collects what there is to report.
+import ./bounces { Bounces }
 import ./flicker { Flicker, MinChanges }
 import ./log { Entry, Frame, FrameCount, Mistake }
 import ./objects { Id }
@@ -21,6 +22,7 @@ pub type Analysis {
   pub readonly scene: Scene = Scene(),
   pub readonly pushes: Pushes,
   pub readonly tracer: Tracer,
+  pub readonly bounces: Bounces,
   pub readonly flicker: Flicker,
   pub readonly event_count: Int = 0,
   pub readonly first_frame: Frame? = none,
@@ -34,6 +36,7 @@ pub fn Analysis.new(thresholds: Thresholds) -> Analysis {
   Analysis {
     pushes: Pushes(thresholds.settle_frames),
     tracer: Tracer(thresholds.settle_frames),
+    bounces: Bounces(thresholds.settle_frames),
     flicker: Flicker(thresholds.flicker_changes, thresholds.flicker_gap),
   }
 }
@@ -96,8 +99,10 @@ fn Analysis.end_frame(edit self) {
   claim every a: Id, b: Id { @scene.contacts.has(a, b) == scene.is_open(a, b) }
 
   @pushes.spread(@scene)
+  earlier_wakes = @tracer.wakes.size
   @tracer.record_frame(@scene, @pushes)
-  @flicker.record_frame(@scene, @pushes)
+  @bounces.record_frame(@scene, @tracer.wakes[earlier_wakes..])
+  @flicker.record_frame(@scene, @pushes, @bounces)
   @pushes.forget_sleepers(@scene)
   @scene.end_frame()
 }

@@ -1,4 +1,5 @@
-// Finds contacts that keep beginning and ending with nobody pushing them.
+// Finds contacts that keep beginning and ending with no push or bounce to explain it.
+import ./bounces { Bounces }
 import ./log { Frame, FrameCount }
 import ./objects { Pair }
 import ./pushes { Pushes }
@@ -24,19 +25,34 @@ pub fn Flicker.new(min_changes: MinChanges, max_gap: FrameCount) -> Flicker {
   Flicker { min_changes, max_gap }
 }
 
-pub fn Flicker.record_frame(edit self, scene: Scene, pushes: Pushes) {
-  // No flicker is added to a contact while a push is moving either of its objects.
+pub fn Flicker.record_frame(edit self, scene: Scene, pushes: Pushes, bounces: Bounces) {
+  // No flicker is added to a contact while either object is moved by a push, or may be bouncing.
   claim every run: Run {
-    if pushes.is_moving_either(run.pair, scene.frame) and @holds(run) { (old self).holds(run) }
+    has_excuse = pushes.is_moving_either(run.pair, scene.frame)
+      or bounces.is_either_settling(run.pair, scene.frame)
+    if has_excuse and @holds(run) { (old self).holds(run) }
+  }
+
+  // Such a change stops the contact's run, and any other change starts or prolongs one.
+  claim every change in scene.changes.contacts {
+    if is_excused(change.pair, scene.frame, pushes, bounces) {
+      not @current.has(change.pair)
+    } else {
+      @current.get(change.pair) is some(run) and run.last_frame == scene.frame
+    }
   }
 
   for change in scene.changes.contacts {
-    if pushes.is_moving_either(change.pair, scene.frame) {
+    if is_excused(change.pair, scene.frame, pushes, bounces) {
       @end_run(change.pair)
     } else {
       @count(change.pair, scene.frame)
     }
   }
+}
+
+fn is_excused(pair: Pair, frame: Frame, pushes: Pushes, bounces: Bounces) -> Bool {
+  pushes.is_moving_either(pair, frame) or bounces.is_either_settling(pair, frame)
 }
 
 // Returns the runs that are long enough to report, longest first.

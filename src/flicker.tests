@@ -44,3 +44,36 @@ test "the contacts of pushed scenery gain no flicker, until it has had time to s
   start = "0 fixed a; 0 {each("fixed", "sleep", "wake")} b; 1 push a"
   expect flickers("{start}; {blinks([1, 2, 3, 4, 5, 6, 7])}") == ["4 in 4-7+"]
 }
+
+test "an added object's bounces aren't flicker, until it has had time to settle" {
+  shaken = blinks([1, 2, 3, 4, 5, 6, 7])
+  expect flickers("1 moving {each("a", "b")}; {shaken}") == ["4 in 4-7+"]
+  expect flickers("1 moving a; 1 sleep a; {shaken}") == ["4 in 4-7+"]
+  expect flickers("{blinks([1, 1, 1, 1])}; 1 moving a") == []
+}
+
+test "an ignored declaration, scenery and an undeclared name excuse nothing" {
+  shaken = blinks([4, 5, 6, 7])
+  expect flickers("0 {each("moving", "sleep")} a; 4 moving a; {shaken}") == ["4 in 4-7+"]
+  expect flickers("4 fixed a; {shaken}") == ["4 in 4-7+"]
+  expect flickers("4 moving z; {shaken}") == ["4 in 4-7+"]
+}
+
+// Wakes an object, in frame 4, by removing its shelf.
+fn dropped(name: Str) -> Text {
+  "4 begin shelf {name}; 4 end shelf {name}; 4 remove shelf; 4 wake {name}"
+}
+
+test "a wake that isn't jitter stops a run, and gives time to settle even through a sleep" {
+  drop = dropped(each("a", "b"))
+  expect flickers("{drop}; {blinks([4, 5, 6, 7, 8, 9, 10])}") == ["4 in 7-10+"]
+  expect flickers("{drop}; 5 sleep a; 5 sleep b; {blinks([6, 7, 8, 9, 10])}") == ["4 in 7-10+"]
+  expect flickers("{blinks([0, 1, 2, 3, 4])}; {drop}") == ["4 in 0-3"]
+}
+
+test "a wake that is jitter excuses nothing, and ends an earlier wake's time but not an arrival's" {
+  (again, shaken) = ("4 sleep a; 5 wake a", blinks([6, 7, 8, 9]))
+  expect flickers("{again}; {shaken}") == ["4 in 6-9+"]
+  expect flickers("{dropped("a")}; {again}; {shaken}") == ["4 in 6-9+"]
+  expect flickers("4 moving a; 4 wake a; {again}; {shaken}") == []
+}

@@ -37,6 +37,7 @@ pub fn generate(seed: u32, style: Style) -> Sample {
     }
 
     if rng.below(20) == 0 { frames[frame].extend(departure(edit rng, name_count)) }
+    if style is :busy and rng.below(3) == 0 { frames[frame].extend(rattle(edit rng)) }
   }
 
   settle_frames = [0, 2, 4, 4, 9, 20][rng.below(6)]
@@ -74,6 +75,13 @@ fn replacement(edit rng: random.Rng, name_count: Int) -> List<Line> {
 fn departure(edit rng: random.Rng, name_count: Int) -> List<Line> {
   at = 1 + rng.below(name_count - 1)
   verbs: List<Verb> = [:wake, :end, :remove, :moving, :begin]
+  verbs.map(verb => Line { verb, first: names[at], second: names[at - 1] })
+}
+
+// Ends and begins one of two contacts. Random lines alone seldom make flicker that has no excuse.
+fn rattle(edit rng: random.Rng) -> List<Line> {
+  at = 1 + rng.below(2)
+  verbs: List<Verb> = [:end, :begin]
   verbs.map(verb => Line { verb, first: names[at], second: names[at - 1] })
 }
 
