@@ -41,3 +41,22 @@ check 0 'No jitter' '
   for (i = 0; i < 100000; i++) print "1 begin deck c" i * 38197 % 100000
   print "5 remove deck"
   for (i = 0; i < 100000; i++) print "5 end deck c" i'
+
+# One push of a lift, or of a raft that stays asleep, wakes 100,000 crates over 100 frames.
+for lift in fixed sleep; do
+  check 0 'lift was pushed  100,000 wakes in 1 chain' '
+    print "0 '$lift' lift"
+    for (i = 0; i < 100000; i++) print "0 begin lift c" i "\n0 sleep c" i
+    print "1 push lift"
+    for (i = 0; i < 100000; i++) print 1 + int(i / 1000) " wake c" i'
+done
+
+# 100,000 balls are dropped and bounce, and then all wake as they are removed.
+check 0 'No jitter' '
+  print "0 fixed floor"
+  for (i = 0; i < 100000; i++) {
+    print i " moving b" i
+    for (k = 0; k < 5; k++) print i " begin b" i " floor\n" i " end b" i " floor"
+    print i " sleep b" i
+  }
+  for (i = 0; i < 100000; i++) print "200000 wake b" i "\n200000 remove b" i'
