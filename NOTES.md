@@ -1,30 +1,7 @@
 # Notes
 
 ## Open questions
-SPEC.md leaves these open. Each has the answer that the program gives today.
-
-- **What does a log look like?** No format is given, so README.md defines one, with an event on each
-  line. It adds `fixed` and `moving`, since the six kinds of event can't say what is scenery.
-- **Did a contact exist in the frame in which it ended?** Yes, and so did the contacts of an object
-  that was removed in that frame. Otherwise a crate that lost its support would be blamed itself.
-- **How long is a push to blame?** For 120 frames (`--settle-frames`), or until the object sleeps.
-  If there were no end, a barrel that was pushed once could tremble for ever and go unreported.
-- **When is flicker endless, in a log that ends?** After 10 begins and ends (`--flicker-changes`),
-  each within 30 frames of the last (`--flicker-gap`). The report says whether it ever stopped.
-- **Can a wake come a frame after its cause?** Not after a removal, or a hit that has bounced off,
-  since the contact is gone. An engine that logs its wakes a step late gets false alarms.
-- **Does a hit or a removal carry through an object that's already awake?** No, only a push does. If
-  a ball hits an awake crate, and the crate's neighbor wakes, the crate "stayed awake".
-- **What if the log leaves out a `sleep` or a `moving`?** An object counts as awake until its first
-  `sleep`, so it can be blamed for staying awake even if it's later logged waking. A new name that
-  wakes with no `moving` line in that frame wasn't "added", so it may be jitter.
-- **Which contact does an `end` close, if a name has been reused?** The latest open one. An engine
-  that logs the new object's `begin` before the old one's `end` loses the new contact, and has the
-  old one reported as stale.
-- **How large can a busy pile be?** Each merge or split walks the smaller pile, and each push walks
-  all that's awake and linked to it. With a change in every frame of an hour's log, a contact
-  between two piles of 1,000 takes about a minute, and a push on one pile of 1,000 about 20 s. The
-  time grows with the pile. Doing better needs another design for groups and pushes, and new proofs.
+There are none.
 
 ## What must always hold
 1. Fixed scenery, pushed or not, never joins two piles into one group, or carries one pile's push or
@@ -41,15 +18,19 @@ SPEC.md leaves these open. Each has the answer that the program gives today.
 8. Flicker that nothing excuses is reported.
 
 ## Other rules
+- The settling time is `--settle-frames`, counting both ends: from frame 5, 120 lasts through 125.
 - A malformed line, a frame that goes back, or a live name that's declared as the other kind refuses
   the whole log. Any other event that contradicts the log is ignored, and counted in the report.
 - A moving object with a new name may be declared anywhere in the first frame that names it. A reused
   name means the removed object until the line that declares it again.
 - Two objects have one contact, however many points they touch at. A second `begin` is ignored, and
   the first `end` ends it.
+- A contact exists for all of the frame in which it ends, or in which one of its objects is removed.
+- If a name has been reused, an `end` closes the latest open contact between its two names.
 - An object is awake until it's logged asleep, but a first `wake` is believed without a `sleep`.
 - An object that wakes twice in one frame has one wake.
 - A push doesn't wake anything by itself. The engine has to log the `wake`.
+- A push is to blame for the settling time, or until the object that it's moving falls asleep.
 - A pushed object passes its own push on for the settling time, even while it stays asleep. It loses
   the push by falling asleep in a later frame. The push stops at any other sleeper.
 - For the settling time, pushed scenery passes its push to the awake moving objects that touch it,

@@ -89,7 +89,28 @@ goes in the same chain. NOTES.md has the finer rules.
 A contact flickers if it begins and ends `--flicker-changes` times in a row, each within
 `--flicker-gap` frames of the last. A change doesn't count, and stops the run, while a push is moving
 either object. Nor does a bounce, which is a change within `--settle-frames` of either object's
-`moving` line, or of its latest wake if that isn't jitter.
+`moving` line, or of its latest wake if that isn't jitter. The report says whether each run stopped.
+
+## Limits
+Each of these can make ordinary play exit with 1.
+- **A wake that's logged a frame after its contact has gone.** It isn't traced to the removal, or to
+  the hit that bounced off, so it may be jitter. Log a wake in the frame of its cause.
+- **A hit or a removal that reaches a sleeper through an awake object.** Only a push carries through
+  an object that's already awake. If a ball hits an awake crate, and the crate's neighbor wakes, the
+  crate "stayed awake".
+- **A missing `sleep` or `moving`.** An object counts as awake until its first `sleep`, so it can be
+  blamed for staying awake even if it's later logged waking. A new name with no `moving` line in its
+  first frame wasn't "added", so its wake may be jitter and its bounces flicker.
+- **A reused name's `begin` before the old `end`.** That `end` closes the new contact, and the old one
+  is reported as stale. Log the old object's ends first.
+- **Bouncing that outlasts the settling time.** The later bounces count toward flicker. Raise
+  `--settle-frames` if your objects take longer to come to rest.
+
+**Very large busy piles take time.** Each merge or split walks the smaller pile, and each push walks
+all that's awake and linked to it. With a change in every frame of an hour's log, a contact between
+two piles of 1,000 takes about a minute, and a push on one pile of 1,000 about 20 s. While a push
+lasts, each change at the pushed object walks all of its contacts too, so scenery that carries 10,000
+objects and is pushed all hour takes about 15 s. These times grow with the pile.
 
 ## What's proved
 - **Groups.** Each moving object that hasn't been removed is in exactly one group, and scenery is in
@@ -139,4 +160,4 @@ removals. The command's report and exit code are compared with the model too, wi
 `--until`. Reading lines, the numbers of groups, the list of merges and splits, the ignored lines and
 the wording of stale contacts are tested only by examples. Moving a wake to the start of its frame is
 tested to leave its cause the same. test/large.sh runs piles of 100,000 objects, and
-test/teardown.sh takes piles of several shapes apart. NOTES.md says which large logs are slow.
+test/teardown.sh takes piles of several shapes apart.
