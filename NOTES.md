@@ -21,8 +21,8 @@ There are none.
 - The settling time is `--settle-frames`, counting both ends: from frame 5, 120 lasts through 125.
 - A malformed line, a frame that goes back, or a live name that's declared as the other kind refuses
   the whole log. Any other event that contradicts the log is ignored, and counted in the report.
-- A moving object with a new name may be declared anywhere in the first frame that names it. A reused
-  name means the removed object until the line that declares it again.
+- A moving object with a new name may be declared anywhere in the first frame that names it. A
+  reused name means the removed object until the line that declares it again.
 - Two objects have one contact, however many points they touch at. A second `begin` is ignored, and
   the first `end` ends it.
 - A contact exists for all of the frame in which it ends, or in which one of its objects is removed.
@@ -51,8 +51,8 @@ There are none.
 - A chain goes on for as long as it reaches objects that were at rest when it began, each within
   `--settle-frames` of the last. Waking the same object again doesn't prolong it. An object that
   fell asleep in the chain's first frame counts as at rest.
-- A contact is a hit if it began in that frame, or within `--settle-frames` and after the object fell
-  asleep. It isn't if the two had been apart for no more than `--settle-frames`.
+- A contact is a hit if it began in that frame, or within `--settle-frames` and after the object
+  fell asleep. It isn't if the two had been apart for no more than `--settle-frames`.
 - A begin or an end under a push doesn't count as flicker, and stops that contact's run. So does the
   removal of either object.
 - Sleeping doesn't cut short an object's time to bounce, and the order of lines within a frame

@@ -87,9 +87,10 @@ goes in the same chain. NOTES.md has the finer rules.
 
 ## What counts as flicker
 A contact flickers if it begins and ends `--flicker-changes` times in a row, each within
-`--flicker-gap` frames of the last. A change doesn't count, and stops the run, while a push is moving
-either object. Nor does a bounce, which is a change within `--settle-frames` of either object's
-`moving` line, or of its latest wake if that isn't jitter. The report says whether each run stopped.
+`--flicker-gap` frames of the last. A change doesn't count, and stops the run, while a push is
+moving either object. Nor does a bounce, which is a change within `--settle-frames` of either
+object's `moving` line, or of its latest wake if that isn't jitter. The report says whether each run
+stopped.
 
 ## Limits
 Each of these can make ordinary play exit with 1.
@@ -101,16 +102,16 @@ Each of these can make ordinary play exit with 1.
 - **A missing `sleep` or `moving`.** An object counts as awake until its first `sleep`, so it can be
   blamed for staying awake even if it's later logged waking. A new name with no `moving` line in its
   first frame wasn't "added", so its wake may be jitter and its bounces flicker.
-- **A reused name's `begin` before the old `end`.** That `end` closes the new contact, and the old one
-  is reported as stale. Log the old object's ends first.
+- **A reused name's `begin` before the old `end`.** That `end` closes the new contact, and the old
+  one is reported as stale. Log the old object's ends first.
 - **Bouncing that outlasts the settling time.** The later bounces count toward flicker. Raise
   `--settle-frames` if your objects take longer to come to rest.
 
 **Very large busy piles take time.** Each merge or split walks the smaller pile, and each push walks
 all that's awake and linked to it. With a change in every frame of an hour's log, a contact between
 two piles of 1,000 takes about a minute, and a push on one pile of 1,000 about 20 s. While a push
-lasts, each change at the pushed object walks all of its contacts too, so scenery that carries 10,000
-objects and is pushed all hour takes about 15 s. These times grow with the pile.
+lasts, each change at the pushed object walks all of its contacts too, so scenery that carries
+10,000 objects and is pushed all hour takes about 15 s. These times grow with the pile.
 
 ## What's proved
 - **Groups.** Each moving object that hasn't been removed is in exactly one group, and scenery is in
@@ -138,9 +139,10 @@ objects and is pushed all hour takes about 15 s. These times grow with the pile.
   its wake, or from the chain's start if it has slept since. Finding when two objects met, the order
   of causes among neighbors that wake together, and ties are only tested.
 - **Flicker.** A contact gains no flicker while a push is moving one of its objects, or one of them
-  may be bouncing. Each of its other changes starts or prolongs a run. Only a declaration as moving,
-  or a latest wake that isn't jitter, starts an object's time to bounce. How long that time lasts,
-  the counts of changes, and which runs are reported are only tested.
+  may be bouncing. Each of its other changes starts or prolongs a run. The frames that are kept for
+  an object to bounce from are just those of its declaration as moving, and of its latest wake if
+  that isn't jitter. Telling from those whether it may still be bouncing, the counts of changes, and
+  which runs are reported are only tested.
 - **Chains and the report.** Every wake is in exactly one chain. The Jitter section is given the
   source of each wake that's put down to "stayed awake" or "woke by itself", and nothing else, so
   never a push. Once the report is written, the exit code is 1 if there's such a wake, or flicker or
@@ -157,7 +159,7 @@ wherever the compiler can't rule a failure out.
 All that's called tested above is compared with a plain model on random logs, frame by frame. So are
 finding flicker, finding the object that a name means, and following declarations, sleeps and
 removals. The command's report and exit code are compared with the model too, with and without
-`--until`. Reading lines, the numbers of groups, the list of merges and splits, the ignored lines and
-the wording of stale contacts are tested only by examples. Moving a wake to the start of its frame is
-tested to leave its cause the same. test/large.sh runs piles of 100,000 objects, and
+`--until`. Reading lines, the numbers of groups, the list of merges and splits, the ignored lines
+and the wording of stale contacts are tested only by examples. Moving a wake to the start of its
+frame is tested to leave its cause the same. test/large.sh runs piles of 100,000 objects, and
 test/teardown.sh takes piles of several shapes apart.
