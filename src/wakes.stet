@@ -105,6 +105,9 @@ pub fn Tracer.record_frame(edit self, scene: Scene, pushes: Pushes) {
 
   spec added = @wakes[old @wakes.size..]
   prove identical(before, @as_traced(old self))
+
+  // This keeps the proof that neighbors share a cause quick.
+  prove every wake in added { traces.get(wake.object) == wake.trace }
   proof causes_pass_down(before, scene, pushes, added, added.size)
 }
 
