@@ -1,7 +1,9 @@
 # Notes
 
 ## Open questions
-There are none.
+- Should an `end` that's logged after its object's `remove`, in the same frame, count toward the
+  busiest contact? For now it doesn't, as it doesn't toward flicker: the removal has already closed
+  the contact. Logged before the `remove`, it counts.
 
 ## What must always hold
 1. Fixed scenery, pushed or not, never joins two piles into one group, or carries one pile's push or
@@ -16,6 +18,9 @@ There are none.
 6. A contact is reported as outliving its object if, and only if, it did.
 7. A wake is only blamed on something that happened, and one that nothing excuses is jitter.
 8. Flicker that nothing excuses is reported.
+9. Every long spell of an object that touched something is in exactly one entry of "Piles that
+   stayed awake", and no other spell is in any.
+10. A disturbance never excuses another pile through scenery that they share.
 
 ## Other rules
 - The settling time is `--settle-frames`, counting both ends: from frame 5, 120 lasts through 125.
@@ -62,3 +67,10 @@ There are none.
   that its object had before the frame's splits, and `--groups` lists them after.
 - In a merge the larger group keeps its number. In a split the part with more contacts usually does.
 - A contact that begins on a removed object is stale too, and joins and wakes nothing.
+- A spell's frames include its first and its last, so a contact that ends in the first, or begins in
+  the last, is a touch. A removed object starts no new spell.
+- A removal disturbs all that the object touched in that frame, even by a contact that goes stale.
+- Scenery is in no group. Declaring it disturbs nothing, and pushing it doesn't disturb a pile that
+  touches it only with sleepers.
+- An object that's first named by an ignored line is still there, and awake, from that frame. So its
+  first spell starts then, and that line gives its place in log order.
