@@ -69,6 +69,7 @@ start with `#`, are skipped.
 | `40 sleep crate` | The engine puts it to sleep. Log this for objects that start asleep too |
 | `41 wake crate` | The engine wakes it |
 | `99 remove crate` | An object, moving or fixed, leaves the world |
+| `3600 tick` | Only says that this frame was reached, so that a quiet log can say how long it ran. It takes no name |
 
 ## Why something woke
 A wake may be logged before or after its cause, within a frame. The first of these that fits wins.

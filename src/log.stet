@@ -1,4 +1,4 @@
-// The log's format: each line has a frame number, an event, and the one or two objects it's about.
+// The log's format: each line has a frame number, an event, and any objects that it's about.
 
 pub type Frame = Int where it >= 0
 pub type FrameCount = Int where it >= 0
@@ -14,6 +14,7 @@ pub type Event =
   | sleep(Str)
   | wake(Str)
   | remove(Str)
+  | tick
 
 pub data Entry { frame: Frame, event: Event }
 
@@ -21,7 +22,8 @@ pub data Entry { frame: Frame, event: Event }
 pub table Mistake  | message: Str {
   not_utf8         | "the line isn't UTF-8"
   bad_frame        | "expected a frame number, from 0 to 2^63 - 1"
-  unknown_event    | "expected fixed, moving, begin, end, push, sleep, wake or remove"
+  unknown_event    | "expected fixed, moving, begin, end, push, sleep, wake, remove or tick"
+  needs_no_name    | "this event takes no name"
   needs_one_name   | "this event takes one name"
   needs_two_names  | "this event takes two names"
   unprintable_name | "a name can't have a control character"
@@ -58,6 +60,7 @@ fn parse_event(verb: Str, names: [Str]) -> Event {
     "sleep" => :sleep(one_name(names))
     "wake" => :wake(one_name(names))
     "remove" => :remove(one_name(names))
+    "tick" => if names.is_empty() { :tick } else { fail Mistake.needs_no_name }
     else => fail Mistake.unknown_event
   }
 }

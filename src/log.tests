@@ -7,6 +7,7 @@ test "each event is read" {
   expect parse_line("5 sleep 0x7f") == Entry { frame: 5, event: :sleep("0x7f") }
   expect parse_line(" 006\twake  fût ") == Entry { frame: 6, event: :wake("fût") }
   expect parse_line("7 remove a") == Entry { frame: 7, event: :remove("a") }
+  expect parse_line("8 tick") == Entry { frame: 8, event: :tick }
 }
 
 test "blank lines and comments hold no event" {
@@ -22,6 +23,7 @@ test "a frame is a whole number that fits" {
 test "a malformed line is refused, with the reason" {
   expect parse_line([0xff]) fails :not_utf8
   expect parse_line(each("1", "1 jump a")) fails :unknown_event
+  expect parse_line(each("1 tick a", "1 tick a b")) fails :needs_no_name
   expect parse_line(each("1 wake", "1 wake a b")) fails :needs_one_name
   expect parse_line(each("1 begin a", "1 end a b c")) fails :needs_two_names
   expect parse_line("1 begin a a") fails :touches_itself

@@ -14,6 +14,15 @@ test "the summary, and the lines that were ignored" {
     """
 }
 
+test "a tick is an event that only says its frame was reached" {
+  expect render(analyze("2 tick; 3 sleep a; 3 tick; 9 tick; 9 tick")) == """
+    5 events in frames 2-9, with 1 moving object and 0 fixed.
+    No jitter, flicker or stale contacts.
+
+    """
+  expect analyze("5 tick; 4 tick") fails :frame_goes_back
+}
+
 test "merges, splits and the groups at the end" {
   analysis = analyze("0 moving a; 0 begin b c; 1 begin a b; 1 begin c d; 2 end c d; 3 remove b")
   expect render(analysis, shows_groups: true) == """

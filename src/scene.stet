@@ -166,6 +166,7 @@ pub fn Scene.apply(edit self, event: Event) {
     :sleep(name) => @sleep(@mention(name))
     :wake(name) => @wake(@mention(name))
     :remove(name) => @remove(@mention(name))
+    :tick => {}
   }
 }
 
