@@ -1,20 +1,28 @@
 // Plays a log's entries in order, and collects what there is to report.
 import ./bounces { Bounces }
+import ./disturbances { disturbed_groups }
 import ./flicker { Flicker, MinChanges }
 import ./log { Entry, Frame, FrameCount, Mistake }
 import ./objects { Id }
 import ./pushes { Pushes }
 import ./scene { Oddity, Scene }
+import ./spells { Spells }
 import ./wakes { Tracer, is_no_invented_push }
 
 pub data Thresholds {
   settle_frames: FrameCount,
   flicker_changes: MinChanges,
   flicker_gap: FrameCount,
+  awake_frames: FrameCount,
 }
 
 // These suit a game that runs at 60 frames a second.
-pub const defaults = Thresholds { settle_frames: 120, flicker_changes: 10, flicker_gap: 30 }
+pub const defaults = Thresholds {
+  settle_frames: 120,
+  flicker_changes: 10,
+  flicker_gap: 30,
+  awake_frames: 600,
+}
 
 pub data IgnoredLines { first_line: Int, count: Int = 0 }
 
@@ -24,6 +32,7 @@ pub type Analysis {
   pub readonly tracer: Tracer,
   pub readonly bounces: Bounces,
   pub readonly flicker: Flicker,
+  pub readonly spells: Spells,
   pub readonly event_count: Int = 0,
   pub readonly first_frame: Frame? = none,
   pub readonly ignored: Map<Oddity, IgnoredLines> = Map(),
@@ -38,6 +47,7 @@ pub fn Analysis.new(thresholds: Thresholds) -> Analysis {
     tracer: Tracer(thresholds.settle_frames),
     bounces: Bounces(thresholds.settle_frames),
     flicker: Flicker(thresholds.flicker_changes, thresholds.flicker_gap),
+    spells: Spells(max(thresholds.settle_frames, thresholds.awake_frames)),
   }
 }
 
@@ -103,6 +113,10 @@ fn Analysis.end_frame(edit self) {
   @tracer.record_frame(@scene, @pushes)
   @bounces.record_frame(@scene, @tracer.wakes[earlier_wakes..])
   @flicker.record_frame(@scene, @pushes, @bounces)
+  @spells.follow_groups(@scene)
+  disturbed = disturbed_groups(@scene, @pushes, @bounces, @tracer.wakes[earlier_wakes..])
+  @spells.record_frame(@scene, disturbed)
   @pushes.forget_sleepers(@scene)
   @scene.end_frame()
+  @spells.follow_groups(@scene)
 }

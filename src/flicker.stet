@@ -51,7 +51,7 @@ pub fn Flicker.record_frame(edit self, scene: Scene, pushes: Pushes, bounces: Bo
   }
 }
 
-fn is_excused(pair: Pair, frame: Frame, pushes: Pushes, bounces: Bounces) -> Bool {
+pub fn is_excused(pair: Pair, frame: Frame, pushes: Pushes, bounces: Bounces) -> Bool {
   pushes.is_moving_either(pair, frame) or bounces.is_either_settling(pair, frame)
 }
 

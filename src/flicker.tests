@@ -1,7 +1,7 @@
-import ./analysis { Thresholds }
+import ./analysis { Thresholds, defaults }
 import ./helpers { analyze }
 
-const small = Thresholds { settle_frames: 2, flicker_changes: 4, flicker_gap: 5 }
+const small = Thresholds { ..defaults, settle_frames: 2, flicker_changes: 4, flicker_gap: 5 }
 
 // Returns each run's changes and frames, with a + if it's still going, as in "4 in 1-9+".
 fn flickers(lines: Str) -> List<Text> {

@@ -17,6 +17,7 @@ data Options {
   settle_frames: FrameCount = defaults.settle_frames,  // frames that a push or a knock lasts
   flicker_changes: MinChanges = defaults.flicker_changes,  // begins and ends that make flicker
   flicker_gap: FrameCount = defaults.flicker_gap,  // most frames between two of those
+  awake_frames: FrameCount = defaults.awake_frames,  // frames that a pile left alone may be awake
 }
 
 Options is cli.Cli { file as "LOG", until as "--until FRAME" }
@@ -35,8 +36,8 @@ data ReachedLastFrame { frame: Frame }
 data BadLine { number: Int, mistake: Mistake }
 
 fn read_log(options: Options) -> Analysis {
-  Options { settle_frames, flicker_changes, flicker_gap, .. } = options
-  var analysis = Analysis(Thresholds { settle_frames, flicker_changes, flicker_gap })
+  Options { settle_frames, flicker_changes, flicker_gap, awake_frames, .. } = options
+  var analysis = Analysis(Thresholds { settle_frames, flicker_changes, flicker_gap, awake_frames })
   var line_number = 0
   io.reader_or_stdin(options.file?.path()).each_line(line => {
     line_number += 1

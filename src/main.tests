@@ -325,7 +325,7 @@ test "the report and the exit code agree with the model, up to any frame of a ra
 ) with scenarios {
   sample = random_log.generate(seed, each(Style.all))
   last_frame = sample.frames.keys().max() else panic("a sample has frames")
-  Thresholds { settle_frames, flicker_changes, flicker_gap } = sample.thresholds
+  Thresholds { settle_frames, flicker_changes, flicker_gap, .. } = sample.thresholds
   options = "--groups --settle-frames {settle_frames} "
     + "--flicker-changes {flicker_changes} --flicker-gap {flicker_gap} random.log"
   with_tool(() => {
@@ -340,7 +340,7 @@ test "the report and the exit code agree with the model, up to any frame of a ra
 }
 
 fn expect_report(run: CommandResult, sample: Sample, last_frame: Int) {
-  Thresholds { settle_frames, flicker_changes, flicker_gap } = sample.thresholds
+  Thresholds { settle_frames, flicker_changes, flicker_gap, .. } = sample.thresholds
   var model = Model { settle_frames }, wakes = List<Accepted>(), event_count = 0
   traced = helpers.analyze(sample.text_until(last_frame), sample.thresholds).tracer.wakes
   for frame in 0..=last_frame {

@@ -41,7 +41,9 @@ pub fn generate(seed: u32, style: Style) -> Sample {
   }
 
   settle_frames = [0, 2, 4, 4, 9, 20][rng.below(6)]
-  Sample { thresholds: Thresholds { settle_frames, flicker_changes: 3, flicker_gap: 6 }, frames }
+  awake_frames = [0, 3, 6, 12, 600][rng.below(5)]
+  thresholds = Thresholds { settle_frames, flicker_changes: 3, flicker_gap: 6, awake_frames }
+  Sample { thresholds, frames }
 }
 
 fn random_line(edit rng: random.Rng, style: Style, name_count: Int) -> Line {
