@@ -6,7 +6,7 @@ import ./log { Entry, Frame, FrameCount, Mistake }
 import ./objects { Id }
 import ./pushes { Pushes }
 import ./scene { Oddity, Scene }
-import ./spells { Spells }
+import ./spells { Spell, Spells }
 import ./wakes { Tracer, is_no_invented_push }
 
 pub data Thresholds {
@@ -32,7 +32,7 @@ pub type Analysis {
   pub readonly tracer: Tracer,
   pub readonly bounces: Bounces,
   pub readonly flicker: Flicker,
-  pub readonly spells: Spells,
+  spells: Spells,
   pub readonly event_count: Int = 0,
   pub readonly first_frame: Frame? = none,
   pub readonly ignored: Map<Oddity, IgnoredLines> = Map(),
@@ -71,12 +71,19 @@ pub spec fn Analysis.has_jitter(self) -> Bool {
   any wake in @tracer.wakes { wake.trace.origin.cause is :restless | :spontaneous }
 }
 
+pub fn Analysis.listed_spells(self) -> List<Spell> { @spells.listed(@scene) }
+
 pub fn Analysis.has_problems(self) -> Bool {
-  claim result == (@has_jitter() or @flicker.runs().size > 0 or @scene.stale.list().size > 0)
+  claim result
+    == (@has_jitter()
+      or @flicker.runs().size > 0
+      or @scene.stale.list().size > 0
+      or @listed_spells().size > 0)
 
   @tracer.wakes.any(wake => wake.trace.origin.cause.is_jitter)
     or not @flicker.runs().is_empty()
     or not @scene.stale.list().is_empty()
+    or not @listed_spells().is_empty()
 }
 
 pub fn Analysis.advance_to(edit self, frame: Frame) {

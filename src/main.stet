@@ -57,11 +57,13 @@ fn read_log(options: Options) -> Analysis {
 }
 
 fn main() -> u8 {
-  // Once the report is out, the exit code is 1 for jitter, flicker or a stale contact, and else 0.
+  // Once the report is out, the exit code is 1 for jitter, flicker, a stale contact or a pile that
+  // stayed awake, and else 0.
   claim not (io.with_stdout returned _) or any read_log(_) returned found {
     is_calm = not found.has_jitter()
       and found.flicker.runs().is_empty()
       and found.scene.stale.list().is_empty()
+      and found.listed_spells().is_empty()
     result == if is_calm { 0 } else { 1 }
   }
 

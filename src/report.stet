@@ -6,7 +6,9 @@ import ./flicker { Flicker }
 import ./groups { Group }
 import ./log { Frame }
 import ./objects { Id, Objects, Pair }
+import ./piles { Pile }
 import ./scene { Regrouping, Scene }
+import ./spells { Spell }
 import ./stale { StaleContact }
 import ./wakes { Cause }
 
@@ -38,6 +40,7 @@ pub fn render(analysis: Analysis, shows_groups: Bool = false) -> Text {
   var report = summary(analysis, first_frame)
   if not analysis.has_problems() { report += "No jitter, flicker or stale contacts.\n" }
   report += culprit_section(jitter_title, objects, culprits.filter(one => one.cause.is_jitter))
+  report += piles_section(objects, piles.of(analysis.listed_spells()))
   report += flicker_section(analysis.scene, analysis.flicker)
   report += stale_section(analysis.scene.stale.list())
   report += culprit_section("Other wakes", objects, culprits.filter(one => not one.cause.is_jitter))
@@ -88,12 +91,22 @@ fn blame(objects: Objects, source: Id, cause: Cause) -> Text {
   "{objects.at(source).name} {cause.description}"
 }
 
+fn piles_section(objects: Objects, entries: [Pile]) -> Text {
+  section("Piles that stayed awake", entries.map(pile => pile_lines(objects, pile)).join(""))
+}
+
+fn pile_lines(objects: Objects, pile: Pile) -> Text {
+  Spell { first_frame, last_frame, group, is_going, .. } = pile.spells[0]
+  awake = names(objects, pile.spells.map(spell => spell.object))
+  "{frames(first_frame, last_frame)}, group {group}, {status(is_going)}: {awake}\n"
+}
+
 fn flicker_section(scene: Scene, flicker: Flicker) -> Text {
   table_section("Flickering contacts", flicker.runs().map(run => [
     both(scene.objects, run.pair),
     run.changes.with_noun("change"),
     frames(run.first_frame, run.last_frame),
-    if flicker.is_going(run, scene) { "still going" } else { "stopped" },
+    status(flicker.is_going(run, scene)),
   ]))
 }
 
@@ -152,6 +165,10 @@ fn table_section(title: Str, rows: [List<Text>]) -> Text {
 
 fn frames(first: Frame, last: Frame) -> Text {
   if first == last { "frame {first}" } else { "frames {first}-{last}" }
+}
+
+fn status(is_going: Bool) -> Text {
+  if is_going { "still going" } else { "stopped" }
 }
 
 fn sized_group(group: Group, size: Size) -> Text { "group {group} ({size.with_noun("object")})" }

@@ -1,4 +1,5 @@
 import ./helpers { analyze }
+import ./report_model
 
 expect render(analyze("# nothing")) == "There are no events.\n"
 
@@ -79,4 +80,33 @@ test "jitter is ranked apart from pushes, and each chain is listed" {
         frame 10, group 1: keg woke a
 
     """
+}
+
+fn awake_piles(lines: Str) -> List<Text> {
+  report_model.section(render(analyze("0 fixed floor; {lines}")), "Piles that stayed awake")
+}
+
+test "piles go by length, then by start, and then by their first objects" {
+  lines = "0 begin a z; 0 begin b floor; 0 begin c floor; 0 begin d floor; 1 wake a; 5 wake b; "
+    + "700 sleep c; 700 push a; 705 sleep b; 800 tick"
+  expect awake_piles(lines) == [
+    "frames 0-800, group 5, still going: d",
+    "frames 0-700, group 1, stopped: z, a",
+    "frames 0-700, group 4, stopped: c",
+    "frames 5-705, group 3, stopped: b",
+  ]
+}
+
+test "in the last frame, a stopped spell has its group from before the splits" {
+  expect awake_piles("0 begin a b; 0 begin b c; 0 begin c d; 700 end a b; 700 end c d; 700 sleep a")
+    == [
+      "frames 0-700, group 1, stopped: a",
+      "frames 0-700, group 1, still going: b, c",
+      "frames 0-700, group 6, still going: d",
+    ]
+}
+
+test "a reused name comes later in log order" {
+  expect awake_piles("0 remove a; 0 moving b; 0 moving a; 0 begin a b; 700 tick")
+    == ["frames 0-700, group 2, still going: b, a"]
 }

@@ -6,7 +6,7 @@ const small = Thresholds { ..defaults, settle_frames: 2, awake_frames: 10 }
 // Returns each listed spell's object and frames, with a + if it's still going, as in "a 0-20+".
 fn spells(lines: Str, thresholds: Thresholds = small) -> Text {
   analysis = analyze("0 fixed floor; {lines}", thresholds)
-  found = analysis.spells.listed(analysis.scene).map(spell => {
+  found = analysis.listed_spells().map(spell => {
     name = analysis.scene.objects.at(spell.object).name
     "{name} {spell.first_frame}-{spell.last_frame}{if spell.is_going { "+" } else { "" }}"
   })

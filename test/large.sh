@@ -29,10 +29,11 @@ check 0 'd0 was pushed  100,000 wakes in 1 chain' '
   for (i = 1; i <= 100000; i++) print i " wake d" i
   for (i = 1; i <= 100000; i++) print "100001 remove d" i "\n100001 end d" i " d" i - 1'
 
-# A raft carries 100,000 crates, and loses one in each frame.
-check 0 'when raft and c99999 parted' '
+# A raft carries 100,000 crates, and loses one in each frame. It never sleeps, and has no excuse.
+check 1 'when raft and c99999 parted' '
   for (i = 0; i < 100000; i++) print "0 begin raft c" i "\n0 sleep c" i
   for (i = 0; i < 100000; i++) print i + 1 " end raft c" i'
+grep -q 'frames 0-100000, group 200001, still going: raft$' out
 
 # A deck is removed from under a layer of 100,000 crates, which landed on it in no special order.
 check 0 'No jitter' '
