@@ -389,6 +389,79 @@ test "a spell has to outlast the settling time too, and a wake starts another" w
   })
 }
 
+test "a pile that sleeps too late is listed, with its busiest contact" with scenarios {
+  lines = "0 fixed floor; 0 begin keg floor; 0 begin crate floor; 0 begin crate barrel; "
+    + "0 begin barrel floor; 100 end barrel floor; 101 begin barrel floor; "
+    + "250 end crate floor; 251 begin crate floor; 400 end barrel floor; "
+    + "401 begin barrel floor; 600 sleep keg; 601 sleep barrel; 601 sleep crate"
+  stdout = """
+    14 events in frames 0-601, with 3 moving objects and 1 fixed.
+
+    Piles that stayed awake:
+      frames 0-601, group 2, stopped: crate, barrel
+        busiest contact: floor and barrel, 4 changes
+
+    """
+  with_tool(() => {
+    expect run_log(lines) == CommandResult { exit_code: 1, stdout }
+  })
+}
+
+test "a pile that stayed awake comes between jitter and flicker" with scenarios {
+  lines = "0 fixed floor; 0 begin crate floor; 0 begin crate jar; 0 begin crate barrel; "
+    + "0 begin barrel floor; 5 sleep crate; 5 sleep jar; 20 wake crate; 70 end barrel floor; "
+    + "80 begin barrel floor; 90 end barrel floor; 100 begin barrel floor"
+  stdout = """
+    12 events in frames 0-100, with 3 moving objects and 1 fixed.
+
+    Jitter:
+      barrel stayed awake  1 wake in 1 chain  frame 20
+
+    Piles that stayed awake:
+      frames 0-100, group 1, still going: barrel, crate
+        busiest contact: floor and barrel, 4 changes
+
+    Flickering contacts:
+      floor and barrel  4 changes  frames 70-100  still going
+
+    Chains of waking:
+      frame 20: barrel stayed awake
+        frame 20, group 1: barrel woke crate
+
+    """
+  with_tool(() => {
+    expect run_log(lines, options: "--awake-frames 50 --settle-frames 10 --flicker-changes 4")
+      == CommandResult { exit_code: 1, stdout }
+  })
+}
+
+test "a spell starts when the bouncing ends, and stops at a removal" with scenarios {
+  lines = "0 fixed floor; 0 begin crate floor; 0 begin crate barrel; 0 begin barrel floor; "
+    + "30 sleep crate; 30 sleep barrel; 100 push crate; 100 wake crate; 102 wake barrel; "
+    + "110 end barrel floor; 115 begin barrel floor; 400 end barrel floor; "
+    + "401 begin barrel floor; 600 end crate floor; 601 begin crate floor; "
+    + "900 end barrel floor; 900 end crate barrel; 900 remove barrel; 940 sleep crate"
+  stdout = """
+    19 events in frames 0-940, with 2 moving objects and 1 fixed.
+
+    Piles that stayed awake:
+      frames 115-900, group 1, stopped: crate, barrel
+        busiest contact: floor and barrel, 3 changes
+
+    Other wakes:
+      crate was pushed  2 wakes in 1 chain  frame 100
+
+    Chains of waking:
+      frame 100: crate was pushed
+        frame 100, group 1: crate woke
+        frame 102, group 1: crate woke barrel
+
+    """
+  with_tool(() => {
+    expect run_log(lines) == CommandResult { exit_code: 1, stdout }
+  })
+}
+
 const cellar_log: Str = embed "../examples/cellar.log"
 const cellar_report: Str = embed "../examples/cellar.txt"
 

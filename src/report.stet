@@ -98,7 +98,13 @@ fn piles_section(objects: Objects, entries: [Pile]) -> Text {
 fn pile_lines(objects: Objects, pile: Pile) -> Text {
   Spell { first_frame, last_frame, group, is_going, .. } = pile.spells[0]
   awake = names(objects, pile.spells.map(spell => spell.object))
-  "{frames(first_frame, last_frame)}, group {group}, {status(is_going)}: {awake}\n"
+  var text = "{frames(first_frame, last_frame)}, group {group}, {status(is_going)}: {awake}\n"
+  if pile.busiest_contact() is some(tally) {
+    changes = tally.changes.with_noun("change")
+    text.add("  busiest contact: {both(objects, tally.pair)}, {changes}\n")
+  }
+
+  text
 }
 
 fn flicker_section(scene: Scene, flicker: Flicker) -> Text {

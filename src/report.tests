@@ -110,3 +110,22 @@ test "a reused name comes later in log order" {
   expect awake_piles("0 remove a; 0 moving b; 0 moving a; 0 begin a b; 700 tick")
     == ["frames 0-700, group 2, still going: b, a"]
 }
+
+fn busiest_contacts(lines: Str) -> List<Text> {
+  awake_piles(lines)
+    .filter_map(line => line.strip_prefix("busiest contact: ").map(rest => "{rest}"))
+}
+
+test "the busiest contact counts a spell's last frame, and nothing up to its first" {
+  start =
+    "0 begin a floor; 1 end a floor; 2 begin a floor; 3 end a floor; 3 wake a; 9 begin a floor"
+  expect busiest_contacts("{start}; 700 sleep a") == []
+  expect busiest_contacts("{start}; 700 sleep a; 700 end a floor") == ["floor and a, 2 changes"]
+  expect busiest_contacts("{start}; 10 end a floor; 10 push a; 700 tick") == []
+}
+
+test "a contact's changes aren't added up over two spells, and ties go by log order" {
+  lines = "0 begin a b; 0 begin b c; 0 begin c a; 5 end c b; 6 begin c b; 7 end c a; 8 begin c a"
+  expect busiest_contacts("{lines}; 700 tick") == ["a and c, 2 changes"]
+  expect busiest_contacts("{lines}; 9 end b a; 9 begin b a; 700 tick") == ["a and b, 2 changes"]
+}

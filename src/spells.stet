@@ -4,10 +4,17 @@ import ./log { Frame, FrameCount }
 import ./objects { Id }
 import ./scene { Scene }
 import ./timers { Timers }
-import ./touches { Touches }
+import ./touches { Tally, Touches }
 
 // A spell that stopped has its group from before that frame's splits, and any other from the end.
-pub data Spell { object: Id, group: Group, first_frame: Frame, last_frame: Frame, is_going: Bool }
+pub data Spell {
+  object: Id,
+  group: Group,
+  first_frame: Frame,
+  last_frame: Frame,
+  is_going: Bool,
+  busiest: Tally?,
+}
 
 pub type Spells {
   // A spell is long if it lasts more than this.
@@ -44,7 +51,7 @@ pub fn Spells.follow_groups(edit self, scene: Scene) {
 
 // Call this between a frame's merges and its splits.
 pub fn Spells.record_frame(edit self, scene: Scene, disturbed: Set<Group>) {
-  @touches.record_frame(scene)
+  @touches.record_frame(scene, @timers)
   for id in scene.changes.slept { @stop(scene, id) }
   for id in scene.changes.woken { @stop(scene, id) }
   for id in scene.changes.removed { @stop(scene, id) }
@@ -83,5 +90,12 @@ fn Spells.to_list(self, scene: Scene, id: Id, is_going: Bool) -> Spell? {
   first_frame = try @timers.since(id)
   if scene.frame - first_frame <= @max_frames { return none }
   if not @touches.has_touched(scene, id, first_frame) { return none }
-  Spell { object: id, group: @timers.group_of[id], first_frame, last_frame: scene.frame, is_going }
+  Spell {
+    object: id,
+    group: @timers.group_of[id],
+    first_frame,
+    last_frame: scene.frame,
+    is_going,
+    busiest: @touches.busiest_of(id, first_frame),
+  }
 }
