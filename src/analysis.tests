@@ -3,7 +3,9 @@ import ./blame_model { Accepted, Why }
 import ./helpers { accept_wakes, analyze }
 import ./model { Model }
 import ./objects { Id }
+import ./piles
 import ./random_log { Sample, Style }
+import ./spell_model { SpellModel }
 import ./wakes { Wake }
 
 test "every frame of a random log agrees with the model" (seed: u32) {
@@ -24,6 +26,22 @@ test "the random logs still have flicker, though most changes have an excuse" {
   })
 
   expect with_flicker >= 10
+}
+
+test "the random logs have piles that stay awake, with unequal spells and a busiest contact" {
+  found = List
+    .filled_by(30, seed => random_log.generate(u32(seed), :trembling))
+    .flat_map(sample => {
+      piles.of(analyze(sample.text_until(Int.max_value()), sample.thresholds).listed_spells())
+    })
+
+  rich = found.filter(pile => {
+    pile.busiest_contact() is not none
+      and pile.spells.any(spell => spell.first_frame != pile.spells[0].first_frame)
+  })
+
+  is_going = each(true, false)
+  expect rich.count(pile => pile.spells[0].is_going == is_going) >= 2
 }
 
 test "a wake has the same cause whether it's logged before or after that cause" (seed: u32) {
@@ -47,6 +65,7 @@ fn compare(seed: u32, style: Style) -> List<Accepted> {
   sample = random_log.generate(seed, style)
   thresholds = sample.thresholds
   var model = Model { settle_frames: thresholds.settle_frames }, past = List<Accepted>()
+  var spells = SpellModel { awake_frames: thresholds.awake_frames }
   for frame, lines in sample.frames {
     model.play_frame(frame, lines)
     analysis = analyze(sample.text_until(frame), thresholds)
@@ -55,6 +74,8 @@ fn compare(seed: u32, style: Style) -> List<Accepted> {
     expect_sound_wakes(wakes, model)
     past += accept_wakes(wakes, model, past)
     expect_same_contact_problems(analysis, model, past, thresholds)
+    spells.play_frame(model, past)
+    expect_same_spells(analysis, model, spells)
   }
 
   past
@@ -72,6 +93,20 @@ fn expect_same_groups_and_pushes(analysis: Analysis, model: Model) {
       expect expected.targets.has(Int(found.target))
     }
   }
+}
+
+fn expect_same_spells(analysis: Analysis, model: Model, spells: SpellModel) {
+  found = analysis.listed_spells().map(spell => {
+    if spell.is_going {
+      expect spell.group == analysis.scene.groups.group_of[spell.object]
+    }
+
+    (Int(spell.object), Int(spell.first_frame), Int(spell.last_frame), spell.is_going)
+  })
+
+  expected =
+    spells.listed(model).map(spell => (spell.body, spell.first, spell.last, spell.is_going))
+  expect found.sorted() == expected.sorted()
 }
 
 fn expect_same_contact_problems(

@@ -4,7 +4,8 @@ import ./blame_model { Accepted }
 import ./helpers { accept_wakes }
 import ./model { Model }
 import ./random_log { Sample, Style }
-import ./report_model { one_wake_each, section }
+import ./report_model { one_wake_each, section, without_group }
+import ./spell_model { SpellModel }
 
 fn with_tool(scene: fn()) {
   scenarios.run(main, autostart: false, files: [("calm.log", "0 begin a b\n9 sleep a\n")], scene)
@@ -495,8 +496,8 @@ test "the report and the exit code agree with the model, up to any frame of a ra
 ) with scenarios {
   sample = random_log.generate(seed, each(Style.all))
   last_frame = sample.frames.keys().max() else panic("a sample has frames")
-  Thresholds { settle_frames, flicker_changes, flicker_gap, .. } = sample.thresholds
-  options = "--groups --settle-frames {settle_frames} "
+  Thresholds { settle_frames, flicker_changes, flicker_gap, awake_frames } = sample.thresholds
+  options = "--groups --settle-frames {settle_frames} --awake-frames {awake_frames} "
     + "--flicker-changes {flicker_changes} --flicker-gap {flicker_gap} random.log"
   with_tool(() => {
     scenarios.write_file("random.log", sample.text_until(last_frame).replace(";", "\n"))
@@ -510,24 +511,29 @@ test "the report and the exit code agree with the model, up to any frame of a ra
 }
 
 fn expect_report(run: CommandResult, sample: Sample, last_frame: Int) {
-  Thresholds { settle_frames, flicker_changes, flicker_gap, .. } = sample.thresholds
+  Thresholds { settle_frames, flicker_changes, flicker_gap, awake_frames } = sample.thresholds
   var model = Model { settle_frames }, wakes = List<Accepted>(), event_count = 0
+  var spells = SpellModel { awake_frames }
   traced = helpers.analyze(sample.text_until(last_frame), sample.thresholds).tracer.wakes
   for frame in 0..=last_frame {
     lines = sample.frames.get(frame) else []
     model.play_frame(frame, lines)
     event_count += lines.size
     wakes += accept_wakes(traced.filter(wake => wake.frame == frame), model, wakes)
+    spells.play_frame(model, wakes)
   }
 
   out = run.stdout
   jitter = report_model.culprits(model, wakes, is_jitter: true)
   flickering = report_model.flicker(model, wakes, flicker_changes, flicker_gap)
-  is_calm = jitter.is_empty() and flickering.is_empty() and model.stale().is_empty()
+  awake = spells.report(model)
+  is_calm =
+    jitter.is_empty() and awake.is_empty() and flickering.is_empty() and model.stale().is_empty()
   expect run.exit_code == (if is_calm { 0 } else { 1 }) and run.stderr == ""
   expect out.lines()[0] == report_model.summary(model, event_count)
   expect out.contains("No jitter, flicker or stale contacts.") == is_calm
   expect section(out, "Jitter") == jitter
+  expect section(out, "Piles that stayed awake").map(line => without_group(line)) == awake
   expect section(out, "Flickering contacts") == flickering
   expect section(out, "Contacts that outlived their objects").size == model.stale().size
   expect section(out, "Other wakes") == report_model.culprits(model, wakes, is_jitter: false)

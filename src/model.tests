@@ -2,9 +2,9 @@
 // whole life in a list, works each frame out from scratch, and shares no logic with the program.
 import ./blame_model { Accepted }
 
-pub type Verb = fixed | moving | begin | end | push | sleep | wake | remove
+pub type Verb = fixed | moving | begin | end | push | sleep | wake | remove | tick
 
-// Only a begin or an end uses `second`.
+// Only a begin or an end uses `second`, and a tick uses neither name.
 pub data Line { verb: Verb, first: Text, second: Text }
 
 // A push that is moving a body. If several are equally recent and near, any of them may be blamed.
@@ -61,6 +61,7 @@ pub fn Model.play_frame(edit self, frame: Int, lines: [Line]) {
 }
 
 fn Model.play(edit self, line: Line) {
+  if line.verb is :tick { return }
   if line.verb is :fixed | :moving {
     if not @bodies.any(body => body.name == line.first and body.removed_in is none) {
       @bodies.push(Body {

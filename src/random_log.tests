@@ -4,8 +4,9 @@ import ./analysis { Thresholds }
 import ./model { Line, Verb }
 
 // A busy log changes everything all the time. In a resting one, contacts last and objects mostly
-// sleep and wake, so a chain can run its whole course.
-pub type Style = busy | resting
+// sleep and wake, so a chain can run its whole course. In a trembling one, piles merge and split
+// but are seldom disturbed, so spells get long.
+pub type Style = busy | resting | trembling
 
 pub data Sample { thresholds: Thresholds, frames: Map<Int, List<Line>> }
 
@@ -14,6 +15,7 @@ const names: List<Text> = ["floor", "a", "b", "c", "d", "e", "f", "g"]
 pub fn generate(seed: u32, style: Style) -> Sample {
   var rng = random.new(seed), frames = Map<Int, List<Line>>(), frame = 0
   name_count = 3 + rng.below(names.size - 2)
+  if style is :trembling { return trembling_log(edit rng, name_count) }
   frames[0] = [Line { verb: :fixed, first: "floor", second: "" }]
   if style is :resting {
     for at in 1..name_count {
@@ -40,10 +42,32 @@ pub fn generate(seed: u32, style: Style) -> Sample {
     if style is :busy and rng.below(3) == 0 { frames[frame].extend(rattle(edit rng)) }
   }
 
+  Sample { thresholds: random_thresholds(edit rng), frames }
+}
+
+fn trembling_log(edit rng: random.Rng, name_count: Int) -> Sample {
+  var frames = Map<Int, List<Line>>(), frame = 0
+  frames[0] = [Line { verb: :fixed, first: "floor", second: "" }]
+  verbs: List<Verb> = [:begin, :begin, :end, :end, :end, :tick]
+  for _ in 0..30 {
+    frame += 1 + rng.below(5)
+    frames[frame] = List.filled_by(1 + rng.below(6), _ => {
+      line = random_line(edit rng, :busy, name_count)
+      if rng.below(3) == 0 { line } else { Line { ..line, verb: verbs[rng.below(verbs.size)] } }
+    })
+
+    if rng.below(40) == 0 {
+      frames[frame].extend(door("door{frame}", edit rng, name_count))
+    }
+  }
+
+  Sample { thresholds: random_thresholds(edit rng), frames }
+}
+
+fn random_thresholds(edit rng: random.Rng) -> Thresholds {
   settle_frames = [0, 2, 4, 4, 9, 20][rng.below(6)]
   awake_frames = [0, 3, 6, 12, 600][rng.below(5)]
-  thresholds = Thresholds { settle_frames, flicker_changes: 3, flicker_gap: 6, awake_frames }
-  Sample { thresholds, frames }
+  Thresholds { settle_frames, flicker_changes: 3, flicker_gap: 6, awake_frames }
 }
 
 fn random_line(edit rng: random.Rng, style: Style, name_count: Int) -> Line {
@@ -128,8 +152,9 @@ pub fn Sample.text_until(self, last_frame: Int) -> Text {
   for frame, lines in @frames {
     if frame > last_frame { break }
     for line in lines {
+      first = if line.verb is :tick { "" } else { line.first }
       second = if line.verb is :begin | :end { line.second } else { "" }
-      text += "{frame} {line.verb.name} {line.first} {second};"
+      text += "{frame} {line.verb.name} {first} {second};"
     }
   }
 

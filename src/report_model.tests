@@ -21,6 +21,11 @@ pub fn one_wake_each(lines: [Text]) -> List<Text> {
   })
 }
 
+// Turns "frames 0-9, group 1, stopped: a" into "frames 0-9, stopped: a".
+pub fn without_group(line: Str) -> Text {
+  line.split(',').filter(part => not part.starts_with(" group ")).join(",")
+}
+
 pub fn summary(model: Model, event_count: Int) -> Text {
   fixed = model.bodies.count(body => body.is_fixed)
   "{event_count.with_noun("event")} in {span(0, model.frame)}, "
