@@ -1,5 +1,5 @@
 // Finds the long spells that objects spend awake while nothing disturbs their groups.
-import ./groups { Group }
+import ./groups { Group, Parts }
 import ./log { Frame, FrameCount }
 import ./objects { Id }
 import ./scene { Scene }
@@ -37,10 +37,9 @@ pub fn Spells.new(max_frames: FrameCount) -> Spells { Spells { max_frames } }
 // Call this once a frame's merges are all in, and again after its splits.
 pub fn Spells.follow_groups(edit self, scene: Scene) {
   for change in scene.history[@history_seen..] {
-    // Objects only leave `other` in a merge, and only join it in a split.
-    other = change.parts.other
+    Parts { kept, other, .. } = change.parts
     if change.trigger is :begin(_) {
-      for id in @timers.in_group(other) { @timers.move(id, scene.groups.group_of[id]) }
+      @timers.merge(other, kept)
     } else if scene.groups.members.get(other) is some(ids) {
       for id in ids { @timers.move(id, other) }
     }

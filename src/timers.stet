@@ -32,17 +32,21 @@ pub fn Timers.start(edit self, id: Id, group: Group, since: Frame) {
 // Returns the frame from which the timer ran, if there was one.
 pub fn Timers.stop(edit self, id: Id) -> Frame? {
   group = try @group_of.swap_remove(id)
-  edit batch = @batches[group]
-  since = batch.since(id)
-  batch.restarted.swap_remove(id)
-  batch.own.swap_remove(id)
-  if batch.restarted.is_empty() and batch.own.is_empty() { @batches.swap_remove(group) }
-  since
+  take_out(edit @batches, group, id)
 }
 
 // Files an object's timer, if it has one, under another group. It keeps running.
 pub fn Timers.move(edit self, id: Id, group: Group) {
-  if @stop(id) is some(since) { @start(id, group, since) }
+  edit filed_under = @group_of.get(id) else return
+  since = take_out(edit @batches, replace(edit filed_under, group), id)
+  @batches.get_or_insert(group, Batch {}).own[id] = since
+}
+
+// Moves all of one group's timers to another.
+pub fn Timers.merge(edit self, from: Group, to: Group) {
+  batch = @batches.swap_remove(from) else return
+  for id in batch.restarted { @start(id, to, batch.restarted_in) }
+  for id, since in batch.own { @start(id, to, since) }
 }
 
 pub fn Timers.restart(edit self, group: Group, frame: Frame) {
@@ -50,11 +54,6 @@ pub fn Timers.restart(edit self, group: Group, frame: Frame) {
   for id, _ in batch.own { batch.restarted.add(id) }
   batch.own = Map()
   batch.restarted_in = frame
-}
-
-pub fn Timers.in_group(self, group: Group) -> List<Id> {
-  batch = @batches.get(group) else return []
-  batch.restarted.keys() + batch.own.keys()
 }
 
 // Returns those of a group's objects whose timers run from before a frame.
@@ -67,4 +66,12 @@ pub fn Timers.older_than(self, group: Group, frame: Int) -> Set<Id> {
   }
 
   ids
+}
+
+fn take_out(edit batches: Map<Group, Batch>, group: Group, id: Id) -> Frame {
+  edit batch = batches[group]
+  since = batch.own.swap_remove(id) else batch.restarted_in
+  batch.restarted.swap_remove(id)
+  if batch.restarted.is_empty() and batch.own.is_empty() { batches.swap_remove(group) }
+  since
 }

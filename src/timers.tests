@@ -25,10 +25,10 @@ test "a timer keeps its start when it moves, whatever its new group has been thr
   (start, a, b, c) = sample()
   var timers = start
   timers.restart(1, 40)
-  timers.move(c, 1)
+  timers.merge(2, 1)
   timers.move(a, 3)
   expect [a, b, c].map(id => timers.since(id)) == [40, 40, 30]
-  expect timers.in_group(1).sorted() == [b, c] and timers.in_group(2) == []
+  expect [a, b, c].map(id => timers.group_of[id]) == [3, 1, 1]
   expect timers.older_than(1, 30).is_empty()
   expect timers.older_than(1, 40) == Set.of([c])
   expect timers.older_than(1, 41) == Set.of([b, c])
