@@ -3,11 +3,11 @@
 # would take many minutes if a change of contact cost a walk of its whole pile.
 set -eu
 
-# Usage: check EXIT_CODE EXPECTED_TEXT AWK_THAT_PRINTS_THE_LOG
+# Usage: check EXIT_CODE EXPECTED_TEXT AWK_THAT_PRINTS_THE_LOG [OPTIONS]
 check() {
   awk "BEGIN { $3 }" > log
   code=0
-  timeout 60 "$PROGRAM" --groups log > out || code=$?
+  timeout 60 "$PROGRAM" --groups ${4:-} log > out || code=$?
   if [ "$code" != "$1" ] || ! grep -qF -- "$2" out; then
     echo "expected exit code $1 and '$2', but got $code: $(head -c 600 out)"
     exit 1
@@ -61,3 +61,26 @@ check 0 'No jitter' '
     print i " sleep b" i
   }
   for (i = 0; i < 100000; i++) print "200000 wake b" i "\n200000 remove b" i'
+
+row='for (i = 1; i < 100000; i++) print "0 begin c" i - 1 " c" i'
+
+# A barrel rattles against a row of 100,000 crates that never sleep.
+check 1 'busiest contact: c0 and barrel, 199,999 changes' "$row"'
+  for (f = 1; f < 200000; f += 2) print f " begin barrel c0\n" f + 1 " end barrel c0"'
+grep -q 'frames 0-200000, group 1, still going: c0, c1, .*, c99999$' out
+
+# A ball disturbs that row in every frame, and then it's left alone.
+rain='for (f = 1; f <= 100000; f++) {
+  print f " moving b\n" f " begin b c0\n" f " end b c0\n" f " remove b"
+}'
+check 1 'frames 100000-100601, group 1, still going: c0, c1,' "$row; $rain"'; print "100601 tick"'
+
+# The row is asleep but for one crate, whose every spell is long.
+check 1 'frames 99999-100000, group 1, stopped: c0' "$row"'
+  for (i = 1; i < 100000; i++) print "0 sleep c" i
+  '"$rain" '--awake-frames 0 --settle-frames 0'
+
+# In every frame, a jar that has long been awake joins the row as it's disturbed.
+check 1 'frames 0-100000, group 1, stopped: j100000' "$row"'
+  for (i = 1; i <= 100000; i++) print "0 moving j" i
+  for (f = 1; f <= 100000; f++) print f " begin c0 j" f "\n" f " moving b" f "\n" f " begin c0 b" f'
