@@ -15,11 +15,39 @@ pub fn Pile.busiest_contact(self) -> Tally? {
 
 // Returns the longest first.
 pub fn of(spells: [Spell]) -> List<Pile> {
-  longest_first = spells.sorted_by(spell => {
-    (spell.first_frame - spell.last_frame, spell.first_frame, spell.object)
-  })
+  // Every spell is in exactly one entry, along with just the spells that ended as it did.
+  claim every spell in spells { result.count(pile => pile.spells.has(spell)) == 1 }
+  claim every pile in result {
+    not pile.spells.is_empty() and every spell in pile.spells { spells.has(spell) }
+  }
 
-  longest_first.group_by(ending).map((_, members) => Pile { spells: members })
+  claim every pile in result {
+    every spell in spells {
+      pile.spells.has(spell) == (ending(spell) == ending(pile.spells[0]))
+    }
+  }
+
+  gather(spells.sorted_by(spell => {
+    (spell.first_frame - spell.last_frame, spell.first_frame, spell.object)
+  }))
+}
+
+// Keeps the spells in their order, and puts each entry where its first spell was.
+fn gather(spells: [Spell]) -> List<Pile> {
+  claim every spell in spells { result.count(pile => pile.spells.has(spell)) == 1 }
+  claim every pile in result {
+    not pile.spells.is_empty()
+      and pile.spells == spells.filter(spell => ending(spell) == ending(pile.spells[0]))
+  }
+
+  by_ending = spells.group_by(spell => ending(spell))
+  piles = by_ending.map((_, members) => Pile { spells: members })
+  prove every spell in spells { piles.count(pile => pile.spells.has(spell)) == 1 } by {
+    place = by_ending.position(ending(spell)) else 0
+    prove piles[place].spells.has(spell)
+  }
+
+  piles
 }
 
 fn ending(spell: Spell) -> (Frame, Group, Bool) { (spell.last_frame, spell.group, spell.is_going) }
