@@ -70,7 +70,7 @@
 - A spell's frames include its first and its last, so a contact that ends in the first, or begins in
   the last, is a touch. A removed object starts no new spell.
 - A removal disturbs all that the object touched in that frame, even by a contact that goes stale.
-- Scenery is in no group. Declaring it disturbs nothing, and pushing it doesn't disturb a pile that
-  touches it only with sleepers.
+- Scenery is in no group. Declaring it disturbs nothing, and its push alone doesn't disturb a pile
+  that touches it only with sleepers.
 - An object that's first named by an ignored line is still there, and awake, from that frame. So its
   first spell starts then, and that line gives its place in log order.

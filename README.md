@@ -2,7 +2,7 @@
 
 Reads a physics engine's contact log, and traces what keeps waking a pile that should be at rest. It
 follows groups of touching objects as they merge and split, and reports each chain of waking,
-contacts that flicker, and contacts that outlive their objects.
+piles that stay awake, contacts that flicker, and contacts that outlive their objects.
 
     stet build -o tmp/settle
     tmp/settle examples/cellar.log
@@ -50,9 +50,11 @@ To see the groups as they were in frame 112, and how they came about:
 | `--settle-frames N` | How long a push, a knock or a new object can explain what follows (120) |
 | `--flicker-changes N` | How many begins and ends in a row make flicker (10) |
 | `--flicker-gap N` | The most frames between two of those (30) |
+| `--awake-frames N` | How long an undisturbed object may stay awake (600) |
 
 With no file, or `-`, it reads standard input. It exits with 0 if all is well, 1 if it found jitter,
-flicker or a stale contact, 2 if the log or an option is unusable, and 3 if output was lost.
+a pile that stayed awake, flicker or a stale contact, 2 if the log or an option is unusable, and 3
+if output was lost.
 
 ## The log
 Each line has a frame number, an event and its names, with spaces or tabs between them. Frame
@@ -86,6 +88,44 @@ A wake may be logged before or after its cause, within a frame. The first of the
 An object that was woken passes on the blame: whatever it wakes, in that frame or while it settles,
 goes in the same chain. NOTES.md has the finer rules.
 
+## Piles that stay awake
+Many engines sleep a whole pile or none of it, so one trembling barrel can keep it awake for good,
+and it logs no wakes. Such piles are listed just after Jitter. End a quiet log with a `tick`, to say
+how long it ran.
+
+    Piles that stayed awake:
+      frames 0-3600, group 1, still going: crate1, crate2
+      frames 115-900, group 4, stopped: keg, barrel
+        busiest contact: floor and barrel, 3 changes
+
+**Disturbances** are ordinary play. A whole group, as it is before the frame's splits, is disturbed
+in a frame if any of its objects:
+- is pushed, or is reached by a later push than any it had;
+- is declared, is removed, or touches something that's removed;
+- has a wake that isn't jitter; or
+- has a begin or an end that's excused from flicker, as below.
+
+Scenery never carries a disturbance from one pile to another. Ignored lines and stale contacts count
+for nothing.
+
+**A spell** starts in any frame that a moving object ends awake with no spell going. It stops in the
+next frame in which the object sleeps or wakes, or its group is disturbed, and another may start in
+that same frame. Merges and splits alone don't stop it. One that hasn't stopped is "still going",
+and lasts to the report's last frame, also with `--until`. A spell is long if its last frame minus
+its first is more than both `--settle-frames` and `--awake-frames`. It's listed if it's long, and
+the object touched anything, scenery included, in any of its frames.
+
+**An entry** has the listed spells that stopped in the same frame and group, which is the group
+before that frame's splits. Those still going make one entry for each group at the end. Its frames
+run from its earliest start. It names just the objects of those spells, longest spell first, and
+then in log order, which is the order in which objects first appeared. A reused name is a new
+object. The longest entry comes first, then the earliest, and then the one whose first object is
+first in log order.
+
+**The busiest contact** has the most begins and ends within any one of the entry's spells, among
+that object's contacts, not counting the spell's first frame. Its names are in log order, and ties
+go by the first name and then the second. It's left out if it has fewer than two changes.
+
 ## What counts as flicker
 A contact flickers if it begins and ends `--flicker-changes` times in a row, each within
 `--flicker-gap` frames of the last. A change doesn't count, and stops the run, while a push is
@@ -107,6 +147,10 @@ Each of these can make ordinary play exit with 1.
   one is reported as stale. Log the old object's ends first.
 - **Bouncing that outlasts the settling time.** The later bounces count toward flicker. Raise
   `--settle-frames` if your objects take longer to come to rest.
+- **An object that's meant to stay awake,** such as a fan. It's listed as a pile that stayed awake,
+  unless its pushes are logged.
+
+**A pile that's disturbed often enough is never listed** as staying awake, even if it never sleeps.
 
 **Very large busy piles take time.** Each merge or split walks the smaller pile, and each push walks
 all that's awake and linked to it. With a change in every frame of an hour's log, a contact between
@@ -144,17 +188,29 @@ lasts, each change at the pushed object walks all of its contacts too, so scener
   an object to bounce from are just those of its declaration as moving, and of its latest wake if
   that isn't jitter. Telling from those whether it may still be bouncing, the counts of changes, and
   which runs are reported are only tested.
+- **Disturbances.** A group is disturbed if, and only if, something on the list above happens to one
+  of its own moving objects. Contacts between moving objects lead to that one from all the others,
+  so no pile is disturbed through scenery that it shares. This rests on how far pushes get and which
+  changes are excused, parts of which are only tested.
+- **Spells.** Each spell that's going is filed under a group. It stops just when its object sleeps,
+  wakes or is removed, or that group is disturbed, and no merge or split stops it or changes its
+  first frame. When it stops, or at the end if it's still going, it's listed once if it's long and
+  its object is found to have touched something, and otherwise never. Each listed spell is in
+  exactly one entry, with just those that ended as it did. Starting a spell for each new or woken
+  object, keeping it filed under the right group, finding what it touched, taking the larger of the
+  two options, and the busiest contact are only tested.
 - **Chains and the report.** Every wake is in exactly one chain. The Jitter section is given the
   source of each wake that's put down to "stayed awake" or "woke by itself", and nothing else, so
-  never a push. Once the report is written, the exit code is 1 if there's such a wake, or flicker or
-  a stale contact was found, and otherwise 0. The report's text, order and counts are only tested.
+  never a push. Once the report is written, the exit code is 1 if there's such a wake, or flicker, a
+  stale contact or a spell to list was found, and otherwise 0. The report's text, order and counts
+  are only tested.
 - **Stale contacts.** One that's listed as having ended did so after the frame of its removal. That
   every stale contact is found, and that one listed as "never ended" never did, are only tested.
 
 The proofs start from events that have been read, and are about runs that finish. That the command
 plays every event, finishes the last frame, and takes in a frame's pushes, declarations and wakes
-before it counts flicker is only tested. Overflow, indexes and lookups are checked at run time
-wherever the compiler can't rule a failure out.
+before it counts flicker or finds disturbances is only tested. Overflow, indexes and lookups are
+checked at run time wherever the compiler can't rule a failure out.
 
 ## What's tested
 All that's called tested above is compared with a plain model on random logs, frame by frame. So are
@@ -162,5 +218,5 @@ finding flicker, finding the object that a name means, and following declaration
 removals. The command's report and exit code are compared with the model too, with and without
 `--until`. Reading lines, the numbers of groups, the list of merges and splits, the ignored lines
 and the wording of stale contacts are tested only by examples. Moving a wake to the start of its
-frame is tested to leave its cause the same. test/large.sh runs piles of 100,000 objects, and
-test/teardown.sh takes piles of several shapes apart.
+frame is tested to leave its cause the same. test/large.sh runs piles of 100,000 objects, some of
+them disturbed in every frame, and test/teardown.sh takes piles of several shapes apart.
