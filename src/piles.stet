@@ -42,6 +42,8 @@ fn gather(spells: [Spell]) -> List<Pile> {
 
   by_ending = spells.group_by(spell => ending(spell))
   piles = by_ending.map((_, members) => Pile { spells: members })
+
+  // A spell is in the entry at its ending's place in the map.
   prove every spell in spells { piles.count(pile => pile.spells.has(spell)) == 1 } by {
     place = by_ending.position(ending(spell)) else 0
     prove piles[place].spells.has(spell)
