@@ -1,9 +1,9 @@
 # Notes
 
 ## Open questions
-- Should an `end` that's logged after its object's `remove`, in the same frame, count toward the
-  busiest contact? For now it doesn't, as it doesn't toward flicker: the removal has already closed
-  the contact. Logged before the `remove`, it counts.
+- Should `--repeat-chains` move a "was pushed" row? Its ticket says that any row of "Other wakes"
+  with enough chains moves, but SPEC.md and rule 4 say that a push is never reported as jitter. For
+  now the rule wins: that row stays under "Other wakes", and doesn't make the exit code 1.
 
 ## What must always hold
 1. Fixed scenery, pushed or not, never joins two piles into one group, or carries one pile's push or
@@ -13,7 +13,7 @@
    passes through scenery or an object that slept all frame. Those can only start one, by being
    removed or by passing on a push of their own.
 4. A deliberate push is never reported as jitter, nor as flicker, whether it's on an awake object, a
-   sleeper or scenery.
+   sleeper or scenery, and however often it's repeated.
 5. Every wake is in exactly one chain.
 6. A contact is reported as outliving its object if, and only if, it did.
 7. A wake is only blamed on something that happened, and one that nothing excuses is jitter.
@@ -21,6 +21,7 @@
 9. Every long spell of an object that touched something is in exactly one entry of "Piles that
    stayed awake", and no other spell is in any.
 10. A disturbance never excuses another pile through scenery that they share.
+11. `--repeat-chains` never loses a row, lists one twice, or changes its counts.
 
 ## Other rules
 - The settling time is `--settle-frames`, counting both ends: from frame 5, 120 lasts through 125.
@@ -74,3 +75,9 @@
   that touches it only with sleepers.
 - An object that's first named by an ignored line is still there, and awake, from that frame. So its
   first spell starts then, and that line gives its place in log order.
+- An `end` that's logged after its object's `remove` doesn't count toward the busiest contact, even
+  in the same frame. Logged before the `remove`, it counts.
+- With `--repeat-chains N`, a row of "Other wakes" that has N or more chains of its own moves to
+  Jitter, unless it's a push's. Its wakes still aren't jitter to any other rule, so they excuse
+  bounces and disturb piles.
+- Rows with as many wakes as each other go in the order of their first chains, moved or not.
