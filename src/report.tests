@@ -129,3 +129,10 @@ test "a contact's changes aren't added up over two spells, and ties go by log or
   expect busiest_contacts("{lines}; 700 tick") == ["a and c, 2 changes"]
   expect busiest_contacts("{lines}; 9 end b a; 9 begin b a; 700 tick") == ["a and b, 2 changes"]
 }
+
+test "an end that's logged after its object's removal doesn't count toward the busiest contact" {
+  start = "0 begin a b; 5 end a b; 6 begin a b"
+  removal = "700 remove {each("a", "b")}"
+  expect busiest_contacts("{start}; 700 end a b; {removal}") == ["a and b, 3 changes"]
+  expect busiest_contacts("{start}; {removal}; 700 end a b") == ["a and b, 2 changes"]
+}
