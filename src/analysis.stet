@@ -1,5 +1,6 @@
 // Plays a log's entries in order, and collects what there is to report.
 import ./bounces { Bounces }
+import ./chains { MinChains }
 import ./disturbances { disturbed_groups }
 import ./flicker { Flicker, MinChanges }
 import ./log { Entry, Frame, FrameCount, Mistake }
@@ -73,7 +74,7 @@ pub spec fn Analysis.has_jitter(self) -> Bool {
 
 pub fn Analysis.listed_spells(self) -> List<Spell> { @spells.listed(@scene) }
 
-pub fn Analysis.has_problems(self) -> Bool {
+pub fn Analysis.has_problems(self, repeat_chains: MinChains?) -> Bool {
   claim result
     == (@has_jitter()
       or @flicker.runs().size > 0
@@ -84,6 +85,12 @@ pub fn Analysis.has_problems(self) -> Bool {
     or not @flicker.runs().is_empty()
     or not @scene.stale.list().is_empty()
     or not @listed_spells().is_empty()
+    or @has_repeats(repeat_chains)
+}
+
+fn Analysis.has_repeats(self, repeat_chains: MinChains?) -> Bool {
+  if repeat_chains is none { return false }
+  chains.culprits(chains.of(@tracer.wakes)).any(culprit => culprit.is_jitter(repeat_chains))
 }
 
 pub fn Analysis.advance_to(edit self, frame: Frame) {

@@ -14,6 +14,14 @@ pub data Culprit {
   wake_count: Int = 0,
 }
 
+// Once is an accident.
+pub type MinChains = Int where it >= 2
+
+// Says whether the row goes under Jitter. A push is deliberate, however often it's repeated.
+pub fn Culprit.is_jitter(self, repeat_chains: MinChains?) -> Bool {
+  @cause.is_jitter or (repeat_chains is some(least) and @chain_count >= least and @cause != :push)
+}
+
 pub spec fn Culprit.began(self, origin: Origin) -> Bool {
   @source == origin.source and @cause == origin.cause
 }

@@ -5,6 +5,7 @@ import cli
 import io
 import system
 import ./analysis { Analysis, Thresholds, defaults }
+import ./chains { MinChains }
 import ./flicker { MinChanges }
 import ./log { Frame, FrameCount, Mistake }
 import ./report
@@ -18,6 +19,7 @@ data Options {
   flicker_changes: MinChanges = defaults.flicker_changes,  // begins and ends that make flicker
   flicker_gap: FrameCount = defaults.flicker_gap,  // most frames between two of those
   awake_frames: FrameCount = defaults.awake_frames,  // frames that a pile left alone may be awake
+  repeat_chains: MinChains?,  // chains that make an object's hits count as jitter
 }
 
 Options is cli.Cli { file as "LOG", until as "--until FRAME" }
@@ -75,9 +77,10 @@ fn main() -> u8 {
     })
   }
 
-  io.with_stdout(add => add(report.render(analysis, shows_groups: options.groups))) catch e {
+  text = report.render(analysis, shows_groups: options.groups, repeat_chains: options.repeat_chains)
+  io.with_stdout(add => add(text)) catch e {
     return report_error(exit_output_lost, "the output is incomplete: {e}")
   }
 
-  if analysis.has_problems() { exit_problems_found } else { 0 }
+  if analysis.has_problems(options.repeat_chains) { exit_problems_found } else { 0 }
 }

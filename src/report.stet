@@ -1,7 +1,7 @@
 // Words a finished analysis for a person to read.
 import unicode
 import ./analysis { Analysis }
-import ./chains { Chain, Culprit }
+import ./chains { Chain, Culprit, MinChains }
 import ./flicker { Flicker }
 import ./groups { Group }
 import ./log { Frame }
@@ -14,7 +14,11 @@ import ./wakes { Cause }
 
 const jitter_title = "Jitter"
 
-pub fn render(analysis: Analysis, shows_groups: Bool = false) -> Text {
+pub fn render(
+  analysis: Analysis,
+  shows_groups: Bool = false,
+  repeat_chains: MinChains? = none,
+) -> Text {
   // The Jitter section has the source of every wake that is jitter, nothing else, and no push.
   claim before culprit_section(title, _, listed) {
     if title == jitter_title {
@@ -36,14 +40,19 @@ pub fn render(analysis: Analysis, shows_groups: Bool = false) -> Text {
   objects = analysis.scene.objects
   all_chains = chains.of(analysis.tracer.wakes)
   culprits = chains.culprits(all_chains)
+  jitter = culprits.filter(one => one.is_jitter(repeat_chains))
+  others = culprits.filter(one => not one.is_jitter(repeat_chains))
 
   var report = summary(analysis, first_frame)
-  if not analysis.has_problems() { report += "No jitter, flicker or stale contacts.\n" }
-  report += culprit_section(jitter_title, objects, culprits.filter(one => one.cause.is_jitter))
+  if not analysis.has_problems(repeat_chains) {
+    report += "No jitter, flicker or stale contacts.\n"
+  }
+
+  report += culprit_section(jitter_title, objects, jitter)
   report += piles_section(objects, piles.of(analysis.listed_spells()))
   report += flicker_section(analysis.scene, analysis.flicker)
   report += stale_section(analysis.scene.stale.list())
-  report += culprit_section("Other wakes", objects, culprits.filter(one => not one.cause.is_jitter))
+  report += culprit_section("Other wakes", objects, others)
   report += section("Chains of waking", all_chains.map(one => chain_lines(objects, one)).join(""))
   if shows_groups {
     report += history_section(analysis.scene)
