@@ -734,10 +734,13 @@ test "the report and the exit code agree with the model, up to any frame of a ra
     for until in [Int(seed) % 20, Int(seed) % last_frame] {
       expect_report(run_command("--until {until} {options}"), sample, until)
     }
+
+    least = 2 + Int(seed) % 2
+    expect_report(run_command("--repeat-chains {least} {options}"), sample, last_frame, least)
   })
 }
 
-fn expect_report(run: CommandResult, sample: Sample, last_frame: Int) {
+fn expect_report(run: CommandResult, sample: Sample, last_frame: Int, repeat_chains: Int? = none) {
   Thresholds { settle_frames, flicker_changes, flicker_gap, awake_frames } = sample.thresholds
   var model = Model { settle_frames }, wakes = List<Accepted>(), event_count = 0
   var spells = SpellModel { awake_frames }
@@ -751,7 +754,7 @@ fn expect_report(run: CommandResult, sample: Sample, last_frame: Int) {
   }
 
   out = run.stdout
-  jitter = report_model.culprits(model, wakes, is_jitter: true)
+  jitter = report_model.culprits(model, wakes, repeat_chains, is_jitter: true)
   flickering = report_model.flicker(model, wakes, flicker_changes, flicker_gap)
   awake = spells.report(model)
   is_calm =
@@ -763,7 +766,8 @@ fn expect_report(run: CommandResult, sample: Sample, last_frame: Int) {
   expect section(out, "Piles that stayed awake").map(line => without_group(line)) == awake
   expect section(out, "Flickering contacts") == flickering
   expect section(out, "Contacts that outlived their objects").size == model.stale().size
-  expect section(out, "Other wakes") == report_model.culprits(model, wakes, is_jitter: false)
+  expect section(out, "Other wakes")
+    == report_model.culprits(model, wakes, repeat_chains, is_jitter: false)
   expect one_wake_each(section(out, "Chains of waking")) == report_model.chains(model, wakes)
   groups = section(out, "Groups at the end of frame {last_frame}")
   expect groups.map(line => line.words().list()[2..].join(" ")).sorted()

@@ -1,4 +1,5 @@
 import ./helpers { analyze }
+import ./random_log { Style }
 import ./report_model
 
 expect render(analyze("# nothing")) == "There are no events.\n"
@@ -135,4 +136,35 @@ test "an end that's logged after its object's removal doesn't count toward the b
   removal = "700 remove {each("a", "b")}"
   expect busiest_contacts("{start}; 700 end a b; {removal}") == ["a and b, 3 changes"]
   expect busiest_contacts("{start}; {removal}; 700 end a b") == ["a and b, 2 changes"]
+}
+
+test "--repeat-chains only moves rows, and leaves the rest of a random log's report" (seed: u32) {
+  sample = random_log.generate(seed, each(Style.all))
+  analysis = analyze(sample.text_until(Int.max_value()), sample.thresholds)
+  plain = render(analysis, shows_groups: true)
+  moved = render(analysis, shows_groups: true, repeat_chains: 2)
+  expect culprit_rows(moved) == culprit_rows(plain)
+  expect other_sections(moved) == other_sections(plain)
+  expect not report_model.section(moved, "Jitter").any(row => row.contains("pushed"))
+}
+
+test "the random logs have repeated hits and repeated pushes" {
+  found = List.filled_by(30, seed => random_log.generate(u32(seed), :busy)).flat_map(sample => {
+    analysis = analyze(sample.text_until(Int.max_value()), sample.thresholds)
+    chains.culprits(chains.of(analysis.tracer.wakes))
+  })
+
+  cause = each(Cause.impact, Cause.push)
+  expect found.count(culprit => culprit.cause == cause and culprit.chain_count >= 2) >= 3
+}
+
+fn culprit_rows(report: Str) -> List<Text> {
+  (report_model.section(report, "Jitter") + report_model.section(report, "Other wakes")).sorted()
+}
+
+fn other_sections(report: Str) -> List<Text> {
+  sections = report.split_text("\n\n").map(one => "{one.trim_end()}")
+  sections[1..].filter(
+    one => not one.starts_with("Jitter:") and not one.starts_with("Other wakes:")
+  )
 }

@@ -46,8 +46,19 @@ pub fn chains(model: Model, wakes: [Accepted]) -> List<Text> {
   lines
 }
 
-pub fn culprits(model: Model, wakes: [Accepted], is_jitter: Bool) -> List<Text> {
-  listed = blames(wakes).filter(blame => blame.why.is_jitter == is_jitter)
+pub fn culprits(
+  model: Model,
+  wakes: [Accepted],
+  repeat_chains: Int?,
+  is_jitter: Bool,
+) -> List<Text> {
+  began = blames(wakes)
+  listed = began.filter(blame => {
+    times = began.count(other => other.source == blame.source and other.why == blame.why)
+    moves = blame.why is not :push and repeat_chains is some(enough) and times >= enough
+    (blame.why.is_jitter or moves) == is_jitter
+  })
+
   rows = listed.group_by(blame => (blame.source, blame.why)).map((_, own) => {
     count = wakes.count(wake => own.has(wake.answer.blame))
     total = "{count.with_noun("wake")} in {own.size.with_noun("chain")}"
