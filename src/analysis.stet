@@ -1,6 +1,6 @@
 // Plays a log's entries in order, and collects what there is to report.
 import ./bounces { Bounces }
-import ./chains { MinChains }
+import ./chains { MinChains, counts_as_jitter }
 import ./disturbances { disturbed_groups }
 import ./flicker { Flicker, MinChanges }
 import ./log { Entry, Frame, FrameCount, Mistake }
@@ -67,16 +67,18 @@ pub fn Analysis.add(edit self, entry: Entry, line_number: Int) {
 // Call this after the last entry, since nothing else says that the last frame is complete.
 pub fn Analysis.finish(edit self) { @end_frame() }
 
-// Only these two causes make a wake a problem, so a push never does.
-pub spec fn Analysis.has_jitter(self) -> Bool {
-  any wake in @tracer.wakes { wake.trace.origin.cause is :restless | :spontaneous }
+pub spec fn Analysis.has_jitter(self, repeat_chains: MinChains?) -> Bool {
+  any wake in @tracer.wakes {
+    origin = wake.trace.origin
+    counts_as_jitter(@tracer.wakes, origin.source, origin.cause, repeat_chains)
+  }
 }
 
 pub fn Analysis.listed_spells(self) -> List<Spell> { @spells.listed(@scene) }
 
 pub fn Analysis.has_problems(self, repeat_chains: MinChains?) -> Bool {
   claim result
-    == (@has_jitter()
+    == (@has_jitter(repeat_chains)
       or @flicker.runs().size > 0
       or @scene.stale.list().size > 0
       or @listed_spells().size > 0)
@@ -89,8 +91,17 @@ pub fn Analysis.has_problems(self, repeat_chains: MinChains?) -> Bool {
 }
 
 fn Analysis.has_repeats(self, repeat_chains: MinChains?) -> Bool {
+  claim result == (repeat_chains is not none and @has_jitter(repeat_chains))
+
   if repeat_chains is none { return false }
-  chains.culprits(chains.of(@tracer.wakes)).any(culprit => culprit.is_jitter(repeat_chains))
+  culprits = chains.culprits(chains.of(@tracer.wakes))
+  prove chains.are_culprits_of(@tracer.wakes, culprits)
+  prove every culprit in culprits {
+    culprit.is_jitter(repeat_chains)
+      == counts_as_jitter(@tracer.wakes, culprit.source, culprit.cause, repeat_chains)
+  }
+
+  culprits.any(culprit => culprit.is_jitter(repeat_chains))
 }
 
 pub fn Analysis.advance_to(edit self, frame: Frame) {

@@ -26,6 +26,33 @@ pub spec fn Culprit.began(self, origin: Origin) -> Bool {
   @source == origin.source and @cause == origin.cause
 }
 
+// How many chains the object began with this cause.
+pub spec fn times_began(wakes: [Wake], source: Id, cause: Cause) -> Int {
+  opaque
+  of(wakes).count(chain => chain.origin.source == source and chain.origin.cause == cause)
+}
+
+// Says whether the report should list the object's wakes of this cause under Jitter.
+pub spec fn counts_as_jitter(wakes: [Wake], source: Id, cause: Cause, repeat_chains: Int?) -> Bool {
+  match cause {
+    :push => false
+    :removal | :arrival | :impact =>
+      repeat_chains is some(least) and times_began(wakes, source, cause) >= least
+    :restless | :spontaneous => true
+  }
+}
+
+// Each wake has its culprit, and each culprit has a wake and the count of its own chains.
+pub spec fn are_culprits_of(wakes: [Wake], found: [Culprit]) -> Bool {
+  (every wake in wakes {
+    any culprit in found { culprit.began(wake.trace.origin) }
+  })
+    and every culprit in found {
+      culprit.chain_count == times_began(wakes, culprit.source, culprit.cause)
+        and any wake in wakes { culprit.began(wake.trace.origin) }
+    }
+}
+
 // Returns the chains in the order in which they began.
 pub fn of(wakes: [Wake]) -> List<Chain> {
   // Every wake is in exactly one chain, which has just the wakes of its origin, in their order.
@@ -47,13 +74,14 @@ pub fn of(wakes: [Wake]) -> List<Chain> {
 
 // Takes chains in the order in which they began, and puts whatever woke the most objects first.
 pub fn culprits(chains: [Chain]) -> List<Culprit> {
-  // Each chain has its culprit, each culprit began a chain, and the counts lose nothing.
-  claim every chain in chains {
-    any culprit in result { culprit.began(chain.origin) }
+  // Each chain has one culprit, each culprit began a chain, and the counts lose nothing.
+  claim every chain in chains { result.count(culprit => culprit.began(chain.origin)) == 1 }
+  claim every culprit in result {
+    any chain in chains { culprit.began(chain.origin) }
   }
 
   claim every culprit in result {
-    any chain in chains { culprit.began(chain.origin) }
+    culprit.chain_count == chains.count(chain => culprit.began(chain.origin))
   }
 
   claim result.sum(culprit => culprit.chain_count) == chains.size
@@ -64,6 +92,10 @@ pub fn culprits(chains: [Chain]) -> List<Culprit> {
     invariant every done in chains[..at] { found.has((done.origin.source, done.origin.cause)) }
     invariant every key, known in found {
       key == (known.source, known.cause) and any done in chains { known.began(done.origin) }
+    }
+
+    invariant every _, known in found {
+      known.chain_count == chains[..at].count(done => known.began(done.origin))
     }
 
     invariant found.values().sum(known => known.chain_count) == at
@@ -81,6 +113,14 @@ pub fn culprits(chains: [Chain]) -> List<Culprit> {
     culprit.last_frame = frame
     culprit.chain_count += 1
     culprit.wake_count += chain.wakes.size
+  }
+
+  prove every chain in chains {
+    found.values().count(known => known.began(chain.origin)) == 1
+  } by {
+    place = found.position((chain.origin.source, chain.origin.cause)) else 0
+    prove found.values()[place].began(chain.origin)
+    prove every at, known in found.values() { known.began(chain.origin) == (at == place) }
   }
 
   found.values().sorted_by(culprit => -culprit.wake_count)

@@ -61,8 +61,8 @@ fn read_log(options: Options) -> Analysis {
 fn main() -> u8 {
   // Once the report is out, the exit code is 1 for jitter, flicker, a stale contact or a pile that
   // stayed awake, and else 0.
-  claim not (io.with_stdout returned _) or any read_log(_) returned found {
-    is_calm = not found.has_jitter()
+  claim not (io.with_stdout returned _) or any read_log(given) returned found {
+    is_calm = not found.has_jitter(given.repeat_chains)
       and found.flicker.runs().is_empty()
       and found.scene.stale.list().is_empty()
       and found.listed_spells().is_empty()

@@ -1,7 +1,7 @@
 // Words a finished analysis for a person to read.
 import unicode
 import ./analysis { Analysis }
-import ./chains { Chain, Culprit, MinChains }
+import ./chains { Chain, Culprit, MinChains, counts_as_jitter }
 import ./flicker { Flicker }
 import ./groups { Group }
 import ./log { Frame }
@@ -13,33 +13,54 @@ import ./stale { StaleContact }
 import ./wakes { Cause }
 
 const jitter_title = "Jitter"
+const others_title = "Other wakes"
 
 pub fn render(
   analysis: Analysis,
   shows_groups: Bool = false,
   repeat_chains: MinChains? = none,
 ) -> Text {
-  // The Jitter section has the source of every wake that is jitter, nothing else, and no push.
+  spec wakes = analysis.tracer.wakes
+
+  // The Jitter section has the source of each wake that counts as jitter, no other, and no push.
   claim before culprit_section(title, _, listed) {
     if title == jitter_title {
       (every culprit in listed {
-        culprit.cause is :restless | :spontaneous
-          and any wake in analysis.tracer.wakes { culprit.began(wake.trace.origin) }
+        culprit.cause is not :push
+          and counts_as_jitter(wakes, culprit.source, culprit.cause, repeat_chains)
+          and any wake in wakes { culprit.began(wake.trace.origin) }
       })
-        and every wake in analysis.tracer.wakes {
-          if wake.trace.origin.cause.is_jitter {
-            any culprit in listed { culprit.began(wake.trace.origin) }
+        and every wake in wakes {
+          origin = wake.trace.origin
+          if counts_as_jitter(wakes, origin.source, origin.cause, repeat_chains) {
+            any culprit in listed { culprit.began(origin) }
           }
         }
     }
   }
 
-  claim if analysis.first_frame is not none { culprit_section(title: jitter_title) called }
+  // Whatever moves, the two sections have each row once between them, just as it was counted.
+  claim culprit_section.calls.size <= 2
+  claim if analysis.first_frame is not none {
+    any culprit_section(first_title, _, first) returned _ {
+      any culprit_section(second_title, _, second) returned _ {
+        first_title == jitter_title
+          and second_title == others_title
+          and is_permutation(first + second, chains.culprits(chains.of(wakes)))
+      }
+    }
+  }
 
   first_frame = analysis.first_frame else return "There are no events.\n"
   objects = analysis.scene.objects
   all_chains = chains.of(analysis.tracer.wakes)
   culprits = chains.culprits(all_chains)
+  prove chains.are_culprits_of(wakes, culprits)
+  prove every culprit in culprits {
+    culprit.is_jitter(repeat_chains)
+      == counts_as_jitter(wakes, culprit.source, culprit.cause, repeat_chains)
+  }
+
   jitter = culprits.filter(one => one.is_jitter(repeat_chains))
   others = culprits.filter(one => not one.is_jitter(repeat_chains))
 
@@ -52,7 +73,7 @@ pub fn render(
   report += piles_section(objects, piles.of(analysis.listed_spells()))
   report += flicker_section(analysis.scene, analysis.flicker)
   report += stale_section(analysis.scene.stale.list())
-  report += culprit_section("Other wakes", objects, others)
+  report += culprit_section(others_title, objects, others)
   report += section("Chains of waking", all_chains.map(one => chain_lines(objects, one)).join(""))
   if shows_groups {
     report += history_section(analysis.scene)
