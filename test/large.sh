@@ -84,3 +84,14 @@ check 1 'frames 99999-100000, group 1, stopped: c0' "$row"'
 check 1 'frames 0-100000, group 1, stopped: j100000' "$row"'
   for (i = 1; i <= 100000; i++) print "0 moving j" i
   for (f = 1; f <= 100000; f++) print f " begin c0 j" f "\n" f " moving b" f "\n" f " begin c0 b" f'
+
+# Each of 100,000 barrels taps its own sleeping crate twice, and a cart is pushed 200,000 times.
+check 1 'b99999 hit something  2 wakes in 2 chains' '
+  for (i = 0; i < 100000; i++) print "0 sleep c" i
+  for (f = 1; f <= 200000; f++) {
+    i = f % 100000
+    print f " begin b" i " c" i "\n" f " wake c" i "\n" f " end b" i " c" i "\n" f " sleep c" i
+    print f " push cart\n" f " wake cart\n" f " sleep cart"
+  }' '--repeat-chains 2 --awake-frames 200000'
+grep -A 2 '^Other wakes:' out | tr -d '\n' |
+  grep -qx 'Other wakes:  cart was pushed  200,000 wakes in 200,000 chains  frames 1-200000'
