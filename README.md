@@ -51,6 +51,7 @@ To see the groups as they were in frame 112, and how they came about:
 | `--flicker-changes N` | How many begins and ends in a row make flicker (10) |
 | `--flicker-gap N` | The most frames between two of those (30) |
 | `--awake-frames N` | How long an undisturbed object may stay awake (600) |
+| `--repeat-chains N` | How many chains make an object's hits count as jitter, from 2 up (off) |
 
 With no file, or `-`, it reads standard input. It exits with 0 if all is well, 1 if it found jitter,
 a pile that stayed awake, flicker or a stale contact, 2 if the log or an option is unusable, and 3
@@ -87,6 +88,21 @@ A wake may be logged before or after its cause, within a frame. The first of the
 
 An object that was woken passes on the blame: whatever it wakes, in that frame or while it settles,
 goes in the same chain. NOTES.md has the finer rules.
+
+## When the same object keeps doing it
+A barrel that rocks slowly, and taps a sleeping stack every 200 frames, makes a fresh hit each time.
+So its row is under "Other wakes". With `--repeat-chains N`, a row there that has N or more chains
+moves to Jitter, and makes the exit code 1. **A "was pushed" row never moves,** since a push is
+deliberate however often it's repeated.
+
+    Jitter:
+      barrel hit something  179 wakes in 179 chains  frames 200-35800
+
+It's the row's own count of chains that matters, however far apart they are, and not its count of
+wakes. Rows are never added together, for one object's different causes or for a reused name. With
+`--until`, only the chains up to that frame count. A moved row keeps its wording, counts and frames,
+and takes its place by its count of wakes. Chains, flicker and piles that stayed awake are worked
+out as if no row had moved, so its wakes aren't jitter to the rules below.
 
 ## Piles that stay awake
 Many engines sleep a whole pile or none of it, so one trembling barrel can keep it awake for good,
@@ -149,6 +165,8 @@ Each of these can make ordinary play exit with 1.
   `--settle-frames` if your objects take longer to come to rest.
 - **An object that's meant to stay awake,** such as a fan. It's listed as a pile that stayed awake,
   unless its pushes are logged.
+- **Something that's meant to keep hitting things,** such as a pendulum. With `--repeat-chains`,
+  it's listed under Jitter too.
 
 **A pile that's disturbed often enough is never listed** as staying awake, even if it never sleeps.
 
@@ -199,11 +217,14 @@ lasts, each change at the pushed object walks all of its contacts too, so scener
   exactly one entry, with just those that ended as it did. Starting a spell for each new or woken
   object, keeping it filed under the right group, finding what it touched, taking the larger of the
   two options, and the busiest contact are only tested.
-- **Chains and the report.** Every wake is in exactly one chain. The Jitter section is given the
-  source of each wake that's put down to "stayed awake" or "woke by itself", and nothing else, so
-  never a push. Once the report is written, the exit code is 1 if there's such a wake, or flicker, a
-  stale contact or a spell to list was found, and otherwise 0. The report's text, order and counts
-  are only tested.
+- **Chains and the report.** Every wake is in exactly one chain, and each chain has exactly one row,
+  for its object and cause, whose count of chains is right. The Jitter section is given the rows for
+  "stayed awake" and "woke by itself". With `--repeat-chains N`, it's also given those with N or
+  more chains, other than a push's. It's given nothing else, so never a push. "Other wakes" is given
+  all the rest, so the option never loses a row, repeats one or changes its counts. Once the report
+  is written, the exit code is 1 if there's a row for Jitter, or flicker, a stale contact or a spell
+  to list was found, and otherwise 0. That the command passes its options to the report, and the
+  report's text, order and other counts, are only tested.
 - **Stale contacts.** One that's listed as having ended did so after the frame of its removal. That
   every stale contact is found, and that one listed as "never ended" never did, are only tested.
 
@@ -216,7 +237,8 @@ checked at run time wherever the compiler can't rule a failure out.
 All that's called tested above is compared with a plain model on random logs, frame by frame. So are
 finding flicker, finding the object that a name means, and following declarations, sleeps and
 removals. The command's report and exit code are compared with the model too, with and without
-`--until`. Reading lines, the numbers of groups, the list of merges and splits, the ignored lines
-and the wording of stale contacts are tested only by examples. Moving a wake to the start of its
-frame is tested to leave its cause the same. test/large.sh runs piles of 100,000 objects, some of
-them disturbed in every frame, and test/teardown.sh takes piles of several shapes apart.
+`--until` and `--repeat-chains`, which is also tested to leave every other section as it was.
+Reading lines, the numbers of groups, the list of merges and splits, the ignored lines and the
+wording of stale contacts are tested only by examples. Moving a wake to the start of its frame is
+tested to leave its cause the same. test/large.sh runs piles of 100,000 objects, some of them
+disturbed in every frame, and test/teardown.sh takes piles of several shapes apart.
