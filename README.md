@@ -177,68 +177,94 @@ lasts, each change at the pushed object walks all of its contacts too, so scener
 10,000 objects and is pushed all hour takes about 15 s. These times grow with the pile.
 
 ## What's proved
-- **Groups.** Each moving object that hasn't been removed is in exactly one group, and scenery is in
-  none. Two objects share a group if, and only if, contacts between moving objects lead from one to
-  the other. So piles that share only the floor are never one group.
-- **Contacts.** Only its `begin` opens a contact, and only its `end` or the removal of one of its
-  objects closes it. It counts for the rest of that frame, and is gone in the next.
-- **Wakes.** Each object that wakes in a frame is traced exactly once, and whatever is said to have
-  woken it touched it in that frame. That's never scenery or an object that slept all frame, except
-  one that was removed in that frame, or that is passing on a push of its own.
-- **Pushes.** Every push of an object that's there counts, whether it's awake, asleep or fixed. A
-  wake is only blamed on a push that was logged, with that object and frame. An object has its own
-  push, or the one that a neighbor passed to it. Only an awake, moving object takes one from a
-  neighbor, and any other object passes on only its own. A pushed object keeps its own push for the
-  settling time, unless it takes another or falls asleep in a later frame. Whatever wakes while it
-  has its own push, or next to an object that's passing a push on, is put down to a push. That a
-  push gets to every other awake object that it should, how long it lasts there, and which of
-  several wins, are only tested.
-- **Causes.** A wake that no push is moving goes in its waker's chain, or begins a chain whose cause
-  was found in that frame. No neighbor that didn't itself wake in that frame offers a cause that's
-  higher in the table. Objects that touch and wake in the same frame have the same cause, and it's
-  never jitter if one of them was just added. It's a push or a removal if one was just removed. If
-  none of a frame's wakes has a push, a removal, an arrival or a hit behind it, or a neighbor that's
-  settling from one, they're all jitter. An object passes on the blame for `--settle-frames` from
-  its wake, or from the chain's start if it has slept since. Finding when two objects met, the order
-  of causes among neighbors that wake together, and ties are only tested.
-- **Flicker.** A contact gains no flicker while a push is moving one of its objects, or one of them
-  may be bouncing. Each of its other changes starts or prolongs a run. The frames that are kept for
-  an object to bounce from are just those of its declaration as moving, and of its latest wake if
-  that isn't jitter. Telling from those whether it may still be bouncing, the counts of changes, and
-  which runs are reported are only tested.
-- **Disturbances.** A group is disturbed if, and only if, something on the list above happens to one
-  of its own moving objects. Contacts between moving objects lead to that one from all the others,
-  so no pile is disturbed through scenery that it shares. This rests on how far pushes get and which
-  changes are excused, parts of which are only tested.
-- **Spells.** Each spell that's going is filed under a group. It stops just when its object sleeps,
-  wakes or is removed, or that group is disturbed, and no merge or split stops it or changes its
-  first frame. When it stops, or at the end if it's still going, it's listed once if it's long and
-  its object is found to have touched something, and otherwise never. Each listed spell is in
-  exactly one entry, with just those that ended as it did. Starting a spell for each new or woken
-  object, keeping it filed under the right group, finding what it touched, taking the larger of the
-  two options, and the busiest contact are only tested.
-- **Chains and the report.** Every wake is in exactly one chain, and each chain has exactly one row,
-  for its object and cause, whose count of chains is right. The Jitter section is given the rows for
-  "stayed awake" and "woke by itself". With `--repeat-chains N`, it's also given those with N or
-  more chains, other than a push's. It's given nothing else, so never a push. "Other wakes" is given
-  all the rest, so the option never loses a row, repeats one or changes its counts. Once the report
-  is written, the exit code is 1 if there's a row for Jitter, or flicker, a stale contact or a spell
-  to list was found, and otherwise 0. That the command passes its options to the report, and the
-  report's text, order and other counts, are only tested.
-- **Stale contacts.** One that's listed as having ended did so after the frame of its removal. That
-  every stale contact is found, and that one listed as "never ended" never did, are only tested.
+The proofs are about runs that finish, and start from events that have been read. They all rest on
+these jobs, which are only tested:
+- finding the object that a name means, and keeping track of which objects are fixed, asleep, newly
+  declared or removed, and which contacts began in this frame;
+- playing every event, and running each step below on every frame, in order and with your options;
+- printing what was found: the report's text and order, and its counts other than those of chains.
 
-The proofs start from events that have been read, and are about runs that finish. That the command
-plays every event, finishes the last frame, and takes in a frame's pushes, declarations and wakes
-before it counts flicker or finds disturbances is only tested. Overflow, indexes and lookups are
-checked at run time wherever the compiler can't rule a failure out.
+Overflow, indexes and lookups are checked at run time wherever the compiler can't rule a failure out.
+
+**Groups.** Each moving object that hasn't been removed is in exactly one group, and scenery is in
+none. Two objects share a group if, and only if, contacts between moving objects lead from one to
+the other. So piles that share only the floor are never one group.
+
+**Contacts.** Only its `begin` opens a contact, and only its `end` or the removal of one of its
+objects closes it. It counts for the rest of that frame, and is gone in the next.
+
+**Wakes.**
+- Each object that wakes in a frame is traced exactly once.
+- Whatever is said to have woken it touched it in that frame.
+- That's never scenery or an object that slept all frame, unless it was removed in that frame or is
+  passing on a push of its own.
+
+**Pushes.**
+- Every push counts, whether its object is awake, asleep or fixed, unless it has been removed.
+- A wake is only blamed on a push that was logged, with that object and frame.
+- A push spreads only along contacts, and only to awake, moving objects. Scenery and sleepers pass
+  on no push but their own.
+- A pushed object keeps its push for the settling time, unless it takes another or falls asleep in a
+  later frame.
+- A wake is put down to a push if the object still has its own, or touches one that's passing a push
+  on.
+- Only tested: that a push reaches every other awake object that it should, how long it lasts there,
+  and which of several pushes wins.
+
+**Causes,** as in the table under "Why something woke".
+- A wake that no push explains joins the chain of whatever woke it, or starts a chain whose cause
+  was found in that frame.
+- If a neighbor that didn't wake in that frame offers a cause, none lower in the table is blamed.
+- Objects that touch and wake in the same frame have the same cause. It's never jitter if one of
+  them was just added, and it's a push or a removal if one was just removed.
+- If no wake in a frame has an excuse, they're all jitter. The excuses are a push, a removal, being
+  added, a hit, and a neighbor that's still settling from one of those.
+- A woken object passes on the blame for the settling time. That runs from its wake, or from the
+  start of its chain if it has slept since then.
+- Only tested: finding when two objects met, which decides whether a contact is a hit; which cause
+  wins among neighbors that wake together; and ties.
+
+**Flicker.**
+- A change never counts while a push is moving one of the two objects, or one is found to be
+  bouncing. Every other change starts or prolongs a run.
+- Only an object's `moving` line, and its latest wake if that isn't jitter, are recorded as the
+  start of a bounce.
+- Only tested: whether the object is still bouncing, the counts of changes, and which runs are
+  reported.
+
+**Disturbances.** A group is disturbed if, and only if, one of the things listed under "Piles that
+stay awake" happens to one of its own moving objects. So no pile is disturbed through scenery that
+it shares. How far pushes get and which changes are excused are partly just tested, as above.
+
+**Spells.**
+- A spell stops when its object sleeps, wakes or is removed, or the group that it's recorded under
+  is disturbed, and at no other time. No merge or split stops it or changes its first frame.
+- A spell is listed once if it's long and its object is found to have touched something, and
+  otherwise never.
+- Each listed spell is in exactly one entry, with just the spells that ended as it did.
+- Only tested: starting a spell for each new or woken object, recording it under the right group,
+  finding what it touched, that "long" uses the larger of the two options, and the busiest contact.
+
+**Chains and rows.**
+- Every wake is in exactly one chain. Each chain is counted in exactly one row, the one for its
+  object and cause, and each row's count of chains is right.
+- The rows chosen for Jitter are just those for "stayed awake" and "woke by itself", and with
+  `--repeat-chains N`, those with N or more chains. A "was pushed" row is never chosen.
+- "Other wakes" gets all the rest, so the option never loses a row, repeats one or changes its
+  counts.
+
+**The exit code.** Once the report is written, it's 1 if there's a row for Jitter, or if flicker, a
+stale contact or a pile that stayed awake was found. Otherwise it's 0.
+
+**Contacts that outlived their objects.** If one is listed as having ended, the frame given for its
+end is later than the frame given for the removal. That those frames are right, that every such
+contact is listed and no other, and that one listed as "never ended" never did, are only tested.
 
 ## What's tested
-All that's called tested above is compared with a plain model on random logs, frame by frame. So are
-finding flicker, finding the object that a name means, and following declarations, sleeps and
-removals. The command's report and exit code are compared with the model too, with and without
-`--until` and `--repeat-chains`, which is also tested to leave every other section as it was.
-Reading lines, the numbers of groups, the list of merges and splits, the ignored lines and the
-wording of stale contacts are tested only by examples. Moving a wake to the start of its frame is
-tested to leave its cause the same. test/large.sh runs piles of 100,000 objects, some of them
-disturbed in every frame, and test/teardown.sh takes piles of several shapes apart.
+All that's called tested above is compared with a plain model on random logs, frame by frame. The
+command's report and exit code are compared with the model too, with and without `--until` and
+`--repeat-chains`, which is also tested to leave every other section as it was. Reading lines, the
+numbers of groups, the list of merges and splits, the ignored lines and the wording of stale
+contacts are tested only by examples. Moving a wake to the start of its frame is tested to leave its
+cause the same. test/large.sh runs piles of 100,000 objects, some of them disturbed in every frame,
+and test/teardown.sh takes piles of several shapes apart.
