@@ -112,18 +112,17 @@ fn has_hit(model: Model, striker: Int, sleeper: Int) -> Bool {
     (touch.a, touch.b) == (min(striker, sleeper), max(striker, sleeper)) and not touch.is_ghost
   })
 
-  for index, touch in touches {
-    began_in = touch.began_in
-    has_blinked = touches[..index].any(earlier => {
-      earlier.ended_in is some(frame) and began_in <= frame + model.settle_frames
+  meetings = touches.filter(touch => {
+    not touches.any(earlier => {
+      earlier.began_in < touch.began_in
+        and earlier.ended_in is some(frame)
+        and touch.began_in <= frame + model.settle_frames
     })
+  })
 
-    was_asleep = model.bodies[sleeper].slept_in is some(frame) and frame < began_in
-    is_new = began_in == model.frame or (was_asleep and model.is_recent(began_in))
-    if is_new and not has_blinked { return true }
-  }
-
-  false
+  began_in = touches[touches.size - 1].began_in
+  was_asleep = model.bodies[sleeper].slept_in is some(frame) and frame < began_in
+  meetings.any(touch => model.is_recent(touch.began_in)) and (began_in == model.frame or was_asleep)
 }
 
 fn by_itself(model: Model, left: [Int]) -> Answer {
