@@ -22,6 +22,7 @@
    stayed awake", and no other spell is in any.
 10. A disturbance never excuses another pile through scenery that they share.
 11. `--repeat-chains` never loses a row, lists one twice, or changes its counts.
+12. Trembling that outlasts the settling time from a meeting is never a hit.
 
 ## Other rules
 - The settling time is `--settle-frames`, counting both ends: from frame 5, 120 lasts through 125.
@@ -57,8 +58,7 @@
 - A chain goes on for as long as it reaches objects that were at rest when it began, each within
   `--settle-frames` of the last. Waking the same object again doesn't prolong it. An object that
   fell asleep in the chain's first frame counts as at rest.
-- A contact is a hit if it began in that frame, or within `--settle-frames` and after the object
-  fell asleep. It isn't if the two had been apart for no more than `--settle-frames`.
+- For a hit, "after the sleeper fell asleep" means in a later frame than its latest `sleep`.
 - A begin or an end under a push doesn't count as flicker, and stops that contact's run. So does the
   removal of either object.
 - Sleeping doesn't cut short an object's time to bounce, and the order of lines within a frame

@@ -82,9 +82,14 @@ A wake may be logged before or after its cause, within a frame. The first of the
 | was pushed | A push has reached the object: directly, from a pushed neighbor even if that's asleep or fixed, or through awake objects that touch | no |
 | was removed | It was removed in that frame, or something that it touched was | no |
 | was added | It woke in the frame that declared it, and no neighbor explains that, except as jitter | no |
-| hit something | An awake object has newly come into contact with it | no |
+| hit something | An awake object that it lately met has landed on it, as below | no |
 | stayed awake | An object that was already touching it was awake | yes |
 | woke by itself | Nothing else explains it | yes |
+
+Two objects **meet** when their contact first begins, or begins after they've been apart for more
+than the settling time, which is `--settle-frames`. For the settling time from their meeting, their
+contact is a **hit** if it last began in the wake's frame, or after the sleeper fell asleep. So a
+ball that bounces and lands again hits twice.
 
 An object that was woken passes on the blame: whatever it wakes, in that frame or while it settles,
 goes in the same chain. NOTES.md has the finer rules.
@@ -163,6 +168,9 @@ Each of these can make ordinary play exit with 1.
   one is reported as stale. Log the old object's ends first.
 - **Bouncing that outlasts the settling time.** The later bounces count toward flicker. Raise
   `--settle-frames` if your objects take longer to come to rest.
+- **A later landing.** A log can't always tell bouncing from trembling. If a ball lands again more
+  than the settling time after the two met, and they haven't been apart for longer than that, it
+  "stayed awake". Raise `--settle-frames` for this too.
 - **An object that's meant to stay awake,** such as a fan. It's listed as a pile that stayed awake,
   unless its pushes are logged.
 - **Something that's meant to keep hitting things,** such as a pendulum. With `--repeat-chains`,
@@ -221,8 +229,10 @@ objects closes it. It counts for the rest of that frame, and is gone in the next
   added, a hit, and a neighbor that's still settling from one of those.
 - A woken object passes on the blame for the settling time. That runs from its wake, or from the
   start of its chain if it has slept since then.
-- Only tested: finding when two objects met, which decides whether a contact is a hit; which cause
-  wins among neighbors that wake together; and ties.
+- A contact is never a hit after the settling time from the meeting that's recorded for it. That
+  meeting stands for as long as each begin or end is within the settling time of the last.
+- Only tested: recording a new meeting, and when a contact last began; which cause wins among
+  neighbors that wake together; and ties.
 
 **Flicker.**
 - A change never counts while a push is moving one of the two objects, or one is found to be
