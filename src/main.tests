@@ -742,6 +742,67 @@ test "a landing is a hit through the settling time from the meeting, and no late
   })
 }
 
+test "one throw through three pins isn't a repeat" with scenarios {
+  lines = "0 moving ball; 0 sleep p1; 0 sleep p2; 0 sleep p3; 30 begin ball p1; 30 wake p1; "
+    + "33 begin ball p2; 33 wake p2; 36 begin ball p3; 36 wake p3"
+  stdout = """
+    10 events in frames 0-36, with 4 moving objects and 0 fixed.
+    No jitter, flicker or stale contacts.
+
+    Other wakes:
+      ball hit something  3 wakes in 3 chains  frames 30-36
+
+    Chains of waking:
+      frame 30: ball hit something
+        frame 30, group 1: ball woke p1
+      frame 33: ball hit something
+        frame 33, group 1: ball woke p2
+      frame 36: ball hit something
+        frame 36, group 1: ball woke p3
+
+    """
+  with_tool(() => {
+    expect run_log(lines, options: "--repeat-chains 3") == CommandResult { exit_code: 0, stdout }
+  })
+}
+
+test "repeats are spaced from the last chain that counted, and a push's never move" with scenarios {
+  lines = "0 moving ball; 0 moving keg; 0 sleep cart; 0 sleep p1; 0 sleep p2; 0 sleep q1; "
+    + "0 sleep q2; 0 sleep q3; 10 push cart; 10 wake cart; 20 sleep cart; 30 begin ball p1; "
+    + "30 wake p1; 40 begin keg q1; 40 wake q1; 100 begin keg q2; 100 wake q2; 150 begin ball p2; "
+    + "150 wake p2; 161 begin keg q3; 161 wake q3; 400 push cart; 400 wake cart"
+  stdout = """
+    23 events in frames 0-400, with 8 moving objects and 0 fixed.
+
+    Jitter:
+      keg hit something  3 wakes in 3 chains  frames 40-161
+
+    Other wakes:
+      cart was pushed     2 wakes in 2 chains  frames 10-400
+      ball hit something  2 wakes in 2 chains  frames 30-150
+
+    Chains of waking:
+      frame 10: cart was pushed
+        frame 10, group 3: cart woke
+      frame 30: ball hit something
+        frame 30, group 1: ball woke p1
+      frame 40: keg hit something
+        frame 40, group 2: keg woke q1
+      frame 100: keg hit something
+        frame 100, group 2: keg woke q2
+      frame 150: ball hit something
+        frame 150, group 1: ball woke p2
+      frame 161: keg hit something
+        frame 161, group 2: keg woke q3
+      frame 400: cart was pushed
+        frame 400, group 3: cart woke
+
+    """
+  with_tool(() => {
+    expect run_log(lines, options: "--repeat-chains 2") == CommandResult { exit_code: 1, stdout }
+  })
+}
+
 const cellar_log: Str = embed "../examples/cellar.log"
 const cellar_report: Str = embed "../examples/cellar.txt"
 
