@@ -54,7 +54,8 @@ pub fn culprits(
 ) -> List<Text> {
   began = blames(wakes)
   listed = began.filter(blame => {
-    times = began.count(other => other.source == blame.source and other.why == blame.why)
+    own = began.filter(other => other.source == blame.source and other.why == blame.why)
+    times = repeats(own, model.settle_frames)
     moves = blame.why is not :push and repeat_chains is some(enough) and times >= enough
     (blame.why.is_jitter or moves) == is_jitter
   })
@@ -66,6 +67,12 @@ pub fn culprits(
   })
 
   rows.sorted_by(row => -row.0).map(row => row.1)
+}
+
+// The first chain counts, and those that start within its settling time don't.
+fn repeats(own: [Blame], settle_frames: Int) -> Int {
+  first = own.first() else return 0
+  1 + repeats(own.filter(blame => blame.frame > first.frame + settle_frames), settle_frames)
 }
 
 pub fn flicker(model: Model, wakes: [Accepted], min_changes: Int, max_gap: Int) -> List<Text> {
