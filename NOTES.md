@@ -77,7 +77,6 @@
   first spell starts then, and that line gives its place in log order.
 - An `end` that's logged after its object's `remove` doesn't count toward the busiest contact, even
   in the same frame. Logged before the `remove`, it counts.
-- With `--repeat-chains N`, a row of "Other wakes" that has N or more chains of its own moves to
-  Jitter, unless it's a push's. Its wakes still aren't jitter to any other rule, so they excuse
-  bounces and disturb piles.
+- The wakes of a row that `--repeat-chains` moves still aren't jitter to any other rule, so they
+  excuse bounces and disturb piles.
 - Rows with as many wakes as each other go in the order of their first chains, moved or not.

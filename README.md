@@ -51,7 +51,7 @@ To see the groups as they were in frame 112, and how they came about:
 | `--flicker-changes N` | How many begins and ends in a row make flicker (10) |
 | `--flicker-gap N` | The most frames between two of those (30) |
 | `--awake-frames N` | How long an undisturbed object may stay awake (600) |
-| `--repeat-chains N` | How many chains make an object's hits count as jitter, from 2 up (off) |
+| `--repeat-chains N` | How many chains, more than the settling time apart, make an object's hits count as jitter, from 2 up (off) |
 
 With no file, or `-`, it reads standard input. It exits with 0 if all is well, 1 if it found jitter,
 a pile that stayed awake, flicker or a stale contact, 2 if the log or an option is unusable, and 3
@@ -96,15 +96,18 @@ goes in the same chain. NOTES.md has the finer rules.
 
 ## When the same object keeps doing it
 A barrel that rocks slowly, and taps a sleeping stack every 200 frames, makes a fresh hit each time.
-So its row is under "Other wakes". With `--repeat-chains N`, a row there that has N or more chains
-moves to Jitter, and makes the exit code 1. **A "was pushed" row never moves,** since a push is
-deliberate however often it's repeated.
+So its row is under "Other wakes". With `--repeat-chains N`, a row there moves to Jitter, and makes
+the exit code 1, if N or more of its chains count. **A "was pushed" row never moves,** since a push
+is deliberate however often it's repeated.
 
     Jitter:
       barrel hit something  179 wakes in 179 chains  frames 200-35800
 
-It's the row's own count of chains that matters, however far apart they are, and not its count of
-wakes. Rows are never added together, for one object's different causes or for a reused name. With
+A row's first chain counts, and then each that starts more than the settling time after the last one
+that counted. So a ball that rolls through three pins at one go counts once, though its row still
+prints all three chains. Wakes don't count.
+
+Rows are never added together, for one object's different causes or for a reused name. With
 `--until`, only the chains up to that frame count. A moved row keeps its wording, counts and frames,
 and takes its place by its count of wakes. Chains, flicker and piles that stayed awake are worked
 out as if no row had moved, so its wakes aren't jitter to the rules below.
@@ -259,7 +262,8 @@ it shares. How far pushes get and which changes are excused are partly just test
 - Every wake is in exactly one chain. Each chain is counted in exactly one row, the one for its
   object and cause, and each row's count of chains is right.
 - The rows chosen for Jitter are just those for "stayed awake" and "woke by itself", and with
-  `--repeat-chains N`, those with N or more chains. A "was pushed" row is never chosen.
+  `--repeat-chains N`, those with N or more chains that count. No two of a row's chains count if
+  they start within the settling time of each other. A "was pushed" row is never chosen.
 - "Other wakes" gets all the rest, so the option never loses a row, repeats one or changes its
   counts.
 

@@ -70,7 +70,7 @@ pub fn Analysis.finish(edit self) { @end_frame() }
 pub spec fn Analysis.has_jitter(self, repeat_chains: MinChains?) -> Bool {
   any wake in @tracer.wakes {
     origin = wake.trace.origin
-    counts_as_jitter(@tracer.wakes, origin.source, origin.cause, repeat_chains)
+    counts_as_jitter(@tracer, origin.source, origin.cause, repeat_chains)
   }
 }
 
@@ -94,11 +94,11 @@ fn Analysis.has_repeats(self, repeat_chains: MinChains?) -> Bool {
   claim result == (repeat_chains is not none and @has_jitter(repeat_chains))
 
   if repeat_chains is none { return false }
-  culprits = chains.culprits(chains.of(@tracer.wakes))
-  prove chains.are_culprits_of(@tracer.wakes, culprits)
+  culprits = chains.culprits(chains.of(@tracer.wakes), @tracer.settle_frames)
+  prove chains.are_culprits_of(@tracer, culprits)
   prove every culprit in culprits {
     culprit.is_jitter(repeat_chains)
-      == counts_as_jitter(@tracer.wakes, culprit.source, culprit.cause, repeat_chains)
+      == counts_as_jitter(@tracer, culprit.source, culprit.cause, repeat_chains)
   }
 
   culprits.any(culprit => culprit.is_jitter(repeat_chains))

@@ -1,7 +1,7 @@
 // Gathers wakes into chains, and adds up the chains that each object began.
-import ./log { Frame }
+import ./log { Frame, FrameCount }
 import ./objects { Id }
-import ./wakes { Cause, Origin, Wake }
+import ./wakes { Cause, Origin, Tracer, Wake }
 
 pub data Chain { origin: Origin, wakes: List<Wake> }
 
@@ -12,6 +12,9 @@ pub data Culprit {
   last_frame: Frame,
   chain_count: Int = 0,
   wake_count: Int = 0,
+
+  // The first frames of those of its chains that count toward --repeat-chains.
+  occasions: List<Frame> = [],
 }
 
 // Once is an accident.
@@ -19,37 +22,68 @@ pub type MinChains = Int where it >= 2
 
 // Says whether the row goes under Jitter. A push is deliberate, however often it's repeated.
 pub fn Culprit.is_jitter(self, repeat_chains: MinChains?) -> Bool {
-  @cause.is_jitter or (repeat_chains is some(least) and @chain_count >= least and @cause != :push)
+  is_repeated = repeat_chains is some(least) and @occasions.size >= least
+  @cause.is_jitter or (is_repeated and @cause != :push)
 }
 
 pub spec fn Culprit.began(self, origin: Origin) -> Bool {
   @source == origin.source and @cause == origin.cause
 }
 
-// How many chains the object began with this cause.
-pub spec fn times_began(wakes: [Wake], source: Id, cause: Cause) -> Int {
+// Of the chains that the object began with this cause, the first counts, and then each that starts
+// more than the settling time after the last one that counted.
+spec fn counted(chains: [Chain], source: Id, cause: Cause, settle_frames: FrameCount) -> [Frame] {
+  // One throw is never a repeat, since no two that count start within the settling time.
+  claim every at, frame in result {
+    every earlier in result[..at] { frame > earlier + settle_frames }
+  }
+
+  claim every frame in result {
+    any chain in chains { chain.origin == Origin { frame, cause, source } }
+  }
+
+  origin = chains.last()?.origin else return []
+  earlier = counted(chains[..chains.size - 1], source, cause, settle_frames)
+  is_too_soon = earlier.last() is some(frame) and origin.frame <= frame + settle_frames
+  is_own = origin.source == source and origin.cause == cause
+  if is_own and not is_too_soon { earlier + [origin.frame] } else { earlier }
+}
+
+pub spec fn times_counted(
+  wakes: [Wake],
+  source: Id,
+  cause: Cause,
+  settle_frames: FrameCount,
+) -> Int {
   opaque
-  of(wakes).count(chain => chain.origin.source == source and chain.origin.cause == cause)
+  counted(of(wakes), source, cause, settle_frames).size
 }
 
 // Says whether the report should list the object's wakes of this cause under Jitter.
-pub spec fn counts_as_jitter(wakes: [Wake], source: Id, cause: Cause, repeat_chains: Int?) -> Bool {
+pub spec fn counts_as_jitter(
+  tracer: Tracer,
+  source: Id,
+  cause: Cause,
+  repeat_chains: Int?,
+) -> Bool {
   match cause {
     :push => false
-    :removal | :arrival | :impact =>
-      repeat_chains is some(least) and times_began(wakes, source, cause) >= least
+    :removal | :arrival | :impact => repeat_chains is some(least)
+      and times_counted(tracer.wakes, source, cause, tracer.settle_frames) >= least
     :restless | :spontaneous => true
   }
 }
 
-// Each wake has its culprit, and each culprit has a wake and the count of its own chains.
-pub spec fn are_culprits_of(wakes: [Wake], found: [Culprit]) -> Bool {
-  (every wake in wakes {
+// Each wake has its culprit, and each culprit has a wake and an occasion for each chain that
+// counts.
+pub spec fn are_culprits_of(tracer: Tracer, found: [Culprit]) -> Bool {
+  (every wake in tracer.wakes {
     any culprit in found { culprit.began(wake.trace.origin) }
   })
     and every culprit in found {
-      culprit.chain_count == times_began(wakes, culprit.source, culprit.cause)
-        and any wake in wakes { culprit.began(wake.trace.origin) }
+      times = times_counted(tracer.wakes, culprit.source, culprit.cause, tracer.settle_frames)
+      culprit.occasions.size == times
+        and any wake in tracer.wakes { culprit.began(wake.trace.origin) }
     }
 }
 
@@ -73,7 +107,7 @@ pub fn of(wakes: [Wake]) -> List<Chain> {
 }
 
 // Takes chains in the order in which they began, and puts whatever woke the most objects first.
-pub fn culprits(chains: [Chain]) -> List<Culprit> {
+pub fn culprits(chains: [Chain], settle_frames: FrameCount) -> List<Culprit> {
   // Each chain has one culprit, each culprit began a chain, and the counts lose nothing.
   claim every chain in chains { result.count(culprit => culprit.began(chain.origin)) == 1 }
   claim every culprit in result {
@@ -82,6 +116,10 @@ pub fn culprits(chains: [Chain]) -> List<Culprit> {
 
   claim every culprit in result {
     culprit.chain_count == chains.count(chain => culprit.began(chain.origin))
+  }
+
+  claim every culprit in result {
+    culprit.occasions == counted(chains, culprit.source, culprit.cause, settle_frames)
   }
 
   claim result.sum(culprit => culprit.chain_count) == chains.size
@@ -96,6 +134,11 @@ pub fn culprits(chains: [Chain]) -> List<Culprit> {
 
     invariant every _, known in found {
       known.chain_count == chains[..at].count(done => known.began(done.origin))
+    }
+
+    invariant every source: Id, cause: Cause {
+      counted(chains[..at], source, cause, settle_frames)
+        == if found.get((source, cause)) is some(known) { known.occasions } else { [] }
     }
 
     invariant found.values().sum(known => known.chain_count) == at
@@ -113,6 +156,8 @@ pub fn culprits(chains: [Chain]) -> List<Culprit> {
     culprit.last_frame = frame
     culprit.chain_count += 1
     culprit.wake_count += chain.wakes.size
+    is_same_occasion = culprit.occasions.last() is some(latest) and frame - latest <= settle_frames
+    if not is_same_occasion { culprit.occasions.push(frame) }
   }
 
   prove every chain in chains {

@@ -19,7 +19,7 @@ data Options {
   flicker_changes: MinChanges = defaults.flicker_changes,  // begins and ends that make flicker
   flicker_gap: FrameCount = defaults.flicker_gap,  // most frames between two of those
   awake_frames: FrameCount = defaults.awake_frames,  // frames that a pile left alone may be awake
-  repeat_chains: MinChains?,  // chains that make an object's hits count as jitter
+  repeat_chains: MinChains?,  // chains, over --settle-frames apart, that make hits jitter
 }
 
 Options is cli.Cli { file as "LOG", until as "--until FRAME" }

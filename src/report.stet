@@ -21,18 +21,19 @@ pub fn render(
   repeat_chains: MinChains? = none,
 ) -> Text {
   spec wakes = analysis.tracer.wakes
+  spec settle_frames = analysis.tracer.settle_frames
 
   // The Jitter section has the source of each wake that counts as jitter, no other, and no push.
   claim before culprit_section(title, _, listed) {
     if title == jitter_title {
       (every culprit in listed {
         culprit.cause is not :push
-          and counts_as_jitter(wakes, culprit.source, culprit.cause, repeat_chains)
+          and counts_as_jitter(analysis.tracer, culprit.source, culprit.cause, repeat_chains)
           and any wake in wakes { culprit.began(wake.trace.origin) }
       })
         and every wake in wakes {
           origin = wake.trace.origin
-          if counts_as_jitter(wakes, origin.source, origin.cause, repeat_chains) {
+          if counts_as_jitter(analysis.tracer, origin.source, origin.cause, repeat_chains) {
             any culprit in listed { culprit.began(origin) }
           }
         }
@@ -46,7 +47,7 @@ pub fn render(
       any culprit_section(second_title, _, second) returned _ {
         first_title == jitter_title
           and second_title == others_title
-          and is_permutation(first + second, chains.culprits(chains.of(wakes)))
+          and is_permutation(first + second, chains.culprits(chains.of(wakes), settle_frames))
       }
     }
   }
@@ -54,11 +55,11 @@ pub fn render(
   first_frame = analysis.first_frame else return "There are no events.\n"
   objects = analysis.scene.objects
   all_chains = chains.of(analysis.tracer.wakes)
-  culprits = chains.culprits(all_chains)
-  prove chains.are_culprits_of(wakes, culprits)
+  culprits = chains.culprits(all_chains, analysis.tracer.settle_frames)
+  prove chains.are_culprits_of(analysis.tracer, culprits)
   prove every culprit in culprits {
     culprit.is_jitter(repeat_chains)
-      == counts_as_jitter(wakes, culprit.source, culprit.cause, repeat_chains)
+      == counts_as_jitter(analysis.tracer, culprit.source, culprit.cause, repeat_chains)
   }
 
   jitter = culprits.filter(one => one.is_jitter(repeat_chains))

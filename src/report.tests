@@ -151,11 +151,11 @@ test "--repeat-chains only moves rows, and leaves the rest of a random log's rep
 test "the random logs have repeated hits and repeated pushes" {
   found = List.filled_by(30, seed => random_log.generate(u32(seed), :busy)).flat_map(sample => {
     analysis = analyze(sample.text_until(Int.max_value()), sample.thresholds)
-    chains.culprits(chains.of(analysis.tracer.wakes))
+    chains.culprits(chains.of(analysis.tracer.wakes), sample.thresholds.settle_frames)
   })
 
   cause = each(Cause.impact, Cause.push)
-  expect found.count(culprit => culprit.cause == cause and culprit.chain_count >= 2) >= 3
+  expect found.count(culprit => culprit.cause == cause and culprit.occasions.size >= 2) >= 3
 }
 
 fn culprit_rows(report: Str) -> List<Text> {

@@ -34,7 +34,7 @@ type Disturbance { origin: Origin, settling_since: Frame }
 
 pub type Tracer {
   pub readonly wakes: List<Wake> = [],
-  settle_frames: FrameCount,
+  pub readonly settle_frames: FrameCount,
   impacts: Impacts,
   disturbed: Map<Id, Disturbance> = Map(),
 }
