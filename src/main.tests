@@ -34,6 +34,15 @@ test "a log that can't be used gives a reason and no report" with scenarios {
   })
 }
 
+const no_events = CommandResult { exit_code: 2, stderr: "settle: the log has no events\n" }
+
+test "a log that's empty, or reads as one comment, is refused" with scenarios {
+  with_tool(() => {
+    expect run_command("--until 100", input: "") == no_events
+    expect run_command("", input: "# log\r0 sleep a\r5 wake a\r") == no_events
+  })
+}
+
 test "a reader that goes away ends the tool with 141" with scenarios {
   with_tool(() => {
     process = start_command("calm.log")
