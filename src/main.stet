@@ -69,6 +69,9 @@ fn main() -> u8 {
     result == if is_calm { 0 } else { 1 }
   }
 
+  // There's never a report unless some line was an event.
+  claim before io.with_stdout(_) { log.parse_line returned some(_) }
+
   options = cli.read<Options>("settle") catch e { return cli.report(e) }
   analysis = read_log(options) catch e {
     return report_error(exit_bad_input, match e {

@@ -43,6 +43,34 @@ test "a log that's empty, or reads as one comment, is refused" with scenarios {
   })
 }
 
+table Filler | text: Str {
+  empty      | "\n"
+  spaces     | " \t\r\n"
+  lone_cr    | "\r"
+  comment    | " # 0 tick\n"
+  cr_comment | "#\r0 tick\r"
+}
+
+table Flag | words: Str {
+  groups   | "--groups"
+  until    | "--until 4"
+  repeat   | "--repeat-chains 2"
+  settle   | "--settle-frames 0"
+  dash     | "-"
+}
+
+test "whatever the options, a log needs an event, and a tick will do" (
+  fillers: List<Filler>,
+  flags: List<Flag>,
+) with scenarios {
+  input = fillers.map(filler => filler.text).join("")
+  options = Flag.all.filter(flag => flags.has(flag)).map(flag => flag.words).join(" ")
+  with_tool(() => {
+    expect run_command(options, input: input) == no_events
+    expect run_command(options, input: "{input}\n{each(0, 5)} tick").exit_code == 0
+  })
+}
+
 test "a reader that goes away ends the tool with 141" with scenarios {
   with_tool(() => {
     process = start_command("calm.log")
