@@ -23,6 +23,7 @@
 10. A disturbance never excuses another pile through scenery that they share.
 11. `--repeat-chains` never loses a row, lists one twice, or changes its counts.
 12. Trembling that outlasts the settling time from a meeting is never a hit.
+13. A log with no event lines never passes.
 
 ## Other rules
 - The settling time is `--settle-frames`, counting both ends: from frame 5, 120 lasts through 125.

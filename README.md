@@ -60,7 +60,11 @@ if output was lost.
 ## The log
 Each line has a frame number, an event and its names, with spaces or tabs between them. Frame
 numbers never go down. A name is any word, such as `crate7` or `0x7f3a`. Blank lines, and lines that
-start with `#`, are skipped.
+start with `#`, are skipped. Lines end in LF or CR LF.
+
+A log with no event lines is refused with exit code 2, whatever the options, so a game that crashes
+at once doesn't pass. A `tick` is an event. If `--until` stops before the first event, the report is
+just "There are no events.", and the exit code is 0.
 
 | Line | Meaning |
 |-|-|
@@ -268,7 +272,9 @@ it shares. How far pushes get and which changes are excused are partly just test
   counts.
 
 **The exit code.** Once the report is written, it's 1 if there's a row for Jitter, or if flicker, a
-stale contact or a pile that stayed awake was found. Otherwise it's 0.
+stale contact or a pile that stayed awake was found. Otherwise it's 0. Without `--until`,
+a log with no events never gets a report. That it's refused with `--until` too, and exits with 2,
+is only tested.
 
 **Contacts that outlived their objects.** If one is listed as having ended, the frame given for its
 end is later than the frame given for the removal. That those frames are right, that every such

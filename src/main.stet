@@ -37,13 +37,20 @@ data ReachedLastFrame { frame: Frame }
 
 data BadLine { number: Int, mistake: Mistake }
 
+// A game that crashed at once mustn't pass for one that was calm.
+data NoEvents {}
+
 fn read_log(options: Options) -> Analysis {
+  // Only --until can leave a report with no events in it.
+  claim if succeeds { result.first_frame is not none or options.until is not none }
+
   Options { settle_frames, flicker_changes, flicker_gap, awake_frames, .. } = options
   var analysis = Analysis(Thresholds { settle_frames, flicker_changes, flicker_gap, awake_frames })
-  var line_number = 0
+  var line_number = 0, has_events = false
   io.reader_or_stdin(options.file?.path()).each_line(line => {
     line_number += 1
     entry = log.parse_line(line) else return
+    has_events = true
     if options.until is some(frame) and entry.frame > frame { fail ReachedLastFrame { frame } }
     analysis.add(entry, line_number)
   }) catch e {
@@ -54,6 +61,7 @@ fn read_log(options: Options) -> Analysis {
     }
   }
 
+  if not has_events { fail NoEvents {} }
   analysis.finish()
   analysis
 }
@@ -69,13 +77,11 @@ fn main() -> u8 {
     result == if is_calm { 0 } else { 1 }
   }
 
-  // There's never a report unless some line was an event.
-  claim before io.with_stdout(_) { log.parse_line returned some(_) }
-
   options = cli.read<Options>("settle") catch e { return cli.report(e) }
   analysis = read_log(options) catch e {
     return report_error(exit_bad_input, match e {
       BadLine(line) => "line {line.number}: {line.mistake.message}"
+      NoEvents(_) => "the log has no events"
       io.Error(error) => "{error}"
     })
   }

@@ -860,7 +860,9 @@ test "a damaged log is reported on or refused, and never crashes the tool" (
   with_tool(() => {
     scenarios.write_file("damaged.log", input)
     run = run_command("--groups damaged.log")
-    if run.exit_code == 2 {
+    if input.split('\n').all(line => line.trim().is_empty() or line.trim().starts_with("#")) {
+      expect run == no_events
+    } else if run.exit_code == 2 {
       expect run.stdout == "" and run.stderr.starts_with("settle: line ")
     } else {
       expect run.exit_code <= 1 and run.stdout != "" and run.stderr == ""
