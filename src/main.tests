@@ -840,6 +840,26 @@ test "repeats are spaced from the last chain that counted, and a push's never mo
   })
 }
 
+test "the nearer of two pushes is blamed for a later wake" with scenarios {
+  lines = "0 begin cart a; 0 begin a b; 0 begin b jar; 0 begin keg c; 0 begin c jar; 1 sleep jar; "
+    + "5 push cart; 5 push keg; 60 wake jar"
+  stdout = """
+    9 events in frames 0-60, with 6 moving objects and 0 fixed.
+    No jitter, flicker or stale contacts.
+
+    Other wakes:
+      keg was pushed  1 wake in 1 chain  frame 5
+
+    Chains of waking:
+      frame 5: keg was pushed
+        frame 60, group 1: c woke jar
+
+    """
+  with_tool(() => {
+    expect run_log(lines) == CommandResult { exit_code: 0, stdout }
+  })
+}
+
 const cellar_log: Str = embed "../examples/cellar.log"
 const cellar_report: Str = embed "../examples/cellar.txt"
 

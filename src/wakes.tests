@@ -85,6 +85,11 @@ test "a push takes effect in later frames, and through objects that were awake" 
     == ["push cart: keg>a"]
 }
 
+test "the nearer of two pushes is blamed, whichever frame the wake comes in" {
+  pushes = "0 begin cart a; 0 begin a jar; 0 begin keg jar; 1 sleep jar; 5 push cart; 5 push keg"
+  expect traced("{pushes}; {each(5, 6, 125)} wake jar") == ["push keg: keg>jar"]
+}
+
 test "a push doesn't excuse jitter in another pile, or after its own has settled" {
   expect traced("{pile}; 5 push z; 5 wake a") == ["spontaneous a: >a"]
   expect traced("{pile}; 5 push a; 5 wake a; 9 sleep a; 12 wake a")
