@@ -8,7 +8,7 @@ pub type Verb = fixed | moving | begin | end | push | sleep | wake | remove | ti
 pub data Line { verb: Verb, first: Text, second: Text }
 
 // A push that is moving a body. If several are equally recent and near, any of them may be blamed.
-pub data Shove { frame: Int, targets: List<Int> }
+pub data Shove { frame: Int, distance: Int, targets: List<Int> }
 
 pub data Body {
   name: Text,
@@ -86,7 +86,7 @@ fn Model.play(edit self, line: Line) {
   if body.removed_in is not none { return }
   if line.verb is :remove { body.removed_in = @frame }
   if line.verb is :push {
-    (body.pushed_in, body.shove) = (@frame, Shove { frame: @frame, targets: [a] })
+    (body.pushed_in, body.shove) = (@frame, Shove { frame: @frame, distance: 0, targets: [a] })
   }
 
   if body.is_fixed { return }
@@ -159,21 +159,29 @@ pub fn Model.has_own_push(self, index: Int) -> Bool {
   body.pushed_in is some(frame) and @is_recent(frame) and (body.slept_in else 0) <= frame
 }
 
-// In each round, every push gets one contact further.
+// In each round, the latest and nearest of the pushes that can get one contact further do so.
 fn Model.spread_pushes(edit self) {
-  neighbors = List.filled_by(@bodies.size, i => @neighbors(i))
-  for _ in 0..@bodies.size {
-    passed = List.filled_by(@bodies.size, i => if @can_pass_push(i) { @shove(i) } else { none })
-    for index, around in neighbors {
-      offers = around.filter_map(i => passed[i])
-      frame = offers.map(offer => offer.frame).max() else continue
-      if @was_awake(index) and frame > (@shove(index)?.frame else -1) {
-        targets = offers.filter(offer => offer.frame == frame).flat_map(offer => offer.targets)
-        @bodies[index].shove = Shove { frame, targets }
-        @shoved_by[index] = around.filter(i => passed[i]?.frame == frame)
-      }
+  contacts = @contacts()
+  loop {
+    offers = contacts.filter_map(((from, to)) => @offer(from, to).map(shove => (from, to, shove)))
+    best = offers.map(offer => offer.2.place()).min() else return
+    for to, own in offers.filter(offer => offer.2.place() == best).group_by(offer => offer.1) {
+      @bodies[to].shove = Shove { ..own[0].2, targets: own.flat_map(offer => offer.2.targets) }
+      @shoved_by[to] = own.map(offer => offer.0)
     }
   }
+}
+
+fn Shove.place(self) -> (Int, Int) { (-@frame, @distance) }
+
+// Returns the push that one body can pass to another, if the other would take it.
+fn Model.offer(self, from: Int, to: Int) -> Shove? {
+  passed = try @shove(from)
+  if not @can_pass_push(from) or not @was_awake(to) { return none }
+  offer = Shove { ..passed, distance: passed.distance + 1 }
+  had = @shove(to) else return offer
+  is_nearer = offer.frame == had.frame and offer.distance < had.distance
+  if offer.frame > had.frame or (is_nearer and @shoved_by.has(from)) { offer } else { none }
 }
 
 pub fn Model.shove(self, index: Int) -> Shove? {

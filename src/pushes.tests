@@ -1,3 +1,4 @@
+import random
 import ./helpers { analyze }
 
 // Returns each object that a push is moving at the end of a log, with the one that was pushed.
@@ -53,4 +54,49 @@ test "a push wears off with time or sleep" {
 test "of two pushes, the later one counts, and then the nearer" {
   expect moved("{row}; 5 push a; 6 push d") == "a<d b<d c<d d<d"
   expect moved("{row}; 5 push a; 5 push d") == "a<a b<a c<d d<d"
+}
+
+test "while contacts stay as they are, each wake is put down to a nearest push" (seed: u32) {
+  var rng = random.new(seed), links = List<(Int, Int)>()
+  count = 6 + rng.below(15)
+  for at in 1..count {
+    links.push((at, max(at - 1 - rng.below(2), 0)))
+    if rng.below(4) == 0 { links.push_unique((at, rng.below(at))) }
+  }
+
+  // Objects are named by their numbers. The first few of `ids` are pushed, and the last few sleep.
+  var ids = List.filled_by(count, i => i)
+  rng.shuffle(edit links)
+  rng.shuffle(edit ids)
+  pushed = ids.first_items(2 + rng.below(2))
+  sleepers = ids.last_items(1 + rng.below(count))
+  wakes = sleepers.map(id => (5 + rng.below(6), id)).sorted_by(wake => wake.0)
+  lines = List.filled_by(count, id => "0 moving {id}")
+    + links.map(((a, b)) => "0 begin {a} {b}")
+    + sleepers.map(id => "1 sleep {id}")
+    + pushed.map(id => "5 push {id}")
+    + wakes.map(((frame, id)) => "{frame} wake {id}")
+
+  for wake in analyze(lines.join(";")).tracer.wakes {
+    asleep = wakes.filter(other => other.0 > wake.frame).map(other => other.1)
+    object = Int(wake.object)
+    fewest = pushed.filter_map(id => distance(links, asleep, id, object)).min() else continue
+    source = Int(wake.trace.origin.source)
+    expect wake.trace.origin.cause is :push and distance(links, asleep, source, object) == fewest
+    if wake.trace.by is some(by) {
+      expect distance(links, asleep, source, Int(by)) == fewest - 1
+    }
+  }
+}
+
+// Returns the fewest contacts that lead from one object to another, and onto no sleeper.
+fn distance(links: [(Int, Int)], asleep: [Int], from: Int, to: Int) -> Int? {
+  var near = Set.of([from])
+  for steps in 0..=links.size {
+    if near.has(to) { return steps }
+    crossed = links.filter(((a, b)) => near.has(a) or near.has(b))
+    near.extend(crossed.flat_map(((a, b)) => [a, b]).filter(id => not asleep.has(id)))
+  }
+
+  none
 }
