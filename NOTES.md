@@ -44,8 +44,15 @@
 - For the settling time, pushed scenery passes its push to the awake moving objects that touch it,
   also by contacts that begin later. Scenery never takes a push from a neighbor, and its `sleep` and
   `wake` are ignored.
-- Of several pushes the latest is blamed, and then the nearest. Of several awake neighbors that fit
-  equally, it's the one that has been awake longest.
+- Of several pushes the latest is blamed, and then the nearest, whichever frame the wake comes in.
+  That's the one that crossed the fewest contacts on its way, and the waker is the last on that way.
+- A contact that a push has crossed still counts after it ends. An object that has a push only swaps
+  it for a nearer one of the same frame if a neighbor has just taken that one, as by waking. So a
+  new contact between two such objects changes neither.
+- An object that has lost a push by sleeping, and takes it again, is one contact further from it
+  than the neighbor that gave it back.
+- Of several awake neighbors that fit equally, and have no push, the one that has been awake longest
+  is blamed.
 - If an object wakes in the frame in which it's removed, its own wake heads the removal's chain,
   unless a push explains it. If nothing that it touched wakes too, it also gives way to a neighbor's
   removal, or to a removal's chain from which a neighbor is still settling. A `wake` that's logged

@@ -128,7 +128,7 @@ how long it ran.
 
 **Disturbances** are ordinary play. A whole group, as it is before the frame's splits, is disturbed
 in a frame if any of its objects:
-- is pushed, or is reached by a later push than any it had;
+- is pushed, or is reached by a later or nearer push than the one it had;
 - is declared, is removed, or touches something that's removed;
 - has a wake that isn't jitter; or
 - has a begin or an end that's excused from flicker, as below.

@@ -8,26 +8,38 @@ import ./scene { Scene }
 
 pub data Push { target: Id, frame: Frame }
 
+// A push that has got to an object, and how many contacts it crossed on the way.
+type Reach { push: Push, distance: Size = 0 }
+
+// The lowest wins, so that's the latest push, and then the nearest.
+type Rank = (Int, Int)
+
+fn Reach.rank(self) -> Rank { (-@push.frame, @distance) }
+
+// A push's way on from an object to its neighbors. That makes `hops` contacts in this frame, from
+// the object at position `start` of the frontier.
+pub data Step { from: Id, hops: Int, start: Int }
+
 pub type Pushes {
   settle_frames: FrameCount,
 
-  // The latest push to have reached each object.
-  reached: Map<Id, Push> = Map(),
+  // The best push to have reached each object.
+  reached: Map<Id, Reach> = Map(),
 
-  // The objects that a push spread to in this frame, in order, each with the neighbor it came from.
-  pub readonly came_from: Map<Id, Id> = Map(),
+  // The objects that a push spread to in this frame.
+  pub readonly came_from: Map<Id, Step> = Map(),
 
   // Every push in the log so far.
   pub readonly logged: ProofOnly<List<Push>> = proof_only([]),
 }
-  claim every _, push in @reached { @logged.has(push) }
+  claim every _, reach in @reached { @logged.has(reach.push) }
 
 pub fn Pushes.new(settle_frames: FrameCount) -> Pushes { Pushes { settle_frames } }
 
 pub fn Pushes.moving(self, id: Id, frame: Frame) -> Push? {
   claim if result is some(push) { @logged.has(push) and frame <= push.frame + @settle_frames }
 
-  push = try @reached.get(id)
+  push = (try @reached.get(id)).push
   if frame - push.frame <= @settle_frames { push } else { none }
 }
 
@@ -35,8 +47,17 @@ pub fn Pushes.is_moving_either(self, pair: Pair, frame: Frame) -> Bool {
   @moving(pair.0, frame) is not none or @moving(pair.1, frame) is not none
 }
 
+// Sorts objects outward from where this frame's spreading began, however far each is from its push.
+pub fn Pushes.turn(self, id: Id) -> (Int, Int, Int) {
+  at = @came_from.position(id) else return (0, 0, 0)
+  step = @came_from.value_at(at)
+  (step.hops, step.start, at)
+}
+
 pub spec fn Pushes.has_own(self, id: Id, frame: Frame) -> Bool {
-  @reached.get(id) is some(push) and push.target == id and frame <= push.frame + @settle_frames
+  @reached.get(id)?.push is some(push)
+    and push.target == id
+    and frame <= push.frame + @settle_frames
 }
 
 spec fn can_take_push(scene: Scene, id: Id) -> Bool {
@@ -50,12 +71,12 @@ pub spec fn Pushes.can_pass(self, scene: Scene, id: Id) -> Bool {
 // In this frame a push has only gone along contacts, and never through scenery or a sleeper. Each
 // object got the same push as the neighbor that it came from.
 pub spec fn Pushes.has_kept_to_contacts(self, scene: Scene) -> Bool {
-  every id, neighbor in @came_from {
-    scene.contacts.has(neighbor, id)
-      and @can_pass(scene, neighbor)
+  every id, step in @came_from {
+    scene.contacts.has(step.from, id)
+      and @can_pass(scene, step.from)
       and can_take_push(scene, id)
       and @moving(id, scene.frame) is some(push)
-      and @moving(neighbor, scene.frame) == push
+      and @moving(step.from, scene.frame) == push
   }
 }
 
@@ -95,22 +116,38 @@ pub fn Pushes.spread(edit self, scene: Scene) {
   @start(scene)
   spec started = self
 
-  // The latest push wins, so it goes first. Pushes from the same frame spread side by side, so that
-  // each object goes to the nearest.
-  starts = @starts_by_frame(scene)
-  latest_first = starts.keys().sorted_by(frame => -frame)
-  for at, pushed_in in latest_first {
+  // Pushes go a contact at a time, best rank first, so an object takes at most one in a frame.
+  starts = @first_steps(scene)
+  ranks = starts.keys().sorted()
+  var front = List<Step>()
+  for at, rank in ranks {
     invariant @logged == started.logged and @has_kept_to_contacts(scene)
     invariant @has_grown_from(started)
-    invariant every id, _ in @came_from {
-      @has_passed_on(scene, id) and every frame in latest_first[at..] { @has_push_since(id, frame) }
+    invariant if ranks.get(at) is some(next) {
+      @can_flood(scene, next) and @are_ranked(front, next)
+    } else {
+      front.is_empty()
     }
 
-    invariant every frame in latest_first[..at] {
-      every id in starts[frame] { @has_passed_on(scene, id) }
+    invariant every id, _ in @came_from { @is_in_hand(scene, front, id) }
+    invariant every done in ranks[..at] {
+      every step in starts[done] { @is_in_hand(scene, front, step.from) }
     }
 
-    @flood(scene, pushed_in, starts[pushed_in])
+    front = starts[rank].filter(step => not @came_from.has(step.from)) + front
+    @flood(scene, rank, until: ranks.get(at + 1), edit front)
+  }
+
+  prove every rank, steps in starts {
+    every step in steps { @has_passed_on(scene, step.from) }
+  } by {
+    prove ranks.has(rank)
+  }
+
+  prove every id: Id {
+    if started.is_filed(scene, starts, id) and @moving(id, scene.frame) is not none {
+      @has_passed_on(scene, id)
+    }
   }
 }
 
@@ -139,7 +176,7 @@ fn Pushes.start(edit self, scene: Scene) {
 
   claim every target: Id {
     if scene.changes.pushed.has(target) {
-      @reached.get(target) == Push { target, frame: scene.frame }
+      @reached.get(target) == Reach { push: Push { target, frame: scene.frame } }
     } else {
       @reached.get(target) == (old @reached).get(target)
     }
@@ -148,7 +185,7 @@ fn Pushes.start(edit self, scene: Scene) {
   @came_from.clear()
   for target in scene.changes.pushed {
     push = Push { target, frame: scene.frame }
-    @reached[target] = push
+    @reached[target] = Reach { push }
     @logged = proof_only(@logged + [push])
   }
 }
@@ -167,90 +204,121 @@ fn frontier(scene: Scene) -> Set<Id> {
   ids
 }
 
-// Returns those of the frontier that a push is moving, by the frame of that push.
-fn Pushes.starts_by_frame(self, scene: Scene) -> Map<Frame, List<Id>> {
-  claim every frame, _ in result { scene.frame - frame <= @settle_frames }
+// Returns a step from each of the frontier that a push is moving, by the rank of that push.
+fn Pushes.first_steps(self, scene: Scene) -> Map<Rank, List<Step>> {
+  claim every rank, steps in result { @is_live(scene, rank) and @are_ranked(steps, rank) }
   claim every id in scene.changes.woken {
     every neighbor: Id {
-      if scene.contacts.has(id, neighbor) and @moving(neighbor, scene.frame) is some(push) {
-        result.get(push.frame) is some(ids) and ids.has(neighbor)
-      }
+      if scene.contacts.has(id, neighbor) { @is_filed(scene, result, neighbor) }
     }
   }
 
-  claim every frame, ids in result {
-    every id in ids { @reached.get(id) is some(push) and push.frame == frame }
-  }
+  var starts = Map<Rank, List<Step>>()
+  ids = frontier(scene).keys()
+  for start, from in ids {
+    invariant every rank, steps in starts { @is_live(scene, rank) and @are_ranked(steps, rank) }
+    invariant every done in ids[..start] { @is_filed(scene, starts, done) }
 
-  var starts = Map<Frame, List<Id>>()
-  ids = frontier(scene)
-  for id in ids {
-    invariant every done in ids {
-      if not _rest.has(done) and @moving(done, scene.frame) is some(push) {
-        starts.get(push.frame) is some(listed) and listed.has(done)
-      }
-    }
-
-    if @moving(id, scene.frame) is some(push) { starts.get_or_insert(push.frame, []).push(id) }
+    if @moving(from, scene.frame) is none { continue }
+    starts.get_or_insert(@reached[from].rank(), []).push(Step { from, hops: 1, start })
   }
 
   starts
 }
 
-// Spreads the pushes of one frame, from those of `starts` that no later push has taken over.
-fn Pushes.flood(edit self, scene: Scene, pushed_in: Frame, starts: [Id]) {
-  proved require @can_flood(scene, pushed_in)
-  claim @can_flood(scene, pushed_in) and @has_grown_from(old self) and @logged == old @logged
-  claim every id: Id {
-    is_start = starts.has(id) and (old @reached).get(id) is some(push) and push.frame == pushed_in
-    if is_start or (@came_from.has(id) and not (old @came_from).has(id)) {
-      @has_passed_on(scene, id)
-    }
+// Takes steps of rank `first`, and those that they lead to, until what's left has the rank `until`.
+fn Pushes.flood(edit self, scene: Scene, first: Rank, until: Rank?, edit front: List<Step>) {
+  proved require @can_flood(scene, first) and @are_ranked(front, first)
+  proved require if until is some(last) { first <= last and @is_live(scene, last) }
+  claim @has_kept_to_contacts(scene) and @has_grown_from(old self) and @logged == old @logged
+  claim if until is some(last) {
+    @can_flood(scene, last) and @are_ranked(front, last)
+  } else {
+    front.is_empty()
   }
 
-  var queue = starts.filter(id => @reached[id].frame == pushed_in), done: Size = 0
-  spec first = queue
-  while done < queue.size {
-    invariant every id in queue { @reached.get(id) is some(push) and push.frame == pushed_in }
-    invariant every id in queue[..done] { @has_passed_on(scene, id) }
-    invariant every id in first { queue.has(id) }
-    invariant every id, _ in @came_from { (old @came_from).has(id) or queue.has(id) }
+  claim @keeps_in_hand(scene, front, old self, old front)
 
-    @pass_on(scene, queue[done], edit queue)
-    done += 1
+  var rank = first, next = List<Step>()
+  while not front.is_empty() and rank != until {
+    invariant @can_flood(scene, rank) and @are_ranked(front, rank)
+    invariant if until is some(last) { rank <= last }
+    invariant @has_grown_from(old self) and @logged == old @logged
+    invariant @keeps_in_hand(scene, front, old self, old front)
+
+    @pass_all_on(scene, rank, front, edit next)
+    swap(edit front, edit next)
+    rank.1 += 1
   }
 }
 
-// Gives an object's push to each awake neighbor that has none as recent, and queues those.
-fn Pushes.pass_on(edit self, scene: Scene, id: Id, edit queue: List<Id>) {
-  proved require @reached.has(id) and @can_flood(scene, @reached[id].frame)
-  claim @can_flood(scene, (old @reached)[id].frame)
+fn Pushes.pass_all_on(edit self, scene: Scene, rank: Rank, steps: [Step], edit next: List<Step>) {
+  proved require @can_flood(scene, rank) and @are_ranked(steps, rank)
+  claim @can_flood(scene, rank) and @are_ranked(next, one_further(rank))
   claim @has_grown_from(old self) and @logged == old @logged
-  claim @has_passed_on(scene, id)
-  claim (old queue).is_prefix_of(queue)
-  claim every other in queue[old queue.size..] { @reached.get(other) == (old @reached)[id] }
-  claim every other: Id {
-    @reached.get(other) == (old @reached).get(other) or @reached.get(other) == (old @reached)[id]
+  claim @keeps_in_hand(scene, next, old self, steps)
+
+  next.clear()
+  for at, step in steps {
+    invariant @can_flood(scene, rank)
+      and @are_ranked(steps, rank)
+      and @are_ranked(next, one_further(rank))
+    invariant @has_grown_from(old self) and @logged == old @logged
+    invariant every done in steps[..at] { @has_passed_on(scene, done.from) }
+    invariant every id, _ in @came_from { (old @came_from).has(id) or has_step(next, id) }
+
+    @pass_on(scene, step, edit next)
+  }
+}
+
+// Gives an object's push to each awake neighbor that has none as good, and adds their steps.
+fn Pushes.pass_on(edit self, scene: Scene, step: Step, edit next: List<Step>) {
+  proved require @reached.get(step.from) is some(own)
+    and @can_flood(scene, own.rank())
+    and @are_ranked(next, one_further(own.rank()))
+  spec rank = (old @reached)[step.from].rank()
+  claim @can_flood(scene, rank) and @are_ranked(next, one_further(rank))
+  claim @has_grown_from(old self) and @logged == old @logged
+  claim @has_passed_on(scene, step.from)
+  claim every id: Id {
+    if (old self).is_within(id, rank) { @reached.get(id) == (old @reached).get(id) }
   }
 
-  claim every other, _ in @came_from { (old @came_from).has(other) or queue.has(other) }
+  claim every earlier in old next { next.has(earlier) }
+  claim every id, _ in @came_from { (old @came_from).has(id) or has_step(next, id) }
 
   // An object that isn't awake passes on no push but its own.
-  push = @reached[id]
-  if not scene.was_awake(id) and push.target != id { return }
-  others = scene.contacts.around(id)
+  Reach { push, distance } = @reached[step.from]
+  if not scene.was_awake(step.from) and push.target != step.from { return }
+  reach = Reach { push, distance: distance + 1 }
+  others = scene.contacts.around(step.from)
   for other in others {
-    invariant @reached.get(id) == push and @can_flood(scene, push.frame)
+    invariant @can_flood(scene, rank) and @are_ranked(next, one_further(rank))
+    invariant @has_grown_from(old self) and @logged == old @logged
+    invariant every id: Id {
+      if (old self).is_within(id, rank) { @reached.get(id) == (old @reached).get(id) }
+    }
+
+    invariant every earlier in old next { next.has(earlier) }
+    invariant every id, _ in @came_from { (old @came_from).has(id) or has_step(next, id) }
     invariant every done: Id {
-      if scene.contacts.has(id, done) and not _rest.has(done) and can_take_push(scene, done) {
-        @has_push_since(done, push.frame)
+      if scene.contacts.has(step.from, done)
+          and not _rest.has(done)
+          and can_take_push(scene, done) {
+        @moving(done, scene.frame) is not none
       }
     }
 
-    if @reached.get(other) is some(known) and known.frame >= push.frame { continue }
+    if @reached.get(other) is some(known) and not replaces(reach, step, known) { continue }
     if not scene.was_awake(other) { continue }
-    @reached[other] = push
-    @came_from[other] = id
-    queue.push(other)
+    @reached[other] = reach
+    @came_from[other] = step
+    next.push(Step { ..step, from: other, hops: step.hops + 1 })
   }
+}
+
+// A nearer push only takes over by way of an object that has just taken it, as one that wakes does.
+// Otherwise each new contact in a pushed pile could cost a walk of the pile.
+fn replaces(reach: Reach, step: Step, known: Reach) -> Bool {
+  if step.hops > 1 { reach.rank() < known.rank() } else { reach.push.frame > known.push.frame }
 }

@@ -56,6 +56,19 @@ test "of two pushes, the later one counts, and then the nearer" {
   expect moved("{row}; 5 push a; 5 push d") == "a<a b<a c<d d<d"
 }
 
+test "a nearer push takes over once a sleeper in its way wakes" {
+  pushes = "{row}; 0 begin d e; 0 begin e f; 1 sleep e; 5 push a; 5 push f"
+  expect moved(pushes) == "a<a b<a c<a d<a f<f"
+  expect moved("{pushes}; 6 wake e") == "a<a b<a c<a d<f e<f f<f"
+}
+
+test "a push is as near as the way that it came, though contacts have changed since" {
+  pushes = "{row}; 5 push a; 5 push e"
+  expect moved("{pushes}; 6 begin e d") == "a<a b<a c<a d<a e<e"
+  expect moved("{pushes}; 6 begin e f; 6 begin f d") == "a<a b<a c<a d<e e<e f<e"
+  expect moved("{pushes}; 6 end a b; 7 begin f c; 7 begin f e") == "a<a b<a c<a d<a e<e f<e"
+}
+
 test "while contacts stay as they are, each wake is put down to a nearest push" (seed: u32) {
   var rng = random.new(seed), links = List<(Int, Int)>()
   count = 6 + rng.below(15)

@@ -249,7 +249,7 @@ fn push_traces(scene: Scene, pushes: Pushes) -> Map<Id, Trace> {
   claim every id, _ in result { pushes.moving(id, scene.frame) is not none }
 
   var traces = Map<Id, Trace>()
-  in_order = scene.changes.woken.keys().sorted_by(id => pushes.came_from.position(id) else -1)
+  in_order = scene.changes.woken.keys().sorted_by(id => pushes.turn(id))
   for at, id in in_order {
     invariant every object, trace in traces {
       is_sound(scene, pushes, object, trace) and pushes.moving(object, scene.frame) is not none
@@ -261,7 +261,7 @@ fn push_traces(scene: Scene, pushes: Pushes) -> Map<Id, Trace> {
 
     push = pushes.moving(id, scene.frame) else continue
     origin = Origin { frame: push.frame, cause: :push, source: push.target }
-    traces[id] = Trace { origin, by: pushes.came_from.get(id) }
+    traces[id] = Trace { origin, by: pushes.came_from.get(id)?.from }
   }
 
   traces

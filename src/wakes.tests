@@ -90,6 +90,12 @@ test "the nearer of two pushes is blamed, whichever frame the wake comes in" {
   expect traced("{pushes}; {each(5, 6, 125)} wake jar") == ["push keg: keg>jar"]
 }
 
+test "wakes aren't listed by how far they are from their pushes" {
+  pushes = "0 begin cart a; 0 begin a jar; 0 begin keg pot; 1 sleep jar; 1 sleep pot; 5 push cart"
+  expect traced("{pushes}; 5 push keg; 6 wake jar; 6 wake pot")
+    == ["push cart: a>jar", "push keg: keg>pot"]
+}
+
 test "a push doesn't excuse jitter in another pile, or after its own has settled" {
   expect traced("{pile}; 5 push z; 5 wake a") == ["spontaneous a: >a"]
   expect traced("{pile}; 5 push a; 5 wake a; 9 sleep a; 12 wake a")

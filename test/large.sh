@@ -64,6 +64,13 @@ check 0 'No jitter' '
 
 row='for (i = 1; i < 100000; i++) print "0 begin c" i - 1 " c" i'
 
+# A row of 100,000 crates is pushed at both ends. Then a row beside it wakes, and is a shorter way.
+check 0 'c99999 was pushed  25,000 wakes in 1 chain' "$row"'
+  for (i = 0; i < 50000; i++) print "0 begin s" i " c" 2 * i "\n0 sleep s" i
+  for (i = 1; i < 50000; i++) print "0 begin s" i - 1 " s" i
+  print "0 begin s49999 c99999\n1 push c0\n1 push c99999"
+  for (i = 0; i < 50000; i++) print "2 wake s" i * 38197 % 50000'
+
 # A barrel rattles against a row of 100,000 crates that never sleep.
 check 1 'busiest contact: c0 and barrel, 199,999 changes' "$row"'
   for (f = 1; f < 200000; f += 2) print f " begin barrel c0\n" f + 1 " end barrel c0"'

@@ -1,27 +1,70 @@
 // What holds partway through the spreading of pushes.
 part of pushes
 
-spec fn Pushes.has_push_since(self, id: Id, frame: Frame) -> Bool {
-  @reached.get(id) is some(push) and push.frame >= frame
+spec fn one_further(rank: Rank) -> Rank { (rank.0, rank.1 + 1) }
+
+// The object has a push of this rank, or a better one.
+spec fn Pushes.is_within(self, id: Id, rank: Rank) -> Bool {
+  @reached.get(id) is some(reach) and reach.rank() <= rank
 }
 
-// The pushes of `pushed_in` still count, and no older one has spread yet.
-spec fn Pushes.can_flood(self, scene: Scene, pushed_in: Frame) -> Bool {
-  scene.frame - pushed_in <= @settle_frames
-    and @has_kept_to_contacts(scene)
-    and every id, _ in @came_from { @has_push_since(id, pushed_in) }
+spec fn Pushes.are_ranked(self, steps: [Step], rank: Rank) -> Bool {
+  every step in steps {
+    @reached.get(step.from) is some(reach) and reach.rank() == rank
+  }
 }
 
-// The only change is that later pushes have spread over earlier ones.
+// Pushes of this rank still count.
+spec fn Pushes.is_live(self, scene: Scene, rank: Rank) -> Bool {
+  scene.frame + rank.0 <= @settle_frames
+}
+
+// No push of a worse rank has been passed on yet.
+spec fn Pushes.can_flood(self, scene: Scene, rank: Rank) -> Bool {
+  @is_live(scene, rank) and @has_kept_to_contacts(scene) and every id, step in @came_from {
+    @is_within(step.from, rank) and @is_within(id, one_further(rank))
+  }
+}
+
+// The only change is that better pushes have spread over worse ones.
 spec fn Pushes.has_grown_from(self, before: Pushes) -> Bool {
   @settle_frames == before.settle_frames
     and (every id, _ in before.came_from { @came_from.has(id) })
     and every id: Id {
       @reached.get(id) == before.reached.get(id)
         or (@came_from.has(id)
-          and @reached.get(id) is some(push)
-          and not before.has_push_since(id, push.frame))
+          and @reached.get(id) is some(reach)
+          and not before.is_within(id, reach.rank()))
     }
+}
+
+spec fn has_step(steps: [Step], id: Id) -> Bool {
+  any step in steps { step.from == id }
+}
+
+spec fn Pushes.is_filed(self, scene: Scene, starts: Map<Rank, List<Step>>, id: Id) -> Bool {
+  if @moving(id, scene.frame) is not none {
+    starts.get(@reached[id].rank()) is some(steps) and has_step(steps, id)
+  }
+}
+
+// The object has passed its push on, or is about to.
+spec fn Pushes.is_in_hand(self, scene: Scene, front: [Step], id: Id) -> Bool {
+  @has_passed_on(scene, id) or has_step(front, id)
+}
+
+// That goes for each object that it went for before, and each that has taken a push since.
+spec fn Pushes.keeps_in_hand(
+  self,
+  scene: Scene,
+  front: [Step],
+  before: Pushes,
+  had: [Step],
+) -> Bool {
+  every id: Id {
+    is_new = @came_from.has(id) and not before.came_from.has(id)
+    if is_new or before.is_in_hand(scene, had, id) { @is_in_hand(scene, front, id) }
+  }
 }
 
 spec fn Pushes.has_passed_on(self, scene: Scene, id: Id) -> Bool {
