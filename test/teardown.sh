@@ -49,3 +49,24 @@ for shape in row ring layer tree; do
     fi
   done
 done
+
+# Usage: check NAME EXPECTED_GROUPS AWK_THAT_PRINTS_THE_LOG
+check() {
+  awk "BEGIN { $3 }" > log
+  timeout 10 "$PROGRAM" --groups log > out || { echo "$1: exit $?"; exit 1; }
+  groups=$(grep -c '^  group ' out || true)
+  [ "$groups" = "$2" ] || { echo "$1: expected $2 groups, but got $groups"; exit 1; }
+}
+
+load='for (i = 0; i < 50000; i++) print "0 begin tray c" i "\n0 begin lid c" i'
+
+check 'lifting a lid' 2 "$load"'
+  for (i = 0; i < 50000; i++) print "1 end lid c" i'
+
+check 'taking a load away' 0 "$load"'
+  for (i = 0; i < 50000; i++) print "1 end tray c" i "\n1 end lid c" i "\n1 remove c" i
+  print "1 remove lid\n1 remove tray"'
+
+check 'parting two loaded trays' 2 '
+  for (i = 0; i < 25000; i++) print "0 begin tray a" i "\n0 begin a" i " b" i "\n0 begin b" i " lid"
+  for (i = 0; i < 25000; i++) print "1 end a" i " b" i'
