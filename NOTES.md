@@ -24,6 +24,7 @@
 11. `--repeat-chains` never loses a row, lists one twice, or changes its counts.
 12. Trembling that outlasts the settling time from a meeting is never a hit.
 13. A log with no event lines never passes.
+14. Taking a pile apart in one frame is quick, whatever its shape, and groups objects by rule 2.
 
 ## Other rules
 - The settling time is `--settle-frames`, counting both ends: from frame 5, 120 lasts through 125.

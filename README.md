@@ -189,7 +189,9 @@ Each of these can make ordinary play exit with 1.
 all that's awake and linked to it. With a change in every frame of an hour's log, a contact between
 two piles of 1,000 takes about a minute, and a push on one pile of 1,000 about 20 s. While a push
 lasts, each change at the pushed object walks all of its contacts too, so scenery that carries
-10,000 objects and is pushed all hour takes about 15 s. These times grow with the pile.
+10,000 objects and is pushed all hour takes about 15 s. These times grow with the pile. A contact
+that ends without a split may walk its pile too, as may a wake that gives a push a shorter way. But
+taking a pile apart in one frame is quick whatever its shape: a second or two for 100,000 crates.
 
 ## What's proved
 The proofs are about runs that finish, and start from events that have been read. They all rest on
@@ -285,6 +287,7 @@ All that's called tested above is compared with a plain model on random logs, fr
 command's report and exit code are compared with the model too, with and without `--until` and
 `--repeat-chains`, which is also tested to leave every other section as it was. Reading lines, the
 numbers of groups, the list of merges and splits, the ignored lines and the wording of stale
-contacts are tested only by examples. Moving a wake to the start of its frame is tested to leave its
-cause the same. test/large.sh runs piles of 100,000 objects, some of them disturbed in every frame,
-and test/teardown.sh takes piles of several shapes apart.
+contacts are tested only by examples. The nearest push is compared with a fresh count of the
+contacts in random piles. Moving a wake to the start of its frame is tested to leave its cause the
+same. test/large.sh runs piles of 100,000 objects, some of them disturbed in every frame, and
+test/teardown.sh and test/shapes.sh take piles of many shapes apart. Speed is only tested.

@@ -3,7 +3,7 @@
 part proofs/groups
 
 import ./contacts { Contacts }
-import ./objects { Id }
+import ./objects { Id, Pair }
 
 // Groups are numbered from 1, and a number is never used again.
 pub type Group = Int
@@ -53,6 +53,14 @@ pub spec fn Groups.cuts_no_contact(self, contacts: Contacts, side: SpecSet<Id>) 
 pub spec fn Groups.are_whole(self, contacts: Contacts) -> Bool {
   every x: Id, y: Id {
     if @are_together(x, y) { @are_linked(contacts, x, y) }
+  }
+}
+
+// Nothing has been added, and nothing has been taken away but some of `closed`.
+pub spec fn is_thinned(had: Contacts, contacts: Contacts, closed: [Pair]) -> Bool {
+  every a: Id, b: Id {
+    contacts.has(a, b) == had.has(a, b)
+      or (had.has(a, b) and (closed.has((a, b)) or closed.has((b, a))))
   }
 }
 
@@ -106,12 +114,14 @@ pub fn Groups.join(edit self, a: Id, b: Id) -> Parts? {
 
 // Splits the group of two objects, if no path of contacts leads from one to the other any more.
 // `linked` holds objects that are known to be linked to b, and gains those that the search finds.
+// `work` goes up by the number of contacts that it follows.
 pub fn Groups.separate(
   edit self,
   contacts: Contacts,
   a: Id,
   b: Id,
   edit linked: Set<Id>,
+  edit work: Int,
 ) -> Parts? {
   proved require @follow(contacts)
   proved require every id in linked { @are_linked(contacts, id, b) }
@@ -148,7 +158,7 @@ pub fn Groups.separate(
 
   group = try @group_of.get(a)
   if @group_of.get(b) != group { return none }
-  piece = try @loose_piece(contacts, a, b, edit linked)
+  piece = try @loose_piece(contacts, a, b, edit linked, edit work)
   @latest += 1
   @move_all(piece, @latest)
   @parts(group, @latest)
@@ -160,6 +170,7 @@ pub fn Groups.separate_all(
   contacts: Contacts,
   group: Group,
   neighbors: [Id],
+  edit work: Int,
 ) -> List<Parts> {
   proved require @follow(contacts)
   proved require every id in neighbors {
@@ -213,7 +224,10 @@ pub fn Groups.separate_all(
     }
 
     if anchor is some(known) {
-      if @separate(contacts, other, known, edit linked) is some(parts) { splits.push(parts) }
+      if @separate(contacts, other, known, edit linked, edit work) is some(parts) {
+        splits.push(parts)
+      }
+
       if @group_of.get(known) != group { linked = Set() }
     }
 
@@ -221,6 +235,85 @@ pub fn Groups.separate_all(
   }
 
   splits
+}
+
+// Of contacts that are about to be lost in this order, takes away each whose loss would split no
+// group. So losing any of the rest does split one. This walks every group, once.
+pub fn Groups.drop_spare(self, edit contacts: Contacts, closed: [Pair]) {
+  proved require @are_whole(contacts) and every pair in closed { contacts.has(pair.0, pair.1) }
+  claim @are_whole(contacts) and is_thinned(old contacts, contacts, closed)
+
+  for at, (a, b) in closed {
+    invariant is_thinned(old contacts, contacts, closed)
+
+    contacts.remove(a, b)
+  }
+
+  // Played backward, a split is a merge, which takes no search.
+  var pieces = @pieces(contacts)
+  for at, (a, b) in reverse closed {
+    invariant is_thinned(old contacts, contacts, closed)
+    invariant every id: Id { pieces.group_of.has(id) == @group_of.has(id) }
+    invariant pieces.are_whole(contacts)
+    invariant every x: Id, y: Id {
+      is_played =
+        (old contacts).has(x, y) and not closed[..at].has((x, y)) and not closed[..at].has((y, x))
+      if is_played and @group_of.has(x) and @group_of.has(y) { pieces.are_together(x, y) }
+    }
+
+    spec before = pieces
+    spec had = contacts
+    if pieces.join(a, b) is none { continue }
+    contacts.add(a, b)
+    proof whole_after_join(before, had, pieces, contacts, a, b)
+  }
+
+  proof whole_if_pieces_are(self, old contacts, pieces, contacts)
+}
+
+// Groups the same objects afresh.
+fn Groups.pieces(self, contacts: Contacts) -> Groups {
+  claim every id: Id { result.group_of.has(id) == @group_of.has(id) }
+  claim result.follow(contacts) and result.are_whole(contacts)
+
+  var pieces = Groups()
+  for id, _ in @group_of {
+    invariant every x: Id {
+      pieces.group_of.has(x) == (@group_of.has(x) and not _rest.has(x))
+    }
+
+    invariant pieces.follow(contacts) and pieces.are_whole(contacts)
+
+    pieces.add_touching(contacts, id)
+  }
+
+  pieces
+}
+
+fn Groups.add_touching(edit self, contacts: Contacts, id: Id) {
+  proved require not @group_of.has(id) and @follow(contacts) and @are_whole(contacts)
+  claim every x: Id { @group_of.has(x) == (x == id or (old @group_of).has(x)) }
+  claim @follow(contacts) and @are_whole(contacts)
+
+  @add(id)
+  others = contacts.around(id)
+  for other in others {
+    invariant every x: Id { @group_of.has(x) == (x == id or (old @group_of).has(x)) }
+    invariant @are_whole(contacts)
+    invariant every x: Id, y: Id {
+      if (old self).are_together(x, y) { @are_together(x, y) }
+    }
+
+    invariant every done: Id {
+      if contacts.has(id, done) and not _rest.has(done) and @group_of.has(done) {
+        @are_together(id, done)
+      }
+    }
+
+    spec before = self
+    _ = @join(id, other)
+    proof whole_after_join(before, contacts, self, contacts, id, other)
+  }
 }
 
 fn Groups.parts(self, kept: Group, other: Group) -> Parts {
@@ -255,7 +348,14 @@ type Search { found: Set<Id>, visited: Size = 0, work: Int = 0 }
 
 // Returns all that's still connected to one of a and b, or none if they're connected to each other.
 // The two searches take turns, so a barrel that leaves a huge pile doesn't cost a walk of the pile.
-fn Groups.loose_piece(self, contacts: Contacts, a: Id, b: Id, edit linked: Set<Id>) -> Set<Id>? {
+fn Groups.loose_piece(
+  self,
+  contacts: Contacts,
+  a: Id,
+  b: Id,
+  edit linked: Set<Id>,
+  edit work: Int,
+) -> Set<Id>? {
   proved require @follow(contacts) and @are_together(a, b)
   proved require every id in linked { @are_linked(contacts, id, b) }
   claim every id in linked { @are_linked(contacts, id, b) }
@@ -280,6 +380,7 @@ fn Groups.loose_piece(self, contacts: Contacts, a: Id, b: Id, edit linked: Set<I
 
     if linked.has(near.next()) and near.found.has(a) { break }
     if far.work_after_next(contacts) < near.work_after_next(contacts) { swap(edit near, edit far) }
+    work += contacts.around(near.next()).size
     if contacts.around(near.next()).any(id => far.found.has(id)) { break }
     @visit_next(contacts, edit near)
     if near.visited == near.found.size { return near.found }

@@ -39,6 +39,11 @@ pub fn Changes.jostled(self) -> Set<Id> {
 pub type Trigger = begin(Pair) | end(Pair) | removal(Id)
 pub data Regrouping { frame: Frame, trigger: Trigger, parts: Parts }
 
+// Regrouping a scene costs about as much as following this many contacts for each object or contact
+// in it. A frame whose searches follow no more than `free_work` is quick anyway.
+const work_per_item = 8
+const free_work = 10_000
+
 pub type Scene {
   pub readonly frame: Frame = 0,
   pub readonly objects: Objects = Objects(),
@@ -177,11 +182,13 @@ pub fn Scene.end_frame(edit self) {
   claim @changes.are_empty()
   claim every a: Id, b: Id { @contacts.has(a, b) == (old self).is_open(a, b) }
 
+  var work = 0
   for at, id in copy @changes.removed {
     invariant identical(@changes, old @changes) and identical(@open, old @open)
     invariant every done in @changes.removed[..at] { @is_dropped(done) }
 
-    @drop_object(id)
+    @drop_object(id, edit work)
+    @limit_searching(edit work)
   }
 
   for at, change in copy @changes.contacts {
@@ -191,7 +198,8 @@ pub fn Scene.end_frame(edit self) {
       @open.has(done.pair) or not @contacts.has(done.pair.0, done.pair.1)
     }
 
-    if not @open.has(change.pair) { @drop_contact(change.pair) }
+    if not @open.has(change.pair) { @drop_contact(change.pair, edit work) }
+    @limit_searching(edit work)
   }
 
   @changes = Changes {}
@@ -330,7 +338,49 @@ fn Scene.add_stale(edit self, a: Id, b: Id, began_in: Frame) {
   })
 }
 
-fn Scene.drop_contact(edit self, pair: Pair) {
+// A search that ends in a split only costs a walk of the smaller part, but one that finds a way
+// round may walk the whole group. So once a frame's searches have cost as much as it takes to rule
+// those out, that's done.
+fn Scene.limit_searching(edit self, edit work: Int) {
+  claim identical(self, Scene { ..old self, contacts: @contacts })
+  claim every a: Id, b: Id {
+    if @contacts.has(a, b) { (old @contacts).has(a, b) }
+  }
+
+  size = @groups.group_of.size + @open.size + @changes.contacts.size
+  if work <= free_work + work_per_item * size { return }
+  @drop_spare_contacts()
+  work = 0
+}
+
+fn Scene.drop_spare_contacts(edit self) { @groups.drop_spare(edit @contacts, @closed_contacts()) }
+
+// Returns the contacts that `end_frame` has yet to drop, in its order.
+fn Scene.closed_contacts(self) -> List<Pair> {
+  claim every pair in result { @is_closed(pair) }
+
+  var closed = Set<Pair>()
+  for id in @changes.removed {
+    invariant every pair in closed { @is_closed(pair) }
+
+    for other in @contacts.around(id) {
+      invariant every pair in closed { @is_closed(pair) }
+
+      closed.add(pair_of(id, other))
+    }
+  }
+
+  for change in @changes.contacts {
+    invariant every pair in closed { @is_closed(pair) }
+
+    (a, b) = change.pair
+    if @contacts.has(a, b) and not @open.has(change.pair) { closed.add(change.pair) }
+  }
+
+  closed.keys()
+}
+
+fn Scene.drop_contact(edit self, pair: Pair, edit work: Int) {
   proved require not @is_open(pair.0, pair.1)
   claim every x: Id, y: Id {
     @contacts.has(x, y) == ((old @contacts).has(x, y) and pair_of(x, y) != pair_of(pair.0, pair.1))
@@ -342,12 +392,12 @@ fn Scene.drop_contact(edit self, pair: Pair) {
   if not @contacts.has(a, b) { return }
   @contacts.remove(a, b)
   var linked = Set<Id>()
-  split = @groups.separate(@contacts, a, b, edit linked)
+  split = @groups.separate(@contacts, a, b, edit linked, edit work)
   proof whole_if_ends_are_linked(old @groups, old @contacts, @groups, @contacts, [a, b])
   @record(:end(pair), split)
 }
 
-fn Scene.drop_object(edit self, id: Id) {
+fn Scene.drop_object(edit self, id: Id, edit work: Int) {
   proved require @objects.has(id) and @is_removed(id)
   claim @is_dropped(id)
   claim every other: Id {
@@ -358,9 +408,13 @@ fn Scene.drop_object(edit self, id: Id) {
   @contacts.remove_all(id)
   group = @groups.group_of.get(id) else return
   @groups.remove(id)
-  splits = @groups.separate_all(@contacts, group, neighbors)
+  splits = @groups.separate_all(@contacts, group, neighbors, edit work)
   proof whole_if_ends_are_linked(old @groups, old @contacts, @groups, @contacts, neighbors)
   for parts in splits { @record(:removal(id), parts) }
+}
+
+spec fn Scene.is_closed(self, pair: Pair) -> Bool {
+  @contacts.has(pair.0, pair.1) and not @is_open(pair.0, pair.1)
 }
 
 spec fn Scene.is_dropped(self, id: Id) -> Bool {

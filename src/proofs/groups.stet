@@ -88,3 +88,17 @@ pub proof fn whole_after_join(
     prove before.cuts_no_contact(had, side)
   }
 }
+
+// Fewer contacts still hold each group together, if they hold together all that the others joined.
+proof fn whole_if_pieces_are(groups: Groups, had: Contacts, pieces: Groups, contacts: Contacts) {
+  require groups.are_whole(had), pieces.follow(had), pieces.are_whole(contacts)
+  require every id: Id { pieces.group_of.has(id) == groups.group_of.has(id) }
+  claim groups.are_whole(contacts)
+
+  prove every x: Id, y: Id {
+    if groups.are_together(x, y) { pieces.are_together(x, y) }
+  } by {
+    prove pieces.are_linked(had, x, y)
+    linked_are_together(pieces, had, x, y)
+  }
+}
