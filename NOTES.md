@@ -1,9 +1,7 @@
 # Notes
 
 ## Open questions
-- Should `--repeat-chains` move a "was pushed" row? Its ticket says that any row of "Other wakes"
-  with enough chains moves, but SPEC.md and rule 4 say that a push is never reported as jitter. For
-  now the rule wins: that row stays under "Other wakes", and doesn't make the exit code 1.
+None.
 
 ## What must always hold
 1. Fixed scenery, pushed or not, never joins two piles into one group, or carries one pile's push or
@@ -55,9 +53,10 @@
 - Of several awake neighbors that fit equally, and have no push, the one that has been awake longest
   is blamed.
 - If an object wakes in the frame in which it's removed, its own wake heads the removal's chain,
-  unless a push explains it. If nothing that it touched wakes too, it also gives way to a neighbor's
-  removal, or to a removal's chain from which a neighbor is still settling. A `wake` that's logged
-  after the `remove` is ignored.
+  unless a push explains it. It may also give way to the removal of a neighbor that didn't wake,
+  even if something else that it touched wakes too. If nothing does, it always gives way to that, or
+  to a removal's chain from which a neighbor is still settling. A `wake` that's logged after the
+  `remove` is ignored.
 - An object that wakes as it's added goes in a neighbor's chain if that isn't jitter. Otherwise it
   heads a chain of its own, with all that it touches and that wakes with it.
 - An object that passes on the blame ranks by its chain's cause, and of two chains with the same
@@ -75,7 +74,8 @@
   excuse no bounce.
 - Groups merge as contacts begin, and split at the end of the frame. A wake is listed with the group
   that its object had before the frame's splits, and `--groups` lists them after.
-- In a merge the larger group keeps its number. In a split the part with more contacts usually does.
+- In a merge the larger group keeps its number. In a split the part with more contacts usually does,
+  though when a big pile comes apart, others that end in that frame may not count.
 - A contact that begins on a removed object is stale too, and joins and wakes nothing.
 - A spell's frames include its first and its last, so a contact that ends in the first, or begins in
   the last, is a touch. A removed object starts no new spell.

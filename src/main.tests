@@ -860,6 +860,28 @@ test "the nearer of two pushes is blamed for a later wake" with scenarios {
   })
 }
 
+test "an object that wakes as it's removed gives way to its support, though its load wakes too"
+    with scenarios {
+  lines = "0 fixed shelf; 0 begin shelf box; 0 begin box jar; 1 sleep box; 1 sleep jar; "
+    + "50 wake box; 50 wake jar; 50 end shelf box; 50 end box jar; 50 remove box; 50 remove shelf"
+  stdout = """
+    11 events in frames 0-50, with 2 moving objects and 1 fixed.
+    No jitter, flicker or stale contacts.
+
+    Other wakes:
+      shelf was removed  2 wakes in 1 chain  frame 50
+
+    Chains of waking:
+      frame 50: shelf was removed
+        frame 50, group 1: shelf woke box
+        frame 50, group 1: box woke jar
+
+    """
+  with_tool(() => {
+    expect run_log(lines) == CommandResult { exit_code: 0, stdout }
+  })
+}
+
 const cellar_log: Str = embed "../examples/cellar.log"
 const cellar_report: Str = embed "../examples/cellar.txt"
 
