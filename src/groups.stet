@@ -243,11 +243,7 @@ pub fn Groups.drop_spare(self, edit contacts: Contacts, closed: [Pair]) {
   proved require @are_whole(contacts) and every pair in closed { contacts.has(pair.0, pair.1) }
   claim @are_whole(contacts) and is_thinned(old contacts, contacts, closed)
 
-  for at, (a, b) in closed {
-    invariant is_thinned(old contacts, contacts, closed)
-
-    contacts.remove(a, b)
-  }
+  for (a, b) in closed { contacts.remove(a, b) }
 
   // Played backward, a split is a merge, which takes no search.
   var pieces = @pieces(contacts)
@@ -277,15 +273,7 @@ fn Groups.pieces(self, contacts: Contacts) -> Groups {
   claim result.follow(contacts) and result.are_whole(contacts)
 
   var pieces = Groups()
-  for id, _ in @group_of {
-    invariant every x: Id {
-      pieces.group_of.has(x) == (@group_of.has(x) and not _rest.has(x))
-    }
-
-    invariant pieces.follow(contacts) and pieces.are_whole(contacts)
-
-    pieces.add_touching(contacts, id)
-  }
+  for id, _ in @group_of { pieces.add_touching(contacts, id) }
 
   pieces
 }

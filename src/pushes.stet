@@ -241,10 +241,9 @@ fn Pushes.flood(edit self, scene: Scene, first: Rank, until: Rank?, edit front: 
 
   var rank = first, next = List<Step>()
   while not front.is_empty() and rank != until {
+    // Ranks only get worse, so no push that has been passed on in this frame is then replaced.
     invariant @can_flood(scene, rank) and @are_ranked(front, rank)
     invariant if until is some(last) { rank <= last }
-    invariant @has_grown_from(old self) and @logged == old @logged
-    invariant @keeps_in_hand(scene, front, old self, old front)
 
     @pass_all_on(scene, rank, front, edit next)
     swap(edit front, edit next)
@@ -263,7 +262,6 @@ fn Pushes.pass_all_on(edit self, scene: Scene, rank: Rank, steps: [Step], edit n
     invariant @can_flood(scene, rank)
       and @are_ranked(steps, rank)
       and @are_ranked(next, one_further(rank))
-    invariant @has_grown_from(old self) and @logged == old @logged
     invariant every done in steps[..at] { @has_passed_on(scene, done.from) }
     invariant every id, _ in @came_from { (old @came_from).has(id) or has_step(next, id) }
 

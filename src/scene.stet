@@ -184,7 +184,6 @@ pub fn Scene.end_frame(edit self) {
 
   var work = 0
   for at, id in copy @changes.removed {
-    invariant identical(@changes, old @changes) and identical(@open, old @open)
     invariant every done in @changes.removed[..at] { @is_dropped(done) }
 
     @drop_object(id, edit work)
@@ -192,7 +191,6 @@ pub fn Scene.end_frame(edit self) {
   }
 
   for at, change in copy @changes.contacts {
-    invariant identical(@changes, old @changes) and identical(@open, old @open)
     invariant every id in @changes.removed { @is_dropped(id) }
     invariant every done in @changes.contacts[..at] {
       @open.has(done.pair) or not @contacts.has(done.pair.0, done.pair.1)
