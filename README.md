@@ -62,10 +62,6 @@ Each line has a frame number, an event and its names, with spaces or tabs betwee
 numbers never go down. A name is any word, such as `crate7` or `0x7f3a`. Blank lines, and lines that
 start with `#`, are skipped. Lines end in LF or CR LF.
 
-A log with no event lines is refused with exit code 2, whatever the options, so a game that crashes
-at once doesn't pass. A `tick` is an event. If `--until` stops before the first event, the report is
-just "There are no events.", and the exit code is 0.
-
 | Line | Meaning |
 |-|-|
 | `0 fixed floor` | Declares scenery. This has to come before any other use of the name |
@@ -77,6 +73,10 @@ just "There are no events.", and the exit code is 0.
 | `41 wake crate` | The engine wakes it |
 | `99 remove crate` | An object, moving or fixed, leaves the world |
 | `3600 tick` | Only says that this frame was reached, so that a quiet log can say how long it ran. It takes no name |
+
+A log with no event lines is refused with exit code 2, whatever the options, so a game that crashes
+at once doesn't pass. A `tick` is an event. If `--until` stops before the first event, the report is
+just "There are no events.", and the exit code is 0.
 
 ## Why something woke
 A wake may be logged before or after its cause, within a frame. The first of these that fits wins.
@@ -177,7 +177,7 @@ Each of these can make ordinary play exit with 1.
   `--settle-frames` if your objects take longer to come to rest.
 - **A later landing.** A log can't always tell bouncing from trembling. If a ball lands again more
   than the settling time after the two met, and they haven't been apart for longer than that, it
-  "stayed awake". Raise `--settle-frames` for this too.
+  may be jitter, as "stayed awake". Raise `--settle-frames` for this too.
 - **An object that's meant to stay awake,** such as a fan. It's listed as a pile that stayed awake,
   unless its pushes are logged.
 - **Something that's meant to keep hitting things,** such as a pendulum. With `--repeat-chains`,
@@ -274,20 +274,20 @@ it shares. How far pushes get and which changes are excused are partly just test
   counts.
 
 **The exit code.** Once the report is written, it's 1 if there's a row for Jitter, or if flicker, a
-stale contact or a pile that stayed awake was found. Otherwise it's 0. Without `--until`,
-a log with no events never gets a report. That it's refused with `--until` too, and exits with 2,
-is only tested.
+stale contact or a pile that stayed awake was found. Otherwise it's 0. Without `--until`, reading a
+log with no events fails. That it fails with `--until` too, and exits with 2, is only tested.
 
 **Contacts that outlived their objects.** If one is listed as having ended, the frame given for its
 end is later than the frame given for the removal. That those frames are right, that every such
 contact is listed and no other, and that one listed as "never ended" never did, are only tested.
 
 ## What's tested
-All that's called tested above is compared with a plain model on random logs, frame by frame. The
-command's report and exit code are compared with the model too, with and without `--until` and
-`--repeat-chains`, which is also tested to leave every other section as it was. Reading lines, the
-numbers of groups, the list of merges and splits, the ignored lines and the wording of stale
-contacts are tested only by examples. The nearest push is compared with a fresh count of the
-contacts in random piles. Moving a wake to the start of its frame is tested to leave its cause the
-same. test/large.sh runs piles of 100,000 objects, some of them disturbed in every frame, and
-test/teardown.sh and test/shapes.sh take piles of many shapes apart. Speed is only tested.
+All that's called tested above is compared with a plain model on random logs, frame by frame, except
+that logs with no events are drawn by a test of their own. The command's report and exit code are
+compared with the model too, with and without `--until` and `--repeat-chains`, which is also tested
+to leave every other section as it was. Reading lines, the numbers of groups, the list of merges and
+splits, the ignored lines and the wording of stale contacts are tested only by examples. The nearest
+push is compared with a fresh count of the contacts in random piles. Moving a wake to the start of
+its frame is tested to leave its cause the same. test/large.sh runs piles of 100,000 objects, some
+of them disturbed in every frame, and test/teardown.sh and test/shapes.sh take piles of many shapes
+apart. Speed is only tested.
