@@ -11,9 +11,17 @@ fn with_tool(scene: fn()) {
   scenarios.run(main, autostart: false, files: [("calm.log", "0 begin a b\n9 sleep a\n")], scene)
 }
 
-// Runs the tool on a log whose lines are separated by semicolons.
-fn run_log(lines: Str, options: Str = "") -> CommandResult {
-  run_command(options, input: lines.replace(";", "\n"))
+// Runs the tool on a log whose lines are separated by semicolons, and returns its report. It has to
+// exit with this code, and print no error.
+pub fn report_of(lines: Str, exit_code: Int, options: Str = "") -> Text {
+  var report = ""
+  with_tool(() => {
+    run = run_command(options, input: lines.replace(";", "\n"))
+    expect run.exit_code == exit_code and run.stderr == ""
+    report = run.stdout
+  })
+
+  report
 }
 
 test "the log comes from a file or from standard input" with scenarios {
@@ -100,28 +108,20 @@ test "--until stops at the log's own ends" with scenarios {
 }
 
 test "the same wakes exit with 1 as jitter, and with 0 after a push" with scenarios {
-  wakes = "0 begin a b\n1 sleep a\n1 sleep b\n5 wake a\n5 wake b\n"
-  with_tool(() => {
-    unpushed = run_command("", input: wakes)
-    expect unpushed.exit_code == 1
-    expect section(unpushed.stdout, "Jitter") == ["a woke by itself 2 wakes in 1 chain frame 5"]
-    pushed = run_command("", input: "{wakes}5 push b\n")
-    expect pushed.exit_code == 0 and not pushed.stdout.contains("Jitter")
-  })
+  wakes = "0 begin a b; 1 sleep a; 1 sleep b; 5 wake a; 5 wake b"
+  expect section(report_of(wakes, exit_code: 1), "Jitter")
+    == ["a woke by itself 2 wakes in 1 chain frame 5"]
+  expect not report_of("{wakes}; 5 push b", exit_code: 0).contains("Jitter")
 }
 
 test "a contact that outlives its object is a problem" with scenarios {
-  stdout = """
+  expect report_of("1 begin a b; 5 remove b", exit_code: 1) == """
     2 events in frames 1-5, with 2 moving objects and 0 fixed.
 
     Contacts that outlived their objects:
       b and a  began in frame 1  b removed in frame 5  never ended
 
     """
-  with_tool(() => {
-    expect run_command("", input: "1 begin a b\n5 remove b")
-      == CommandResult { exit_code: 1, stdout }
-  })
 }
 
 test "the thresholds are options" with scenarios {
@@ -145,7 +145,7 @@ test "the thresholds are options" with scenarios {
 
 test "a pushed sleeper is blamed, though its neighbor wakes first" with scenarios {
   lines = "0 begin cart crate; 1 sleep cart; 1 sleep crate; 5 push cart; 6 wake crate; 7 wake cart"
-  stdout = """
+  expect report_of(lines, exit_code: 0) == """
     6 events in frames 0-7, with 2 moving objects and 0 fixed.
     No jitter, flicker or stale contacts.
 
@@ -158,15 +158,12 @@ test "a pushed sleeper is blamed, though its neighbor wakes first" with scenario
         frame 7, group 1: cart woke
 
     """
-  with_tool(() => {
-    expect run_log(lines) == CommandResult { exit_code: 0, stdout }
-  })
 }
 
 test "a sleeper's push stops at other sleepers, and when its time is up" with scenarios {
   lines = "0 begin cart crate; 0 begin cart keg; 0 begin crate jar; 1 sleep cart; 1 sleep crate; "
     + "1 sleep keg; 1 sleep jar; 5 push cart; 8 wake jar; 15 wake crate; 16 wake keg"
-  stdout = """
+  expect report_of(lines, exit_code: 1, options: "--settle-frames 10") == """
     11 events in frames 0-16, with 4 moving objects and 0 fixed.
 
     Jitter:
@@ -185,15 +182,12 @@ test "a sleeper's push stops at other sleepers, and when its time is up" with sc
         frame 16, group 1: keg woke
 
     """
-  with_tool(() => {
-    expect run_log(lines, options: "--settle-frames 10") == CommandResult { exit_code: 1, stdout }
-  })
 }
 
 test "a pushed lift is blamed for what it carries, and joins no groups" with scenarios {
   lines = "0 fixed lift; 0 begin crate lift; 0 begin keg lift; 1 sleep crate; 1 sleep keg; "
     + "1 sleep lift; 5 push lift; 5 wake crate; 6 wake keg"
-  stdout = """
+  expect report_of(lines, exit_code: 0, options: "--groups") == """
     9 events in frames 0-6, with 2 moving objects and 1 fixed.
     No jitter, flicker or stale contacts.
 
@@ -213,15 +207,12 @@ test "a pushed lift is blamed for what it carries, and joins no groups" with sce
       sleep or wake of fixed scenery  1 time  first on line 6
 
     """
-  with_tool(() => {
-    expect run_log(lines, options: "--groups") == CommandResult { exit_code: 0, stdout }
-  })
 }
 
 test "a pushed door wakes what it meets, and the floor doesn't carry its push" with scenarios {
   lines = "0 fixed floor; 0 fixed door; 0 begin door floor; 0 begin cart floor; 0 begin jar floor; "
     + "1 sleep cart; 1 sleep jar; 5 push door; 8 begin door cart; 8 wake cart; 9 wake jar"
-  stdout = """
+  expect report_of(lines, exit_code: 1) == """
     11 events in frames 0-9, with 2 moving objects and 2 fixed.
 
     Jitter:
@@ -237,15 +228,12 @@ test "a pushed door wakes what it meets, and the floor doesn't carry its push" w
         frame 9, group 2: jar woke
 
     """
-  with_tool(() => {
-    expect run_log(lines) == CommandResult { exit_code: 1, stdout }
-  })
 }
 
 test "an object that wakes as it's removed is put down to its removal" with scenarios {
   lines = "0 begin barrel jar; 1 sleep jar; 1 sleep vase; 5 wake jar; 5 end barrel jar; "
     + "5 remove jar; 9 wake vase; 9 remove vase"
-  stdout = """
+  expect report_of(lines, exit_code: 0) == """
     8 events in frames 0-9, with 3 moving objects and 0 fixed.
     No jitter, flicker or stale contacts.
 
@@ -260,9 +248,6 @@ test "an object that wakes as it's removed is put down to its removal" with scen
         frame 9, group 3: vase woke
 
     """
-  with_tool(() => {
-    expect run_log(lines) == CommandResult { exit_code: 0, stdout }
-  })
 }
 
 test "a dropped ball's bounces aren't flicker" with scenarios {
@@ -270,14 +255,11 @@ test "a dropped ball's bounces aren't flicker" with scenarios {
     + "660 begin ball floor; 661 end ball floor; 681 begin ball floor; 682 end ball floor; "
     + "695 begin ball floor; 696 end ball floor; 704 begin ball floor; 705 end ball floor; "
     + "710 begin ball floor; 740 sleep ball"
-  stdout = """
+  expect report_of(lines, exit_code: 0) == """
     14 events in frames 0-740, with 1 moving object and 1 fixed.
     No jitter, flicker or stale contacts.
 
     """
-  with_tool(() => {
-    expect run_log(lines) == CommandResult { exit_code: 0, stdout }
-  })
 }
 
 test "a keg that a push reaches late has its own time to bounce" with scenarios {
@@ -286,7 +268,7 @@ test "a keg that a push reaches late has its own time to bounce" with scenarios 
     + "224 begin keg floor; 226 end keg floor; 228 begin keg floor; 230 end keg floor; "
     + "232 begin keg floor; 234 end keg floor; 236 begin keg floor; 238 end keg floor; "
     + "240 begin keg floor; 270 sleep cart; 270 sleep keg"
-  stdout = """
+  expect report_of(lines, exit_code: 0) == """
     21 events in frames 0-270, with 2 moving objects and 1 fixed.
     No jitter, flicker or stale contacts.
 
@@ -299,9 +281,6 @@ test "a keg that a push reaches late has its own time to bounce" with scenarios 
         frame 215, group 1: cart woke keg
 
     """
-  with_tool(() => {
-    expect run_log(lines) == CommandResult { exit_code: 0, stdout }
-  })
 }
 
 test "flicker counts once an added object has had time to settle, and after jitter" with scenarios {
@@ -309,7 +288,7 @@ test "flicker counts once an added object has had time to settle, and after jitt
     + "10 begin barrel floor; 11 end barrel floor; 15 begin barrel floor; 20 end barrel floor; "
     + "25 begin barrel floor; 30 wake keg; 31 begin keg floor; 32 end keg floor; "
     + "33 begin keg floor; 34 end keg floor; 35 begin keg floor"
-  stdout = """
+  expect report_of(lines, exit_code: 1, options: "--settle-frames 10 --flicker-changes 4") == """
     16 events in frames 0-35, with 2 moving objects and 1 fixed.
 
     Jitter:
@@ -324,32 +303,25 @@ test "flicker counts once an added object has had time to settle, and after jitt
         frame 30, group 2: keg woke
 
     """
-  with_tool(() => {
-    expect run_log(lines, options: "--settle-frames 10 --flicker-changes 4")
-      == CommandResult { exit_code: 1, stdout }
-  })
 }
 
 test "a quiet pile that never sleeps is listed, and a bird isn't" with scenarios {
   lines = "0 fixed floor; 0 begin crate1 floor; 0 begin crate1 crate2; 0 begin keg floor; "
     + "0 moving bird; 40 sleep keg; 3600 tick"
-  stdout = """
+  expect report_of(lines, exit_code: 1) == """
     7 events in frames 0-3600, with 4 moving objects and 1 fixed.
 
     Piles that stayed awake:
       frames 0-3600, group 1, still going: crate1, crate2
 
     """
-  with_tool(() => {
-    expect run_log(lines) == CommandResult { exit_code: 1, stdout }
-  })
 }
 
 test "a push excuses its own pile, and no other on the floor" with scenarios {
   lines = "0 fixed floor; 0 fixed lift; 0 begin cart floor; 0 begin cart keg; "
     + "0 begin barrel floor; 0 begin jar lift; 500 push cart; 500 push lift; 1000 push lift; "
     + "1200 push keg; 1500 tick"
-  stdout = """
+  expect report_of(lines, exit_code: 1) == """
     11 events in frames 0-1500, with 4 moving objects and 2 fixed.
 
     Piles that stayed awake:
@@ -357,9 +329,6 @@ test "a push excuses its own pile, and no other on the floor" with scenarios {
       frames 500-1200, group 1, stopped: cart, keg
 
     """
-  with_tool(() => {
-    expect run_log(lines) == CommandResult { exit_code: 1, stdout }
-  })
 }
 
 test "a bin that keeps being disturbed isn't listed" with scenarios {
@@ -367,19 +336,16 @@ test "a bin that keeps being disturbed isn't listed" with scenarios {
     + "470 moving ball1; 500 begin bin ball1; 970 moving ball2; 1000 begin ball1 ball2; "
     + "1500 end ball1 ball2; 1500 remove ball2; 2000 remove prop; 2000 end lid prop; "
     + "2600 tick"
-  stdout = """
+  expect report_of(lines, exit_code: 0) == """
     14 events in frames 0-2600, with 4 moving objects and 2 fixed.
     No jitter, flicker or stale contacts.
 
     """
-  with_tool(() => {
-    expect run_log(lines) == CommandResult { exit_code: 0, stdout }
-  })
 }
 
 test "spells go on through merges and splits, as far as --until" with scenarios {
   lines = "0 begin a b; 0 begin b c; 0 begin d e; 300 begin c d; 400 end d e; 800 sleep a"
-  stdout = """
+  expect report_of(lines, exit_code: 1, options: "--groups --until 700") == """
     5 events in frames 0-700, with 5 moving objects and 0 fixed.
 
     Piles that stayed awake:
@@ -398,15 +364,12 @@ test "spells go on through merges and splits, as far as --until" with scenarios 
       group 6: e
 
     """
-  with_tool(() => {
-    expect run_log(lines, options: "--groups --until 700") == CommandResult { exit_code: 1, stdout }
-  })
 }
 
 test "a spell has to outlast the settling time too, and a wake starts another" with scenarios {
   lines = "0 fixed floor; 0 begin keg floor; 0 begin jar floor; 20 sleep jar; 21 sleep keg; "
     + "21 wake keg; 42 tick"
-  stdout = """
+  expect report_of(lines, exit_code: 1, options: "--awake-frames 5 --settle-frames 20") == """
     7 events in frames 0-42, with 2 moving objects and 1 fixed.
 
     Jitter:
@@ -421,10 +384,6 @@ test "a spell has to outlast the settling time too, and a wake starts another" w
         frame 21, group 1: keg woke
 
     """
-  with_tool(() => {
-    expect run_log(lines, options: "--awake-frames 5 --settle-frames 20")
-      == CommandResult { exit_code: 1, stdout }
-  })
 }
 
 test "a pile that sleeps too late is listed, with its busiest contact" with scenarios {
@@ -432,7 +391,7 @@ test "a pile that sleeps too late is listed, with its busiest contact" with scen
     + "0 begin barrel floor; 100 end barrel floor; 101 begin barrel floor; "
     + "250 end crate floor; 251 begin crate floor; 400 end barrel floor; "
     + "401 begin barrel floor; 600 sleep keg; 601 sleep barrel; 601 sleep crate"
-  stdout = """
+  expect report_of(lines, exit_code: 1) == """
     14 events in frames 0-601, with 3 moving objects and 1 fixed.
 
     Piles that stayed awake:
@@ -440,16 +399,14 @@ test "a pile that sleeps too late is listed, with its busiest contact" with scen
         busiest contact: floor and barrel, 4 changes
 
     """
-  with_tool(() => {
-    expect run_log(lines) == CommandResult { exit_code: 1, stdout }
-  })
 }
 
 test "a pile that stayed awake comes between jitter and flicker" with scenarios {
   lines = "0 fixed floor; 0 begin crate floor; 0 begin crate jar; 0 begin crate barrel; "
     + "0 begin barrel floor; 5 sleep crate; 5 sleep jar; 20 wake crate; 70 end barrel floor; "
     + "80 begin barrel floor; 90 end barrel floor; 100 begin barrel floor"
-  stdout = """
+  options = "--awake-frames 50 --settle-frames 10 --flicker-changes 4"
+  expect report_of(lines, exit_code: 1, options: options) == """
     12 events in frames 0-100, with 3 moving objects and 1 fixed.
 
     Jitter:
@@ -467,10 +424,6 @@ test "a pile that stayed awake comes between jitter and flicker" with scenarios 
         frame 20, group 1: barrel woke crate
 
     """
-  with_tool(() => {
-    expect run_log(lines, options: "--awake-frames 50 --settle-frames 10 --flicker-changes 4")
-      == CommandResult { exit_code: 1, stdout }
-  })
 }
 
 test "a spell starts when the bouncing ends, and stops at a removal" with scenarios {
@@ -479,7 +432,7 @@ test "a spell starts when the bouncing ends, and stops at a removal" with scenar
     + "110 end barrel floor; 115 begin barrel floor; 400 end barrel floor; "
     + "401 begin barrel floor; 600 end crate floor; 601 begin crate floor; "
     + "900 end barrel floor; 900 end crate barrel; 900 remove barrel; 940 sleep crate"
-  stdout = """
+  expect report_of(lines, exit_code: 1) == """
     19 events in frames 0-940, with 2 moving objects and 1 fixed.
 
     Piles that stayed awake:
@@ -495,9 +448,6 @@ test "a spell starts when the bouncing ends, and stops at a removal" with scenar
         frame 102, group 1: crate woke barrel
 
     """
-  with_tool(() => {
-    expect run_log(lines) == CommandResult { exit_code: 1, stdout }
-  })
 }
 
 const three_taps = "0 fixed floor; 0 begin barrel floor; 0 begin crate floor; 30 sleep crate; "
@@ -506,7 +456,7 @@ const three_taps = "0 fixed floor; 0 begin barrel floor; 0 begin crate floor; 30
   + "600 begin barrel crate; 600 wake crate; 605 end barrel crate; 640 sleep crate"
 
 test "an object that keeps hitting a sleeper is jitter with --repeat-chains" with scenarios {
-  stdout = """
+  expect report_of(three_taps, exit_code: 1, options: "--repeat-chains 3") == """
     16 events in frames 0-640, with 2 moving objects and 1 fixed.
 
     Jitter:
@@ -521,14 +471,10 @@ test "an object that keeps hitting a sleeper is jitter with --repeat-chains" wit
         frame 600, group 1: barrel woke crate
 
     """
-  with_tool(() => {
-    expect run_log(three_taps, options: "--repeat-chains 3")
-      == CommandResult { exit_code: 1, stdout }
-  })
 }
 
 test "only the chains up to --until count as repeats" with scenarios {
-  stdout = """
+  expect report_of(three_taps, exit_code: 0, options: "--repeat-chains 3 --until 599") == """
     12 events in frames 0-599, with 2 moving objects and 1 fixed.
     No jitter, flicker or stale contacts.
 
@@ -542,16 +488,12 @@ test "only the chains up to --until count as repeats" with scenarios {
         frame 400, group 1: barrel woke crate
 
     """
-  with_tool(() => {
-    expect run_log(three_taps, options: "--repeat-chains 3 --until 599")
-      == CommandResult { exit_code: 0, stdout }
-  })
 }
 
 test "many wakes in one chain aren't repeats" with scenarios {
   lines = "0 begin a b; 0 begin b c; 10 sleep a; 10 sleep b; 10 sleep c; 200 begin a ball; "
     + "200 wake a; 200 wake b; 200 wake c"
-  stdout = """
+  expect report_of(lines, exit_code: 0, options: "--repeat-chains 2") == """
     9 events in frames 0-200, with 4 moving objects and 0 fixed.
     No jitter, flicker or stale contacts.
 
@@ -565,9 +507,6 @@ test "many wakes in one chain aren't repeats" with scenarios {
         frame 200, group 1: b woke c
 
     """
-  with_tool(() => {
-    expect run_log(lines, options: "--repeat-chains 2") == CommandResult { exit_code: 0, stdout }
-  })
 }
 
 test "a moved row takes its place in Jitter, and each section lines up its own" with scenarios {
@@ -577,7 +516,7 @@ test "a moved row takes its place in Jitter, and each section lines up its own" 
     + "200 begin barrel crate; 200 wake crate; 205 end barrel crate; 240 sleep crate; "
     + "300 push cart; 300 wake cart; 340 sleep cart; 400 begin barrel crate; 400 wake crate; "
     + "405 end barrel crate; 440 sleep crate"
-  stdout = """
+  expect report_of(lines, exit_code: 1, options: "--repeat-chains 2") == """
     26 events in frames 0-440, with 5 moving objects and 1 fixed.
 
     Jitter:
@@ -605,16 +544,13 @@ test "a moved row takes its place in Jitter, and each section lines up its own" 
         frame 400, group 1: barrel woke crate
 
     """
-  with_tool(() => {
-    expect run_log(lines, options: "--repeat-chains 2") == CommandResult { exit_code: 1, stdout }
-  })
 }
 
 test "an object's rows for different causes aren't added up" with scenarios {
   lines = "0 fixed floor; 0 begin barrel floor; 0 begin crate floor; 30 sleep crate; "
     + "200 begin barrel crate; 200 wake crate; 240 sleep crate; 400 wake crate; "
     + "440 sleep crate"
-  stdout = """
+  expect report_of(lines, exit_code: 1, options: "--repeat-chains 2") == """
     9 events in frames 0-440, with 2 moving objects and 1 fixed.
 
     Jitter:
@@ -630,16 +566,13 @@ test "an object's rows for different causes aren't added up" with scenarios {
         frame 400, group 1: barrel woke crate
 
     """
-  with_tool(() => {
-    expect run_log(lines, options: "--repeat-chains 2") == CommandResult { exit_code: 1, stdout }
-  })
 }
 
 test "the rows of a reused name aren't added up" with scenarios {
   lines = "0 sleep crate; 190 moving ball; 200 begin ball crate; 200 wake crate; "
     + "205 end ball crate; 240 sleep crate; 250 remove ball; 390 moving ball; "
     + "400 begin ball crate; 400 wake crate; 405 end ball crate; 440 sleep crate"
-  stdout = """
+  expect report_of(lines, exit_code: 0, options: "--repeat-chains 2") == """
     12 events in frames 0-440, with 3 moving objects and 0 fixed.
     No jitter, flicker or stale contacts.
 
@@ -654,9 +587,6 @@ test "the rows of a reused name aren't added up" with scenarios {
         frame 400, group 3: ball woke crate
 
     """
-  with_tool(() => {
-    expect run_log(lines, options: "--repeat-chains 2") == CommandResult { exit_code: 0, stdout }
-  })
 }
 
 test "a moved row's wakes still excuse bounces and disturb their pile" with scenarios {
@@ -664,7 +594,8 @@ test "a moved row's wakes still excuse bounces and disturb their pile" with scen
     + "200 begin barrel crate; 200 wake crate; 205 end barrel crate; 240 sleep crate; "
     + "400 begin barrel crate; 400 wake crate; 402 end crate floor; 404 begin crate floor; "
     + "406 end crate floor; 408 begin crate floor; 440 sleep crate; 600 tick"
-  stdout = """
+  options = "--repeat-chains 2 --flicker-changes 3 --awake-frames 300"
+  expect report_of(lines, exit_code: 1, options: options) == """
     16 events in frames 0-600, with 2 moving objects and 1 fixed.
 
     Jitter:
@@ -677,60 +608,48 @@ test "a moved row's wakes still excuse bounces and disturb their pile" with scen
         frame 400, group 1: barrel woke crate
 
     """
-  with_tool(() => {
-    expect run_log(lines, options: "--repeat-chains 2 --flicker-changes 3 --awake-frames 300")
-      == CommandResult { exit_code: 1, stdout }
-  })
 }
 
 test "--repeat-chains takes a number that's at least 2" with scenarios {
-  lines = "0 fixed floor; 0 begin barrel floor; 0 begin crate floor; 30 sleep crate"
+  input = "0 fixed floor\n0 begin barrel floor\n0 begin crate floor\n30 sleep crate"
   with_tool(() => {
-    run = run_log(lines, options: "--repeat-chains {each("1", "0", "-2", "2.5", "many", "")}")
+    run = run_command("--repeat-chains {each("1", "0", "-2", "2.5", "many", "")}", input: input)
     expect run.exit_code == 2 and run.stdout == "" and run.stderr.contains("repeat-chains")
     expect run_command("--help").stdout.contains("--repeat-chains N")
   })
 }
 
 test "too few chains, or no --repeat-chains, leave the taps under Other wakes" with scenarios {
-  with_tool(() => {
-    plain = run_log(three_taps)
-    expect plain.exit_code == 0
-    expect section(plain.stdout, "Other wakes")
-      == ["barrel hit something 3 wakes in 3 chains frames 200-600"]
-    expect run_log(three_taps, options: "--repeat-chains {each(4, Int.max_value())}") == plain
-  })
+  plain = report_of(three_taps, exit_code: 0)
+  expect section(plain, "Other wakes")
+    == ["barrel hit something 3 wakes in 3 chains frames 200-600"]
+  options = "--repeat-chains {each(4, Int.max_value())}"
+  expect report_of(three_taps, exit_code: 0, options: options) == plain
 }
 
 test "a push is never jitter, however often it's repeated" with scenarios {
   pushes = List.filled_by(3, i => "{i}00 push cart; {i}00 wake crate; {i}40 sleep crate")
   lines = "0 {each("moving", "sleep", "fixed")} cart; 0 begin cart crate; {pushes.join(";")}"
-  with_tool(() => {
-    run = run_log(lines, options: "--repeat-chains 2")
-    expect run.exit_code == 0 and run == run_log(lines)
-    expect section(run.stdout, "Other wakes")
-      == ["cart was pushed 3 wakes in 3 chains frames 0-200"]
-  })
+  report = report_of(lines, exit_code: 0, options: "--repeat-chains 2")
+  expect report == report_of(lines, exit_code: 0)
+  expect section(report, "Other wakes") == ["cart was pushed 3 wakes in 3 chains frames 0-200"]
 }
 
 test "rows with as many wakes go by their first chains, moved or not" with scenarios {
   lines = "0 wake keg; 5 sleep keg; 10 wake keg; 15 sleep keg; 20 sleep crate; "
     + "200 begin barrel crate; 200 wake crate; 205 end barrel crate; 240 sleep crate; "
     + "300 wake jar; 305 sleep jar; 310 wake jar; 400 begin barrel crate; 400 wake crate"
-  with_tool(() => {
-    run = run_log(lines, options: "--repeat-chains 2")
-    expect section(run.stdout, "Jitter") == [
-      "keg woke by itself 2 wakes in 2 chains frames 0-10",
-      "barrel hit something 2 wakes in 2 chains frames 200-400",
-      "jar woke by itself 2 wakes in 2 chains frames 300-310",
-    ]
-  })
+  expect section(report_of(lines, exit_code: 1, options: "--repeat-chains 2"), "Jitter") == [
+    "keg woke by itself 2 wakes in 2 chains frames 0-10",
+    "barrel hit something 2 wakes in 2 chains frames 200-400",
+    "jar woke by itself 2 wakes in 2 chains frames 300-310",
+  ]
 }
 
 test "a ball that lands twice hits twice" with scenarios {
   lines = "0 sleep crate; 0 moving ball; 30 begin ball crate; 30 wake crate; 31 end ball crate; "
     + "70 sleep crate; 110 begin ball crate; 110 wake crate"
-  stdout = """
+  expect report_of(lines, exit_code: 0) == """
     8 events in frames 0-110, with 2 moving objects and 0 fixed.
     No jitter, flicker or stale contacts.
 
@@ -744,16 +663,13 @@ test "a ball that lands twice hits twice" with scenarios {
         frame 110, group 1: ball woke crate
 
     """
-  with_tool(() => {
-    expect run_log(lines) == CommandResult { exit_code: 0, stdout }
-  })
 }
 
 test "a landing is a hit through the settling time from the meeting, and no later" with scenarios {
   lines = "0 sleep crate; 0 sleep jar; 30 begin ball crate; 30 wake crate; 30 begin keg jar; "
     + "30 wake jar; 31 end ball crate; 31 end keg jar; 70 sleep crate; 70 sleep jar; "
     + "140 begin ball crate; 150 wake crate; 151 begin keg jar; 151 wake jar"
-  stdout = """
+  expect report_of(lines, exit_code: 1) == """
     14 events in frames 0-151, with 4 moving objects and 0 fixed.
 
     Jitter:
@@ -774,15 +690,12 @@ test "a landing is a hit through the settling time from the meeting, and no late
         frame 151, group 2: keg woke jar
 
     """
-  with_tool(() => {
-    expect run_log(lines) == CommandResult { exit_code: 1, stdout }
-  })
 }
 
 test "one throw through three pins isn't a repeat" with scenarios {
   lines = "0 moving ball; 0 sleep p1; 0 sleep p2; 0 sleep p3; 30 begin ball p1; 30 wake p1; "
     + "33 begin ball p2; 33 wake p2; 36 begin ball p3; 36 wake p3"
-  stdout = """
+  expect report_of(lines, exit_code: 0, options: "--repeat-chains 3") == """
     10 events in frames 0-36, with 4 moving objects and 0 fixed.
     No jitter, flicker or stale contacts.
 
@@ -798,9 +711,6 @@ test "one throw through three pins isn't a repeat" with scenarios {
         frame 36, group 1: ball woke p3
 
     """
-  with_tool(() => {
-    expect run_log(lines, options: "--repeat-chains 3") == CommandResult { exit_code: 0, stdout }
-  })
 }
 
 test "repeats are spaced from the last chain that counted, and a push's never move" with scenarios {
@@ -808,7 +718,7 @@ test "repeats are spaced from the last chain that counted, and a push's never mo
     + "0 sleep q2; 0 sleep q3; 10 push cart; 10 wake cart; 20 sleep cart; 30 begin ball p1; "
     + "30 wake p1; 40 begin keg q1; 40 wake q1; 100 begin keg q2; 100 wake q2; 150 begin ball p2; "
     + "150 wake p2; 161 begin keg q3; 161 wake q3; 400 push cart; 400 wake cart"
-  stdout = """
+  expect report_of(lines, exit_code: 1, options: "--repeat-chains 2") == """
     23 events in frames 0-400, with 8 moving objects and 0 fixed.
 
     Jitter:
@@ -835,15 +745,12 @@ test "repeats are spaced from the last chain that counted, and a push's never mo
         frame 400, group 3: cart woke
 
     """
-  with_tool(() => {
-    expect run_log(lines, options: "--repeat-chains 2") == CommandResult { exit_code: 1, stdout }
-  })
 }
 
 test "the nearer of two pushes is blamed for a later wake" with scenarios {
   lines = "0 begin cart a; 0 begin a b; 0 begin b jar; 0 begin keg c; 0 begin c jar; 1 sleep jar; "
     + "5 push cart; 5 push keg; 60 wake jar"
-  stdout = """
+  expect report_of(lines, exit_code: 0) == """
     9 events in frames 0-60, with 6 moving objects and 0 fixed.
     No jitter, flicker or stale contacts.
 
@@ -855,16 +762,13 @@ test "the nearer of two pushes is blamed for a later wake" with scenarios {
         frame 60, group 1: c woke jar
 
     """
-  with_tool(() => {
-    expect run_log(lines) == CommandResult { exit_code: 0, stdout }
-  })
 }
 
 test "an object that wakes as it's removed gives way to its support, though its load wakes too"
     with scenarios {
   lines = "0 fixed shelf; 0 begin shelf box; 0 begin box jar; 1 sleep box; 1 sleep jar; "
     + "50 wake box; 50 wake jar; 50 end shelf box; 50 end box jar; 50 remove box; 50 remove shelf"
-  stdout = """
+  expect report_of(lines, exit_code: 0) == """
     11 events in frames 0-50, with 2 moving objects and 1 fixed.
     No jitter, flicker or stale contacts.
 
@@ -877,20 +781,12 @@ test "an object that wakes as it's removed gives way to its support, though its 
         frame 50, group 1: box woke jar
 
     """
-  with_tool(() => {
-    expect run_log(lines) == CommandResult { exit_code: 0, stdout }
-  })
 }
 
 const cellar_log: Str = embed "../examples/cellar.log"
 const cellar_report: Str = embed "../examples/cellar.txt"
 
-test "the example" with scenarios {
-  with_tool(() => {
-    expect run_command("", input: cellar_log)
-      == CommandResult { exit_code: 1, stdout: cellar_report }
-  })
-}
+test "the example" with scenarios { expect report_of(cellar_log, exit_code: 1) == cellar_report }
 
 test "a damaged log is reported on or refused, and never crashes the tool" (
   position: u16,
