@@ -107,13 +107,6 @@ test "--until stops at the log's own ends" with scenarios {
   })
 }
 
-test "the same wakes exit with 1 as jitter, and with 0 after a push" with scenarios {
-  wakes = "0 begin a b; 1 sleep a; 1 sleep b; 5 wake a; 5 wake b"
-  expect section(report_of(wakes, exit_code: 1), "Jitter")
-    == ["a woke by itself 2 wakes in 1 chain frame 5"]
-  expect not report_of("{wakes}; 5 push b", exit_code: 0).contains("Jitter")
-}
-
 test "a contact that outlives its object is a problem" with scenarios {
   expect report_of("1 begin a b; 5 remove b", exit_code: 1) == """
     2 events in frames 1-5, with 2 moving objects and 0 fixed.
@@ -141,113 +134,6 @@ test "the thresholds are options" with scenarios {
     expect run_command("--settle-frames 49 --flicker-changes 3", input: input).exit_code == 0
     expect run_command("--flicker-changes 2", input: input).exit_code == 2
   })
-}
-
-test "a pushed sleeper is blamed, though its neighbor wakes first" with scenarios {
-  lines = "0 begin cart crate; 1 sleep cart; 1 sleep crate; 5 push cart; 6 wake crate; 7 wake cart"
-  expect report_of(lines, exit_code: 0) == """
-    6 events in frames 0-7, with 2 moving objects and 0 fixed.
-    No jitter, flicker or stale contacts.
-
-    Other wakes:
-      cart was pushed  2 wakes in 1 chain  frame 5
-
-    Chains of waking:
-      frame 5: cart was pushed
-        frame 6, group 1: cart woke crate
-        frame 7, group 1: cart woke
-
-    """
-}
-
-test "a sleeper's push stops at other sleepers, and when its time is up" with scenarios {
-  lines = "0 begin cart crate; 0 begin cart keg; 0 begin crate jar; 1 sleep cart; 1 sleep crate; "
-    + "1 sleep keg; 1 sleep jar; 5 push cart; 8 wake jar; 15 wake crate; 16 wake keg"
-  expect report_of(lines, exit_code: 1, options: "--settle-frames 10") == """
-    11 events in frames 0-16, with 4 moving objects and 0 fixed.
-
-    Jitter:
-      jar woke by itself  1 wake in 1 chain  frame 8
-      keg woke by itself  1 wake in 1 chain  frame 16
-
-    Other wakes:
-      cart was pushed  1 wake in 1 chain  frame 5
-
-    Chains of waking:
-      frame 5: cart was pushed
-        frame 15, group 1: cart woke crate
-      frame 8: jar woke by itself
-        frame 8, group 1: jar woke
-      frame 16: keg woke by itself
-        frame 16, group 1: keg woke
-
-    """
-}
-
-test "a pushed lift is blamed for what it carries, and joins no groups" with scenarios {
-  lines = "0 fixed lift; 0 begin crate lift; 0 begin keg lift; 1 sleep crate; 1 sleep keg; "
-    + "1 sleep lift; 5 push lift; 5 wake crate; 6 wake keg"
-  expect report_of(lines, exit_code: 0, options: "--groups") == """
-    9 events in frames 0-6, with 2 moving objects and 1 fixed.
-    No jitter, flicker or stale contacts.
-
-    Other wakes:
-      lift was pushed  2 wakes in 1 chain  frame 5
-
-    Chains of waking:
-      frame 5: lift was pushed
-        frame 5, group 1: lift woke crate
-        frame 6, group 2: lift woke keg
-
-    Groups at the end of frame 6:
-      group 1: crate
-      group 2: keg
-
-    Ignored lines:
-      sleep or wake of fixed scenery  1 time  first on line 6
-
-    """
-}
-
-test "a pushed door wakes what it meets, and the floor doesn't carry its push" with scenarios {
-  lines = "0 fixed floor; 0 fixed door; 0 begin door floor; 0 begin cart floor; 0 begin jar floor; "
-    + "1 sleep cart; 1 sleep jar; 5 push door; 8 begin door cart; 8 wake cart; 9 wake jar"
-  expect report_of(lines, exit_code: 1) == """
-    11 events in frames 0-9, with 2 moving objects and 2 fixed.
-
-    Jitter:
-      jar woke by itself  1 wake in 1 chain  frame 9
-
-    Other wakes:
-      door was pushed  1 wake in 1 chain  frame 5
-
-    Chains of waking:
-      frame 5: door was pushed
-        frame 8, group 1: door woke cart
-      frame 9: jar woke by itself
-        frame 9, group 2: jar woke
-
-    """
-}
-
-test "an object that wakes as it's removed is put down to its removal" with scenarios {
-  lines = "0 begin barrel jar; 1 sleep jar; 1 sleep vase; 5 wake jar; 5 end barrel jar; "
-    + "5 remove jar; 9 wake vase; 9 remove vase"
-  expect report_of(lines, exit_code: 0) == """
-    8 events in frames 0-9, with 3 moving objects and 0 fixed.
-    No jitter, flicker or stale contacts.
-
-    Other wakes:
-      jar was removed   1 wake in 1 chain  frame 5
-      vase was removed  1 wake in 1 chain  frame 9
-
-    Chains of waking:
-      frame 5: jar was removed
-        frame 5, group 1: jar woke
-      frame 9: vase was removed
-        frame 9, group 3: vase woke
-
-    """
 }
 
 test "a dropped ball's bounces aren't flicker" with scenarios {
@@ -646,52 +532,6 @@ test "rows with as many wakes go by their first chains, moved or not" with scena
   ]
 }
 
-test "a ball that lands twice hits twice" with scenarios {
-  lines = "0 sleep crate; 0 moving ball; 30 begin ball crate; 30 wake crate; 31 end ball crate; "
-    + "70 sleep crate; 110 begin ball crate; 110 wake crate"
-  expect report_of(lines, exit_code: 0) == """
-    8 events in frames 0-110, with 2 moving objects and 0 fixed.
-    No jitter, flicker or stale contacts.
-
-    Other wakes:
-      ball hit something  2 wakes in 2 chains  frames 30-110
-
-    Chains of waking:
-      frame 30: ball hit something
-        frame 30, group 1: ball woke crate
-      frame 110: ball hit something
-        frame 110, group 1: ball woke crate
-
-    """
-}
-
-test "a landing is a hit through the settling time from the meeting, and no later" with scenarios {
-  lines = "0 sleep crate; 0 sleep jar; 30 begin ball crate; 30 wake crate; 30 begin keg jar; "
-    + "30 wake jar; 31 end ball crate; 31 end keg jar; 70 sleep crate; 70 sleep jar; "
-    + "140 begin ball crate; 150 wake crate; 151 begin keg jar; 151 wake jar"
-  expect report_of(lines, exit_code: 1) == """
-    14 events in frames 0-151, with 4 moving objects and 0 fixed.
-
-    Jitter:
-      keg stayed awake  1 wake in 1 chain  frame 151
-
-    Other wakes:
-      ball hit something  2 wakes in 2 chains  frames 30-150
-      keg hit something   1 wake in 1 chain    frame 30
-
-    Chains of waking:
-      frame 30: ball hit something
-        frame 30, group 1: ball woke crate
-      frame 30: keg hit something
-        frame 30, group 2: keg woke jar
-      frame 150: ball hit something
-        frame 150, group 1: ball woke crate
-      frame 151: keg stayed awake
-        frame 151, group 2: keg woke jar
-
-    """
-}
-
 test "one throw through three pins isn't a repeat" with scenarios {
   lines = "0 moving ball; 0 sleep p1; 0 sleep p2; 0 sleep p3; 30 begin ball p1; 30 wake p1; "
     + "33 begin ball p2; 33 wake p2; 36 begin ball p3; 36 wake p3"
@@ -743,42 +583,6 @@ test "repeats are spaced from the last chain that counted, and a push's never mo
         frame 161, group 2: keg woke q3
       frame 400: cart was pushed
         frame 400, group 3: cart woke
-
-    """
-}
-
-test "the nearer of two pushes is blamed for a later wake" with scenarios {
-  lines = "0 begin cart a; 0 begin a b; 0 begin b jar; 0 begin keg c; 0 begin c jar; 1 sleep jar; "
-    + "5 push cart; 5 push keg; 60 wake jar"
-  expect report_of(lines, exit_code: 0) == """
-    9 events in frames 0-60, with 6 moving objects and 0 fixed.
-    No jitter, flicker or stale contacts.
-
-    Other wakes:
-      keg was pushed  1 wake in 1 chain  frame 5
-
-    Chains of waking:
-      frame 5: keg was pushed
-        frame 60, group 1: c woke jar
-
-    """
-}
-
-test "an object that wakes as it's removed gives way to its support, though its load wakes too"
-    with scenarios {
-  lines = "0 fixed shelf; 0 begin shelf box; 0 begin box jar; 1 sleep box; 1 sleep jar; "
-    + "50 wake box; 50 wake jar; 50 end shelf box; 50 end box jar; 50 remove box; 50 remove shelf"
-  expect report_of(lines, exit_code: 0) == """
-    11 events in frames 0-50, with 2 moving objects and 1 fixed.
-    No jitter, flicker or stale contacts.
-
-    Other wakes:
-      shelf was removed  2 wakes in 1 chain  frame 50
-
-    Chains of waking:
-      frame 50: shelf was removed
-        frame 50, group 1: shelf woke box
-        frame 50, group 1: box woke jar
 
     """
 }

@@ -1,5 +1,8 @@
 import random
+import server/scenarios
 import ./helpers { analyze }
+import ./main { report_of }
+import ./report_model { section }
 
 // Returns each object that a push is moving at the end of a log, with the one that was pushed.
 fn moved(lines: Str) -> Text {
@@ -67,6 +70,117 @@ test "a push is as near as the way that it came, though contacts have changed si
   expect moved("{pushes}; 6 begin e d") == "a<a b<a c<a d<a e<e"
   expect moved("{pushes}; 6 begin e f; 6 begin f d") == "a<a b<a c<a d<e e<e f<e"
   expect moved("{pushes}; 6 end a b; 7 begin f c; 7 begin f e") == "a<a b<a c<a d<a e<e f<e"
+}
+
+test "the same wakes exit with 1 as jitter, and with 0 after a push" with scenarios {
+  wakes = "0 begin a b; 1 sleep a; 1 sleep b; 5 wake a; 5 wake b"
+  expect section(report_of(wakes, exit_code: 1), "Jitter")
+    == ["a woke by itself 2 wakes in 1 chain frame 5"]
+  expect not report_of("{wakes}; 5 push b", exit_code: 0).contains("Jitter")
+}
+
+test "a pushed sleeper is blamed, though its neighbor wakes first" with scenarios {
+  lines = "0 begin cart crate; 1 sleep cart; 1 sleep crate; 5 push cart; 6 wake crate; 7 wake cart"
+  expect report_of(lines, exit_code: 0) == """
+    6 events in frames 0-7, with 2 moving objects and 0 fixed.
+    No jitter, flicker or stale contacts.
+
+    Other wakes:
+      cart was pushed  2 wakes in 1 chain  frame 5
+
+    Chains of waking:
+      frame 5: cart was pushed
+        frame 6, group 1: cart woke crate
+        frame 7, group 1: cart woke
+
+    """
+}
+
+test "a sleeper's push stops at other sleepers, and when its time is up" with scenarios {
+  lines = "0 begin cart crate; 0 begin cart keg; 0 begin crate jar; 1 sleep cart; 1 sleep crate; "
+    + "1 sleep keg; 1 sleep jar; 5 push cart; 8 wake jar; 15 wake crate; 16 wake keg"
+  expect report_of(lines, exit_code: 1, options: "--settle-frames 10") == """
+    11 events in frames 0-16, with 4 moving objects and 0 fixed.
+
+    Jitter:
+      jar woke by itself  1 wake in 1 chain  frame 8
+      keg woke by itself  1 wake in 1 chain  frame 16
+
+    Other wakes:
+      cart was pushed  1 wake in 1 chain  frame 5
+
+    Chains of waking:
+      frame 5: cart was pushed
+        frame 15, group 1: cart woke crate
+      frame 8: jar woke by itself
+        frame 8, group 1: jar woke
+      frame 16: keg woke by itself
+        frame 16, group 1: keg woke
+
+    """
+}
+
+test "a pushed lift is blamed for what it carries, and joins no groups" with scenarios {
+  lines = "0 fixed lift; 0 begin crate lift; 0 begin keg lift; 1 sleep crate; 1 sleep keg; "
+    + "1 sleep lift; 5 push lift; 5 wake crate; 6 wake keg"
+  expect report_of(lines, exit_code: 0, options: "--groups") == """
+    9 events in frames 0-6, with 2 moving objects and 1 fixed.
+    No jitter, flicker or stale contacts.
+
+    Other wakes:
+      lift was pushed  2 wakes in 1 chain  frame 5
+
+    Chains of waking:
+      frame 5: lift was pushed
+        frame 5, group 1: lift woke crate
+        frame 6, group 2: lift woke keg
+
+    Groups at the end of frame 6:
+      group 1: crate
+      group 2: keg
+
+    Ignored lines:
+      sleep or wake of fixed scenery  1 time  first on line 6
+
+    """
+}
+
+test "a pushed door wakes what it meets, and the floor doesn't carry its push" with scenarios {
+  lines = "0 fixed floor; 0 fixed door; 0 begin door floor; 0 begin cart floor; 0 begin jar floor; "
+    + "1 sleep cart; 1 sleep jar; 5 push door; 8 begin door cart; 8 wake cart; 9 wake jar"
+  expect report_of(lines, exit_code: 1) == """
+    11 events in frames 0-9, with 2 moving objects and 2 fixed.
+
+    Jitter:
+      jar woke by itself  1 wake in 1 chain  frame 9
+
+    Other wakes:
+      door was pushed  1 wake in 1 chain  frame 5
+
+    Chains of waking:
+      frame 5: door was pushed
+        frame 8, group 1: door woke cart
+      frame 9: jar woke by itself
+        frame 9, group 2: jar woke
+
+    """
+}
+
+test "the nearer of two pushes is blamed for a later wake" with scenarios {
+  lines = "0 begin cart a; 0 begin a b; 0 begin b jar; 0 begin keg c; 0 begin c jar; 1 sleep jar; "
+    + "5 push cart; 5 push keg; 60 wake jar"
+  expect report_of(lines, exit_code: 0) == """
+    9 events in frames 0-60, with 6 moving objects and 0 fixed.
+    No jitter, flicker or stale contacts.
+
+    Other wakes:
+      keg was pushed  1 wake in 1 chain  frame 5
+
+    Chains of waking:
+      frame 5: keg was pushed
+        frame 60, group 1: c woke jar
+
+    """
 }
 
 test "while contacts stay as they are, each wake is put down to a nearest push" (seed: u32) {

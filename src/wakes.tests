@@ -1,4 +1,6 @@
+import server/scenarios
 import ./helpers { analyze }
+import ./main { report_of }
 
 // Returns each chain's cause and source, and then who woke whom, as in "push a: >a a>b".
 fn traced(lines: Str) -> List<Text> {
@@ -140,6 +142,45 @@ test "an object's own removal gives way to another, of that frame or still settl
   start = "{pile}; 5 remove a; 5 wake b"
   expect traced("{start}; 125 wake c; 125 remove c") == ["removal a: a>b b>c"]
   expect traced("{start}; 126 wake c; 126 remove c") == ["removal a: a>b", "removal c: >c"]
+}
+
+test "an object that wakes as it's removed is put down to its removal" with scenarios {
+  lines = "0 begin barrel jar; 1 sleep jar; 1 sleep vase; 5 wake jar; 5 end barrel jar; "
+    + "5 remove jar; 9 wake vase; 9 remove vase"
+  expect report_of(lines, exit_code: 0) == """
+    8 events in frames 0-9, with 3 moving objects and 0 fixed.
+    No jitter, flicker or stale contacts.
+
+    Other wakes:
+      jar was removed   1 wake in 1 chain  frame 5
+      vase was removed  1 wake in 1 chain  frame 9
+
+    Chains of waking:
+      frame 5: jar was removed
+        frame 5, group 1: jar woke
+      frame 9: vase was removed
+        frame 9, group 3: vase woke
+
+    """
+}
+
+test "an object that wakes as it's removed gives way to its support, though its load wakes too"
+    with scenarios {
+  lines = "0 fixed shelf; 0 begin shelf box; 0 begin box jar; 1 sleep box; 1 sleep jar; "
+    + "50 wake box; 50 wake jar; 50 end shelf box; 50 end box jar; 50 remove box; 50 remove shelf"
+  expect report_of(lines, exit_code: 0) == """
+    11 events in frames 0-50, with 2 moving objects and 1 fixed.
+    No jitter, flicker or stale contacts.
+
+    Other wakes:
+      shelf was removed  2 wakes in 1 chain  frame 50
+
+    Chains of waking:
+      frame 50: shelf was removed
+        frame 50, group 1: shelf woke box
+        frame 50, group 1: box woke jar
+
+    """
 }
 
 test "a removal explains no wake of an earlier frame, and one logged after it is ignored" {
