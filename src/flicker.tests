@@ -1,5 +1,7 @@
+import server/scenarios
 import ./analysis { Thresholds, defaults }
 import ./helpers { analyze }
+import ./main { report_of }
 
 const small = Thresholds { ..defaults, settle_frames: 2, flicker_changes: 4, flicker_gap: 5 }
 
@@ -76,4 +78,59 @@ test "a wake that is jitter excuses nothing, and ends an earlier wake's time but
   expect flickers("{again}; {shaken}") == ["4 in 6-9+"]
   expect flickers("{dropped("a")}; {again}; {shaken}") == ["4 in 6-9+"]
   expect flickers("4 moving a; 4 wake a; {again}; {shaken}") == []
+}
+
+test "a dropped ball's bounces aren't flicker" with scenarios {
+  lines = "0 fixed floor; 600 moving ball; 630 begin ball floor; 631 end ball floor; "
+    + "660 begin ball floor; 661 end ball floor; 681 begin ball floor; 682 end ball floor; "
+    + "695 begin ball floor; 696 end ball floor; 704 begin ball floor; 705 end ball floor; "
+    + "710 begin ball floor; 740 sleep ball"
+  expect report_of(lines, exit_code: 0) == """
+    14 events in frames 0-740, with 1 moving object and 1 fixed.
+    No jitter, flicker or stale contacts.
+
+    """
+}
+
+test "a keg that a push reaches late has its own time to bounce" with scenarios {
+  lines = "0 fixed floor; 0 begin cart floor; 0 begin keg floor; 30 sleep cart; 30 sleep keg; "
+    + "100 push cart; 100 wake cart; 215 begin cart keg; 215 wake keg; 222 end keg floor; "
+    + "224 begin keg floor; 226 end keg floor; 228 begin keg floor; 230 end keg floor; "
+    + "232 begin keg floor; 234 end keg floor; 236 begin keg floor; 238 end keg floor; "
+    + "240 begin keg floor; 270 sleep cart; 270 sleep keg"
+  expect report_of(lines, exit_code: 0) == """
+    21 events in frames 0-270, with 2 moving objects and 1 fixed.
+    No jitter, flicker or stale contacts.
+
+    Other wakes:
+      cart was pushed  2 wakes in 1 chain  frame 100
+
+    Chains of waking:
+      frame 100: cart was pushed
+        frame 100, group 1: cart woke
+        frame 215, group 1: cart woke keg
+
+    """
+}
+
+test "flicker counts once an added object has had time to settle, and after jitter" with scenarios {
+  lines = "0 fixed floor; 0 moving barrel; 0 begin barrel floor; 1 sleep keg; 5 end barrel floor; "
+    + "10 begin barrel floor; 11 end barrel floor; 15 begin barrel floor; 20 end barrel floor; "
+    + "25 begin barrel floor; 30 wake keg; 31 begin keg floor; 32 end keg floor; "
+    + "33 begin keg floor; 34 end keg floor; 35 begin keg floor"
+  expect report_of(lines, exit_code: 1, options: "--settle-frames 10 --flicker-changes 4") == """
+    16 events in frames 0-35, with 2 moving objects and 1 fixed.
+
+    Jitter:
+      keg woke by itself  1 wake in 1 chain  frame 30
+
+    Flickering contacts:
+      floor and keg     5 changes  frames 31-35  still going
+      floor and barrel  4 changes  frames 11-25  still going
+
+    Chains of waking:
+      frame 30: keg woke by itself
+        frame 30, group 2: keg woke
+
+    """
 }

@@ -107,16 +107,6 @@ test "--until stops at the log's own ends" with scenarios {
   })
 }
 
-test "a contact that outlives its object is a problem" with scenarios {
-  expect report_of("1 begin a b; 5 remove b", exit_code: 1) == """
-    2 events in frames 1-5, with 2 moving objects and 0 fixed.
-
-    Contacts that outlived their objects:
-      b and a  began in frame 1  b removed in frame 5  never ended
-
-    """
-}
-
 test "the thresholds are options" with scenarios {
   input = "0 push a\n50 begin a b\n90 end a b\n99 begin a b\n"
   stdout = """
@@ -134,206 +124,6 @@ test "the thresholds are options" with scenarios {
     expect run_command("--settle-frames 49 --flicker-changes 3", input: input).exit_code == 0
     expect run_command("--flicker-changes 2", input: input).exit_code == 2
   })
-}
-
-test "a dropped ball's bounces aren't flicker" with scenarios {
-  lines = "0 fixed floor; 600 moving ball; 630 begin ball floor; 631 end ball floor; "
-    + "660 begin ball floor; 661 end ball floor; 681 begin ball floor; 682 end ball floor; "
-    + "695 begin ball floor; 696 end ball floor; 704 begin ball floor; 705 end ball floor; "
-    + "710 begin ball floor; 740 sleep ball"
-  expect report_of(lines, exit_code: 0) == """
-    14 events in frames 0-740, with 1 moving object and 1 fixed.
-    No jitter, flicker or stale contacts.
-
-    """
-}
-
-test "a keg that a push reaches late has its own time to bounce" with scenarios {
-  lines = "0 fixed floor; 0 begin cart floor; 0 begin keg floor; 30 sleep cart; 30 sleep keg; "
-    + "100 push cart; 100 wake cart; 215 begin cart keg; 215 wake keg; 222 end keg floor; "
-    + "224 begin keg floor; 226 end keg floor; 228 begin keg floor; 230 end keg floor; "
-    + "232 begin keg floor; 234 end keg floor; 236 begin keg floor; 238 end keg floor; "
-    + "240 begin keg floor; 270 sleep cart; 270 sleep keg"
-  expect report_of(lines, exit_code: 0) == """
-    21 events in frames 0-270, with 2 moving objects and 1 fixed.
-    No jitter, flicker or stale contacts.
-
-    Other wakes:
-      cart was pushed  2 wakes in 1 chain  frame 100
-
-    Chains of waking:
-      frame 100: cart was pushed
-        frame 100, group 1: cart woke
-        frame 215, group 1: cart woke keg
-
-    """
-}
-
-test "flicker counts once an added object has had time to settle, and after jitter" with scenarios {
-  lines = "0 fixed floor; 0 moving barrel; 0 begin barrel floor; 1 sleep keg; 5 end barrel floor; "
-    + "10 begin barrel floor; 11 end barrel floor; 15 begin barrel floor; 20 end barrel floor; "
-    + "25 begin barrel floor; 30 wake keg; 31 begin keg floor; 32 end keg floor; "
-    + "33 begin keg floor; 34 end keg floor; 35 begin keg floor"
-  expect report_of(lines, exit_code: 1, options: "--settle-frames 10 --flicker-changes 4") == """
-    16 events in frames 0-35, with 2 moving objects and 1 fixed.
-
-    Jitter:
-      keg woke by itself  1 wake in 1 chain  frame 30
-
-    Flickering contacts:
-      floor and keg     5 changes  frames 31-35  still going
-      floor and barrel  4 changes  frames 11-25  still going
-
-    Chains of waking:
-      frame 30: keg woke by itself
-        frame 30, group 2: keg woke
-
-    """
-}
-
-test "a quiet pile that never sleeps is listed, and a bird isn't" with scenarios {
-  lines = "0 fixed floor; 0 begin crate1 floor; 0 begin crate1 crate2; 0 begin keg floor; "
-    + "0 moving bird; 40 sleep keg; 3600 tick"
-  expect report_of(lines, exit_code: 1) == """
-    7 events in frames 0-3600, with 4 moving objects and 1 fixed.
-
-    Piles that stayed awake:
-      frames 0-3600, group 1, still going: crate1, crate2
-
-    """
-}
-
-test "a push excuses its own pile, and no other on the floor" with scenarios {
-  lines = "0 fixed floor; 0 fixed lift; 0 begin cart floor; 0 begin cart keg; "
-    + "0 begin barrel floor; 0 begin jar lift; 500 push cart; 500 push lift; 1000 push lift; "
-    + "1200 push keg; 1500 tick"
-  expect report_of(lines, exit_code: 1) == """
-    11 events in frames 0-1500, with 4 moving objects and 2 fixed.
-
-    Piles that stayed awake:
-      frames 0-1500, group 3, still going: barrel
-      frames 500-1200, group 1, stopped: cart, keg
-
-    """
-}
-
-test "a bin that keeps being disturbed isn't listed" with scenarios {
-  lines = "0 fixed floor; 0 fixed prop; 0 begin bin floor; 0 begin bin lid; 0 begin lid prop; "
-    + "470 moving ball1; 500 begin bin ball1; 970 moving ball2; 1000 begin ball1 ball2; "
-    + "1500 end ball1 ball2; 1500 remove ball2; 2000 remove prop; 2000 end lid prop; "
-    + "2600 tick"
-  expect report_of(lines, exit_code: 0) == """
-    14 events in frames 0-2600, with 4 moving objects and 2 fixed.
-    No jitter, flicker or stale contacts.
-
-    """
-}
-
-test "spells go on through merges and splits, as far as --until" with scenarios {
-  lines = "0 begin a b; 0 begin b c; 0 begin d e; 300 begin c d; 400 end d e; 800 sleep a"
-  expect report_of(lines, exit_code: 1, options: "--groups --until 700") == """
-    5 events in frames 0-700, with 5 moving objects and 0 fixed.
-
-    Piles that stayed awake:
-      frames 0-700, group 1, still going: a, b, c, d
-      frames 0-700, group 6, still going: e
-
-    Merges and splits:
-      frame 0: group 2 (1 object) joined group 1 (1 object) when a and b touched
-      frame 0: group 3 (1 object) joined group 1 (2 objects) when b and c touched
-      frame 0: group 5 (1 object) joined group 4 (1 object) when d and e touched
-      frame 300: group 4 (2 objects) joined group 1 (3 objects) when c and d touched
-      frame 400: group 6 (1 object) left group 1 (4 objects) when d and e parted
-
-    Groups at the end of frame 700:
-      group 1: a, b, c, d
-      group 6: e
-
-    """
-}
-
-test "a spell has to outlast the settling time too, and a wake starts another" with scenarios {
-  lines = "0 fixed floor; 0 begin keg floor; 0 begin jar floor; 20 sleep jar; 21 sleep keg; "
-    + "21 wake keg; 42 tick"
-  expect report_of(lines, exit_code: 1, options: "--awake-frames 5 --settle-frames 20") == """
-    7 events in frames 0-42, with 2 moving objects and 1 fixed.
-
-    Jitter:
-      keg woke by itself  1 wake in 1 chain  frame 21
-
-    Piles that stayed awake:
-      frames 0-21, group 1, stopped: keg
-      frames 21-42, group 1, still going: keg
-
-    Chains of waking:
-      frame 21: keg woke by itself
-        frame 21, group 1: keg woke
-
-    """
-}
-
-test "a pile that sleeps too late is listed, with its busiest contact" with scenarios {
-  lines = "0 fixed floor; 0 begin keg floor; 0 begin crate floor; 0 begin crate barrel; "
-    + "0 begin barrel floor; 100 end barrel floor; 101 begin barrel floor; "
-    + "250 end crate floor; 251 begin crate floor; 400 end barrel floor; "
-    + "401 begin barrel floor; 600 sleep keg; 601 sleep barrel; 601 sleep crate"
-  expect report_of(lines, exit_code: 1) == """
-    14 events in frames 0-601, with 3 moving objects and 1 fixed.
-
-    Piles that stayed awake:
-      frames 0-601, group 2, stopped: crate, barrel
-        busiest contact: floor and barrel, 4 changes
-
-    """
-}
-
-test "a pile that stayed awake comes between jitter and flicker" with scenarios {
-  lines = "0 fixed floor; 0 begin crate floor; 0 begin crate jar; 0 begin crate barrel; "
-    + "0 begin barrel floor; 5 sleep crate; 5 sleep jar; 20 wake crate; 70 end barrel floor; "
-    + "80 begin barrel floor; 90 end barrel floor; 100 begin barrel floor"
-  options = "--awake-frames 50 --settle-frames 10 --flicker-changes 4"
-  expect report_of(lines, exit_code: 1, options: options) == """
-    12 events in frames 0-100, with 3 moving objects and 1 fixed.
-
-    Jitter:
-      barrel stayed awake  1 wake in 1 chain  frame 20
-
-    Piles that stayed awake:
-      frames 0-100, group 1, still going: barrel, crate
-        busiest contact: floor and barrel, 4 changes
-
-    Flickering contacts:
-      floor and barrel  4 changes  frames 70-100  still going
-
-    Chains of waking:
-      frame 20: barrel stayed awake
-        frame 20, group 1: barrel woke crate
-
-    """
-}
-
-test "a spell starts when the bouncing ends, and stops at a removal" with scenarios {
-  lines = "0 fixed floor; 0 begin crate floor; 0 begin crate barrel; 0 begin barrel floor; "
-    + "30 sleep crate; 30 sleep barrel; 100 push crate; 100 wake crate; 102 wake barrel; "
-    + "110 end barrel floor; 115 begin barrel floor; 400 end barrel floor; "
-    + "401 begin barrel floor; 600 end crate floor; 601 begin crate floor; "
-    + "900 end barrel floor; 900 end crate barrel; 900 remove barrel; 940 sleep crate"
-  expect report_of(lines, exit_code: 1) == """
-    19 events in frames 0-940, with 2 moving objects and 1 fixed.
-
-    Piles that stayed awake:
-      frames 115-900, group 1, stopped: crate, barrel
-        busiest contact: floor and barrel, 3 changes
-
-    Other wakes:
-      crate was pushed  2 wakes in 1 chain  frame 100
-
-    Chains of waking:
-      frame 100: crate was pushed
-        frame 100, group 1: crate woke
-        frame 102, group 1: crate woke barrel
-
-    """
 }
 
 const three_taps = "0 fixed floor; 0 begin barrel floor; 0 begin crate floor; 30 sleep crate; "

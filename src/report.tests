@@ -1,4 +1,6 @@
+import server/scenarios
 import ./helpers { analyze }
+import ./main { report_of }
 import ./random_log { Style }
 import ./report_model
 
@@ -79,6 +81,46 @@ test "jitter is ranked apart from pushes, and each chain is listed" {
         frame 7, group 1: keg woke a
       frame 9: keg was pushed
         frame 10, group 1: keg woke a
+
+    """
+}
+
+test "a pile that sleeps too late is listed, with its busiest contact" with scenarios {
+  lines = "0 fixed floor; 0 begin keg floor; 0 begin crate floor; 0 begin crate barrel; "
+    + "0 begin barrel floor; 100 end barrel floor; 101 begin barrel floor; "
+    + "250 end crate floor; 251 begin crate floor; 400 end barrel floor; "
+    + "401 begin barrel floor; 600 sleep keg; 601 sleep barrel; 601 sleep crate"
+  expect report_of(lines, exit_code: 1) == """
+    14 events in frames 0-601, with 3 moving objects and 1 fixed.
+
+    Piles that stayed awake:
+      frames 0-601, group 2, stopped: crate, barrel
+        busiest contact: floor and barrel, 4 changes
+
+    """
+}
+
+test "a pile that stayed awake comes between jitter and flicker" with scenarios {
+  lines = "0 fixed floor; 0 begin crate floor; 0 begin crate jar; 0 begin crate barrel; "
+    + "0 begin barrel floor; 5 sleep crate; 5 sleep jar; 20 wake crate; 70 end barrel floor; "
+    + "80 begin barrel floor; 90 end barrel floor; 100 begin barrel floor"
+  options = "--awake-frames 50 --settle-frames 10 --flicker-changes 4"
+  expect report_of(lines, exit_code: 1, options: options) == """
+    12 events in frames 0-100, with 3 moving objects and 1 fixed.
+
+    Jitter:
+      barrel stayed awake  1 wake in 1 chain  frame 20
+
+    Piles that stayed awake:
+      frames 0-100, group 1, still going: barrel, crate
+        busiest contact: floor and barrel, 4 changes
+
+    Flickering contacts:
+      floor and barrel  4 changes  frames 70-100  still going
+
+    Chains of waking:
+      frame 20: barrel stayed awake
+        frame 20, group 1: barrel woke crate
 
     """
 }

@@ -1,4 +1,6 @@
+import server/scenarios
 import ./helpers { analyze }
+import ./main { report_of }
 
 fn stale(lines: Str) -> List<StaleContact> { analyze(lines).scene.stale.list() }
 
@@ -42,4 +44,14 @@ test "a repeated begin isn't a second stale contact" {
 test "each of a reused name's stale contacts can still end" {
   twice = "1 begin a b; 5 remove a; 6 moving a; 7 begin a b; 9 remove a"
   expect stale("{twice}; 10 end a b; 11 end a b").map(contact => contact.ended_in) == [11, 10]
+}
+
+test "a contact that outlives its object is a problem" with scenarios {
+  expect report_of("1 begin a b; 5 remove b", exit_code: 1) == """
+    2 events in frames 1-5, with 2 moving objects and 0 fixed.
+
+    Contacts that outlived their objects:
+      b and a  began in frame 1  b removed in frame 5  never ended
+
+    """
 }
