@@ -1,15 +1,41 @@
-// Plays random logs through the program and through the model, and compares them after each frame.
+// Plays random logs through the program and through the models, and compares them: after each
+// frame, and in the report that the command prints.
+import server/scenarios { CommandResult, run_command }
 import ./blame_model { Accepted, Why }
-import ./helpers { accept_wakes, analyze }
+import ./main { with_tool }
 import ./model { Model }
 import ./objects { Id }
 import ./piles
 import ./random_log { Sample, Style }
+import ./replay { Replay }
+import ./report_model { one_wake_each, section, without_group }
 import ./spell_model { SpellModel }
 import ./wakes { Wake }
 
 test "every frame of a random log agrees with the model" (seed: u32) {
   _ = compare(seed, each(Style.all))
+}
+
+test "the report and the exit code agree with the model, up to any frame of a random log" (
+  seed: u32,
+) with scenarios {
+  sample = random_log.generate(seed, each(Style.all))
+  last_frame = sample.frames.keys().max() else panic("a sample has frames")
+  Thresholds { settle_frames, flicker_changes, flicker_gap, awake_frames } = sample.thresholds
+  options = "--groups --settle-frames {settle_frames} --awake-frames {awake_frames} "
+    + "--flicker-changes {flicker_changes} --flicker-gap {flicker_gap} random.log"
+  with_tool(() => {
+    scenarios.write_file("random.log", sample.text_until(last_frame).replace(";", "\n"))
+    expect_same_report(run_command(options), sample, last_frame)
+
+    // Nearly every whole log has some problem, so it takes an early frame to exit with 0.
+    for until in [Int(seed) % 20, Int(seed) % last_frame] {
+      expect_same_report(run_command("--until {until} {options}"), sample, until)
+    }
+
+    least = 2 + Int(seed) % 2
+    expect_same_report(run_command("--repeat-chains {least} {options}"), sample, last_frame, least)
+  })
 }
 
 test "the random logs have every cause, in chains that go on for several frames" {
@@ -21,19 +47,14 @@ test "the random logs have every cause, in chains that go on for several frames"
 }
 
 test "the random logs still have flicker, though most changes have an excuse" {
-  with_flicker = List.filled_by(30, seed => random_log.generate(u32(seed), :busy)).count(sample => {
-    not analyze(sample.text_until(Int.max_value()), sample.thresholds).flicker.runs().is_empty()
-  })
-
-  expect with_flicker >= 10
+  samples = List.filled_by(30, seed => random_log.generate(u32(seed), :busy))
+  expect samples.count(sample => not sample.analyze().flicker.runs().is_empty()) >= 10
 }
 
 test "the random logs have piles that stay awake, with unequal spells and a busiest contact" {
   found = List
     .filled_by(30, seed => random_log.generate(u32(seed), :trembling))
-    .flat_map(sample => {
-      piles.of(analyze(sample.text_until(Int.max_value()), sample.thresholds).listed_spells())
-    })
+    .flat_map(sample => piles.of(sample.analyze().listed_spells()))
 
   rich = found.filter(pile => {
     pile.busiest_contact() is not none
@@ -51,7 +72,7 @@ test "a wake has the same cause whether it's logged before or after that cause" 
 
 // Returns each wake's frame, object and cause.
 fn causes(sample: Sample) -> List<(Int, Text, Text)> {
-  analysis = analyze(sample.text_until(Int.max_value()), sample.thresholds)
+  analysis = sample.analyze()
   analysis.tracer.wakes
     .map(wake => {
       name = analysis.scene.objects.at(wake.object).name
@@ -63,22 +84,18 @@ fn causes(sample: Sample) -> List<(Int, Text, Text)> {
 // Returns the log's wakes.
 fn compare(seed: u32, style: Style) -> List<Accepted> {
   sample = random_log.generate(seed, style)
-  thresholds = sample.thresholds
-  var model = Model { settle_frames: thresholds.settle_frames }, past = List<Accepted>()
-  var spells = SpellModel { awake_frames: thresholds.awake_frames }
+  var replay = Replay(sample.thresholds)
   for frame, lines in sample.frames {
-    model.play_frame(frame, lines)
-    analysis = analyze(sample.text_until(frame), thresholds)
-    wakes = analysis.tracer.wakes.filter(wake => wake.frame == frame)
-    expect_same_groups_and_pushes(analysis, model)
-    expect_sound_wakes(wakes, model)
-    past += accept_wakes(wakes, model, past)
-    expect_same_contact_problems(analysis, model, past, thresholds)
-    spells.play_frame(model, past)
-    expect_same_spells(analysis, model, spells)
+    analysis = sample.analyze(until: frame)
+    traced = analysis.tracer.wakes.filter(wake => wake.frame == frame)
+    replay.play_frame(frame, lines, traced)
+    expect_same_groups_and_pushes(analysis, replay.model)
+    expect_sound_wakes(traced, replay.model)
+    expect_same_contact_problems(analysis, replay.model, replay.wakes, sample.thresholds)
+    expect_same_spells(analysis, replay.model, replay.spells)
   }
 
-  past
+  replay.wakes
 }
 
 fn expect_same_groups_and_pushes(analysis: Analysis, model: Model) {
@@ -170,4 +187,41 @@ fn expect_sound_wakes(wakes: [Wake], model: Model) {
       }
     }
   }
+}
+
+fn expect_same_report(
+  run: CommandResult,
+  sample: Sample,
+  last_frame: Int,
+  repeat_chains: Int? = none,
+) {
+  var replay = Replay(sample.thresholds), event_count = 0
+  traced = sample.analyze(until: last_frame).tracer.wakes
+  for frame in 0..=last_frame {
+    lines = sample.frames.get(frame) else []
+    replay.play_frame(frame, lines, traced.filter(wake => wake.frame == frame))
+    event_count += lines.size
+  }
+
+  Replay { model, spells, wakes } = replay
+  Thresholds { flicker_changes, flicker_gap, .. } = sample.thresholds
+  out = run.stdout
+  jitter = report_model.culprits(model, wakes, repeat_chains, is_jitter: true)
+  flickering = report_model.flicker(model, wakes, flicker_changes, flicker_gap)
+  awake = spells.report(model)
+  is_calm =
+    jitter.is_empty() and awake.is_empty() and flickering.is_empty() and model.stale().is_empty()
+  expect run.exit_code == (if is_calm { 0 } else { 1 }) and run.stderr == ""
+  expect out.lines()[0] == report_model.summary(model, event_count)
+  expect out.contains("No jitter, flicker or stale contacts.") == is_calm
+  expect section(out, "Jitter") == jitter
+  expect section(out, "Piles that stayed awake").map(line => without_group(line)) == awake
+  expect section(out, "Flickering contacts") == flickering
+  expect section(out, "Contacts that outlived their objects").size == model.stale().size
+  expect section(out, "Other wakes")
+    == report_model.culprits(model, wakes, repeat_chains, is_jitter: false)
+  expect one_wake_each(section(out, "Chains of waking")) == report_model.chains(model, wakes)
+  groups = section(out, "Groups at the end of frame {last_frame}")
+  expect groups.map(line => line.words().list()[2..].join(" ")).sorted()
+    == report_model.groups(model)
 }

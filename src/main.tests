@@ -1,13 +1,8 @@
-// These tests run the real main on a simulated machine.
+// Tests the command itself, by running the real main on a simulated machine. Each rule's reports
+// are beside that rule's other tests, which call `report_of`.
 import server/scenarios { CommandResult, run_command, start_command }
-import ./blame_model { Accepted }
-import ./helpers { accept_wakes }
-import ./model { Model }
-import ./random_log { Sample, Style }
-import ./report_model { one_wake_each, section, without_group }
-import ./spell_model { SpellModel }
 
-fn with_tool(scene: fn()) {
+pub fn with_tool(scene: fn()) {
   scenarios.run(main, autostart: false, files: [("calm.log", "0 begin a b\n9 sleep a\n")], scene)
 }
 
@@ -158,60 +153,4 @@ test "a damaged log is reported on or refused, and never crashes the tool" (
       expect run.exit_code <= 1 and run.stdout != "" and run.stderr == ""
     }
   })
-}
-
-test "the report and the exit code agree with the model, up to any frame of a random log" (
-  seed: u32,
-) with scenarios {
-  sample = random_log.generate(seed, each(Style.all))
-  last_frame = sample.frames.keys().max() else panic("a sample has frames")
-  Thresholds { settle_frames, flicker_changes, flicker_gap, awake_frames } = sample.thresholds
-  options = "--groups --settle-frames {settle_frames} --awake-frames {awake_frames} "
-    + "--flicker-changes {flicker_changes} --flicker-gap {flicker_gap} random.log"
-  with_tool(() => {
-    scenarios.write_file("random.log", sample.text_until(last_frame).replace(";", "\n"))
-    expect_report(run_command(options), sample, last_frame)
-
-    // Nearly every whole log has some problem, so it takes an early frame to exit with 0.
-    for until in [Int(seed) % 20, Int(seed) % last_frame] {
-      expect_report(run_command("--until {until} {options}"), sample, until)
-    }
-
-    least = 2 + Int(seed) % 2
-    expect_report(run_command("--repeat-chains {least} {options}"), sample, last_frame, least)
-  })
-}
-
-fn expect_report(run: CommandResult, sample: Sample, last_frame: Int, repeat_chains: Int? = none) {
-  Thresholds { settle_frames, flicker_changes, flicker_gap, awake_frames } = sample.thresholds
-  var model = Model { settle_frames }, wakes = List<Accepted>(), event_count = 0
-  var spells = SpellModel { awake_frames }
-  traced = helpers.analyze(sample.text_until(last_frame), sample.thresholds).tracer.wakes
-  for frame in 0..=last_frame {
-    lines = sample.frames.get(frame) else []
-    model.play_frame(frame, lines)
-    event_count += lines.size
-    wakes += accept_wakes(traced.filter(wake => wake.frame == frame), model, wakes)
-    spells.play_frame(model, wakes)
-  }
-
-  out = run.stdout
-  jitter = report_model.culprits(model, wakes, repeat_chains, is_jitter: true)
-  flickering = report_model.flicker(model, wakes, flicker_changes, flicker_gap)
-  awake = spells.report(model)
-  is_calm =
-    jitter.is_empty() and awake.is_empty() and flickering.is_empty() and model.stale().is_empty()
-  expect run.exit_code == (if is_calm { 0 } else { 1 }) and run.stderr == ""
-  expect out.lines()[0] == report_model.summary(model, event_count)
-  expect out.contains("No jitter, flicker or stale contacts.") == is_calm
-  expect section(out, "Jitter") == jitter
-  expect section(out, "Piles that stayed awake").map(line => without_group(line)) == awake
-  expect section(out, "Flickering contacts") == flickering
-  expect section(out, "Contacts that outlived their objects").size == model.stale().size
-  expect section(out, "Other wakes")
-    == report_model.culprits(model, wakes, repeat_chains, is_jitter: false)
-  expect one_wake_each(section(out, "Chains of waking")) == report_model.chains(model, wakes)
-  groups = section(out, "Groups at the end of frame {last_frame}")
-  expect groups.map(line => line.words().list()[2..].join(" ")).sorted()
-    == report_model.groups(model)
 }

@@ -1,6 +1,7 @@
 // Makes up logs, with thresholds that are small enough for a short log to cross.
 import random
-import ./analysis { Thresholds }
+import ./analysis { Analysis, Thresholds }
+import ./helpers
 import ./model { Line, Verb }
 
 // A busy log changes everything all the time. In a resting one, contacts last and objects mostly
@@ -144,6 +145,11 @@ pub fn Sample.with_wakes_first(self) -> Sample {
   }
 
   Sample { ..self, frames }
+}
+
+// Analyzes the log with its own thresholds: all of it, or up to the end of a frame.
+pub fn Sample.analyze(self, until: Int = Int.max_value()) -> Analysis {
+  helpers.analyze(@text_until(until), @thresholds)
 }
 
 // Returns the lines up to the end of a frame, separated by semicolons.

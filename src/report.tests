@@ -182,7 +182,7 @@ test "an end that's logged after its object's removal doesn't count toward the b
 
 test "--repeat-chains only moves rows, and leaves the rest of a random log's report" (seed: u32) {
   sample = random_log.generate(seed, each(Style.all))
-  analysis = analyze(sample.text_until(Int.max_value()), sample.thresholds)
+  analysis = sample.analyze()
   plain = render(analysis, shows_groups: true)
   moved = render(analysis, shows_groups: true, repeat_chains: 2)
   expect culprit_rows(moved) == culprit_rows(plain)
@@ -192,7 +192,7 @@ test "--repeat-chains only moves rows, and leaves the rest of a random log's rep
 
 test "the random logs have repeated hits and repeated pushes" {
   found = List.filled_by(30, seed => random_log.generate(u32(seed), :busy)).flat_map(sample => {
-    analysis = analyze(sample.text_until(Int.max_value()), sample.thresholds)
+    analysis = sample.analyze()
     chains.culprits(chains.of(analysis.tracer.wakes), sample.thresholds.settle_frames)
   })
 
