@@ -1,29 +1,15 @@
 #!/bin/sh
-# Tests the output and exit codes of the built program, $PROGRAM. It runs in an empty folder.
+# Tests the output and exit codes of the built program.
 set -eu
+. "$(dirname "$0")/helpers.sh"
+time_limit=10
 
-# Runs a command, saves what it prints in the files out and err, and checks its exit code.
-expect_exit() {
-  expected_code=$1
-  shift
-  code=0
-  "$@" > out 2> err || code=$?
-  if [ "$code" != "$expected_code" ]; then
-    echo "$*: expected exit code $expected_code, but got $code: $(cat err)"
-    exit 1
-  fi
-}
-
-expect_text() {
-  grep -qF -- "$2" "$1" || { echo "expected '$2' in $1, but got: $(cat "$1")"; exit 1; }
-}
-
-printf '0 begin a b\n9 sleep a\n' > in
-expect_exit 0 "$PROGRAM" in
+printf '0 begin a b\n9 sleep a\n' > log
+check 'a calm log' 0 log
 expect_text out '2 events'
 
-expect_exit 2 "$PROGRAM" missing
+check 'a missing log' 2 missing
 expect_text err 'no such file or folder'
 
-expect_exit 0 "$PROGRAM" --help
+check 'the help' 0 --help
 expect_text out usage

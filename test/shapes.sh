@@ -6,6 +6,8 @@
 # crates to long rows, and may touch the strand beside them, so the way round a lost contact may be
 # wide or long.
 set -eu
+. "$(dirname "$0")/helpers.sh"
+time_limit=10
 
 for seed in $(seq 18); do
   awk -v seed="$seed" '
@@ -61,7 +63,7 @@ for seed in $(seq 18); do
       }
     }' > log
 
-  timeout 10 "$PROGRAM" --groups log > out || { echo "seed $seed: exit $?"; exit 1; }
+  check "seed $seed" 0 --groups log
   tr -d , < out | awk '/^  group / { for (i = 3; i <= NF; i++) print $i, $3 }' | sort > found
-  sort expected | cmp -s - found || { echo "seed $seed: the groups are wrong"; exit 1; }
+  sort expected | cmp -s - found || fail 'the groups are wrong'
 done

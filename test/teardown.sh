@@ -3,6 +3,14 @@
 # be quick whatever the pile's shape, and whatever the order of the log. Each case takes a second or
 # two, and would take many minutes if each lost contact cost a walk of the pile.
 set -eu
+. "$(dirname "$0")/helpers.sh"
+time_limit=30
+
+# Usage: expect_groups COUNT
+expect_groups() {
+  groups=$(grep -c '^  group ' out || true)
+  [ "$groups" = "$1" ] || fail "expected $1 groups, but got $groups"
+}
 
 for shape in row ring layer tree; do
   for loss in deck contacts crates; do
@@ -35,38 +43,31 @@ for shape in row ring layer tree; do
         for (i = 0; i < count; i++) print "1 end " ends[i]
       }' > log
 
+    check "$shape, losing its $loss" 0 --groups log
     case $loss in
-      deck) expected=1 ;;
-      contacts) expected=50001 ;;
-      crates) expected=0 ;;
+      deck) expect_groups 1 ;;
+      contacts) expect_groups 50001 ;;
+      crates) expect_groups 0 ;;
     esac
-
-    timeout 30 "$PROGRAM" --groups log > out || { echo "$shape, losing its $loss: exit $?"; exit 1; }
-    groups=$(awk '/^  group / { count++ } END { print count + 0 }' out)
-    if [ "$groups" != "$expected" ]; then
-      echo "$shape, losing its $loss: expected $expected groups, but got $groups"
-      exit 1
-    fi
   done
 done
 
-# Usage: check NAME EXPECTED_GROUPS AWK_THAT_PRINTS_THE_LOG
-check() {
-  awk "BEGIN { $3 }" > log
-  timeout 10 "$PROGRAM" --groups log > out || { echo "$1: exit $?"; exit 1; }
-  groups=$(grep -c '^  group ' out || true)
-  [ "$groups" = "$2" ] || { echo "$1: expected $2 groups, but got $groups"; exit 1; }
-}
-
+time_limit=10
 load='for (i = 0; i < 50000; i++) print "0 begin tray c" i "\n0 begin lid c" i'
 
-check 'lifting a lid' 2 "$load"'
+write_log "$load"'
   for (i = 0; i < 50000; i++) print "1 end lid c" i'
+check 'lifting a lid' 0 --groups log
+expect_groups 2
 
-check 'taking a load away' 0 "$load"'
+write_log "$load"'
   for (i = 0; i < 50000; i++) print "1 end tray c" i "\n1 end lid c" i "\n1 remove c" i
   print "1 remove lid\n1 remove tray"'
+check 'taking a load away' 0 --groups log
+expect_groups 0
 
-check 'parting two loaded trays' 2 '
+write_log '
   for (i = 0; i < 25000; i++) print "0 begin tray a" i "\n0 begin a" i " b" i "\n0 begin b" i " lid"
   for (i = 0; i < 25000; i++) print "1 end a" i " b" i'
+check 'parting two loaded trays' 0 --groups log
+expect_groups 2
