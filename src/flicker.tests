@@ -134,3 +134,22 @@ test "flicker counts once an added object has had time to settle, and after jitt
 
     """
 }
+
+test "each run of a contact is listed, and ignored lines are no part of one" with scenarios {
+  lines = "0 fixed floor; 1 begin keg floor; 2 end keg floor; 7 begin keg floor; 13 end keg floor; "
+    + "14 begin keg floor; 15 end keg floor; 16 begin keg floor; 16 begin floor keg; "
+    + "16 end keg jar; 17 fixed floor; 17 begin keg floor"
+  expect report_of(lines, exit_code: 1, options: "--flicker-changes 3 --flicker-gap 5") == """
+    12 events in frames 0-17, with 2 moving objects and 1 fixed.
+
+    Flickering contacts:
+      floor and keg  4 changes  frames 13-16  still going
+      floor and keg  3 changes  frames 1-7    stopped
+
+    Ignored lines:
+      begin of a contact that had already begun       2 times  first on line 9
+      end of a contact that hadn't begun              1 time   first on line 10
+      declaration of an object that is already there  1 time   first on line 11
+
+    """
+}

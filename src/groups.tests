@@ -1,4 +1,6 @@
+import server/scenarios
 import ./helpers { analyze }
+import ./main { report_of }
 
 // Returns the groups at the end of a log, as in "a b, c".
 fn piles(lines: Str) -> Text {
@@ -31,4 +33,28 @@ test "scenery neither joins two piles nor holds one together" {
 test "a removal can leave several groups, or none" {
   expect piles("{row}; 0 begin b e; 0 begin b f; 0 begin e f; 1 remove b") == "a, c d, e f"
   expect piles("0 begin a b; 1 remove a; 1 remove b") == ""
+}
+
+test "a ring that opens stays one group, and a removal numbers its pieces" with scenarios {
+  lines = "0 begin hub a; 0 begin a b; 0 begin b c; 0 begin c a; 0 begin hub d; 0 begin hub e; "
+    + "5 end a b; 9 end hub a; 9 end hub d; 9 end hub e; 9 remove hub"
+  expect report_of(lines, exit_code: 0, options: "--groups") == """
+    11 events in frames 0-9, with 6 moving objects and 0 fixed.
+    No jitter, flicker or stale contacts.
+
+    Merges and splits:
+      frame 0: group 2 (1 object) joined group 1 (1 object) when hub and a touched
+      frame 0: group 3 (1 object) joined group 1 (2 objects) when a and b touched
+      frame 0: group 4 (1 object) joined group 1 (3 objects) when b and c touched
+      frame 0: group 5 (1 object) joined group 1 (4 objects) when hub and d touched
+      frame 0: group 6 (1 object) joined group 1 (5 objects) when hub and e touched
+      frame 9: group 7 (1 object) left group 1 (4 objects) when hub was removed
+      frame 9: group 8 (1 object) left group 1 (3 objects) when hub was removed
+
+    Groups at the end of frame 9:
+      group 1: a, b, c
+      group 7: d
+      group 8: e
+
+    """
 }

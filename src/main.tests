@@ -28,12 +28,42 @@ test "the log comes from a file or from standard input" with scenarios {
   })
 }
 
+test "a file may have comments, blank lines, tabs and CR LF" with scenarios {
+  text = "# a drop\r\n0 sleep crate\r\n\r\n5\twake\tball\r\n5 wake crate\r\n"
+    + "5 begin ball crate\r\n5 moving ball\r\n"
+  stdout = """
+    5 events in frames 0-5, with 2 moving objects and 0 fixed.
+    No jitter, flicker or stale contacts.
+
+    Other wakes:
+      ball was added  2 wakes in 1 chain  frame 5
+
+    Chains of waking:
+      frame 5: ball was added
+        frame 5, group 1: ball woke
+        frame 5, group 1: ball woke crate
+
+    """
+  with_tool(() => {
+    scenarios.write_file("drop.log", text)
+    expect run_command("drop.log") == CommandResult { exit_code: 0, stdout }
+  })
+}
+
 test "a log that can't be used gives a reason and no report" with scenarios {
   with_tool(() => {
     expect run_command("x")
       == CommandResult { exit_code: 2, stderr: "settle: \"x\": no such file or folder\n" }
     expect run_command("", input: "# one\n2 wake a\n3 begin a\n")
       == CommandResult { exit_code: 2, stderr: "settle: line 3: this event takes two names\n" }
+  })
+}
+
+test "a frame that goes back refuses the log, and comments count as lines" with scenarios {
+  input = "# frames never go down\n0 sleep crate\n9 wake crate\n8 sleep crate\n"
+  stderr = "settle: line 4: the frame number is lower than the one before it\n"
+  with_tool(() => {
+    expect run_command("", input: input) == CommandResult { exit_code: 2, stderr }
   })
 }
 

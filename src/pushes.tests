@@ -183,6 +183,47 @@ test "the nearer of two pushes is blamed for a later wake" with scenarios {
     """
 }
 
+test "a nearer push takes over through an object that wakes, for later wakes too" with scenarios {
+  lines = "0 begin cart a; 0 begin a b; 0 begin b c; 0 begin c box; 0 begin box keg; "
+    + "0 begin c jar; 1 sleep box; 1 sleep jar; 5 push cart; 5 push keg; 6 wake box; 7 wake jar"
+  expect report_of(lines, exit_code: 0) == """
+    12 events in frames 0-7, with 7 moving objects and 0 fixed.
+    No jitter, flicker or stale contacts.
+
+    Other wakes:
+      keg was pushed  2 wakes in 1 chain  frame 5
+
+    Chains of waking:
+      frame 5: keg was pushed
+        frame 6, group 1: keg woke box
+        frame 7, group 1: c woke jar
+
+    """
+}
+
+test "one frame's pushes are listed in log order, each from cause to effect" with scenarios {
+  lines = "0 begin cart a; 0 begin a jar; 0 begin jar cup; 0 begin keg pot; 0 begin pot lid; "
+    + "1 sleep jar; 1 sleep cup; 1 sleep pot; 1 sleep lid; 5 push cart; 5 push keg; 6 wake cup; "
+    + "6 wake jar; 6 wake lid; 6 wake pot"
+  expect report_of(lines, exit_code: 0) == """
+    15 events in frames 0-6, with 7 moving objects and 0 fixed.
+    No jitter, flicker or stale contacts.
+
+    Other wakes:
+      cart was pushed  2 wakes in 1 chain  frame 5
+      keg was pushed   2 wakes in 1 chain  frame 5
+
+    Chains of waking:
+      frame 5: cart was pushed
+        frame 6, group 1: a woke jar
+        frame 6, group 1: jar woke cup
+      frame 5: keg was pushed
+        frame 6, group 5: keg woke pot
+        frame 6, group 5: pot woke lid
+
+    """
+}
+
 test "while contacts stay as they are, each wake is put down to a nearest push" (seed: u32) {
   var rng = random.new(seed), links = List<(Int, Int)>()
   count = 6 + rng.below(15)

@@ -55,3 +55,17 @@ test "a contact that outlives its object is a problem" with scenarios {
 
     """
 }
+
+test "stale contacts are listed by their removals, and say whether they ended" with scenarios {
+  lines = "0 fixed shelf; 0 begin shelf jar; 0 begin jar lid; 0 sleep jar; 0 sleep lid; "
+    + "10 remove shelf; 12 end jar shelf; 20 remove lid; 25 begin lid vase; 30 moving lid"
+  expect report_of(lines, exit_code: 1) == """
+    10 events in frames 0-30, with 4 moving objects and 1 fixed.
+
+    Contacts that outlived their objects:
+      shelf and jar  began in frame 0   shelf removed in frame 10  ended in frame 12
+      lid and jar    began in frame 0   lid removed in frame 20    never ended
+      lid and vase   began in frame 25  lid removed in frame 20    never ended
+
+    """
+}

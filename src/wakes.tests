@@ -183,6 +183,28 @@ test "an object that wakes as it's removed gives way to its support, though its 
     """
 }
 
+test "a removal's chain takes in another removal only while it's settling" with scenarios {
+  lines = "0 begin prop box; 0 begin box jar; 0 begin box cup; 1 sleep prop; 1 sleep box; "
+    + "1 sleep jar; 1 sleep cup; 5 end prop box; 5 remove prop; 5 wake box; 125 wake jar; "
+    + "125 end box jar; 125 remove jar; 126 wake cup; 126 end box cup; 126 remove cup"
+  expect report_of(lines, exit_code: 0) == """
+    16 events in frames 0-126, with 4 moving objects and 0 fixed.
+    No jitter, flicker or stale contacts.
+
+    Other wakes:
+      prop was removed  2 wakes in 1 chain  frame 5
+      cup was removed   1 wake in 1 chain   frame 126
+
+    Chains of waking:
+      frame 5: prop was removed
+        frame 5, group 1: prop woke box
+        frame 125, group 1: box woke jar
+      frame 126: cup was removed
+        frame 126, group 1: cup woke
+
+    """
+}
+
 test "a removal explains no wake of an earlier frame, and one logged after it is ignored" {
   expect traced("1 sleep a; 4 wake a; 5 remove a") == ["spontaneous a: >a"]
   expect traced("1 sleep a; 5 remove a; 5 wake a") == []
