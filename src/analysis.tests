@@ -104,7 +104,7 @@ fn expect_same_groups_and_pushes(analysis: Analysis, model: Model) {
   for id: Id, object in analysis.scene.objects.all {
     // The model forgets these a frame later.
     if object.state is :asleep and object.last_slept == model.frame { continue }
-    (push, shove) = (analysis.pushes.moving(id, model.frame), model.shove(Int(id)))
+    (push, shove) = (analysis.pushes.acting_on(id, model.frame), model.shove(Int(id)))
     expect push.map(found => Int(found.frame)) == shove?.frame
     if push is some(found) and shove is some(expected) {
       expect expected.targets.has(Int(found.target))

@@ -26,9 +26,9 @@ pub fn Flicker.new(min_changes: MinChanges, max_gap: FrameCount) -> Flicker {
 }
 
 pub fn Flicker.record_frame(edit self, scene: Scene, pushes: Pushes, bounces: Bounces) {
-  // No flicker is added to a contact while either object is moved by a push, or may be bouncing.
+  // No flicker is added to a contact while either object is under a push, or may be bouncing.
   claim every run: Run {
-    has_excuse = pushes.is_moving_either(run.pair, scene.frame)
+    has_excuse = pushes.is_acting_on_either(run.pair, scene.frame)
       or bounces.is_either_settling(run.pair, scene.frame)
     if has_excuse and @holds(run) { (old self).holds(run) }
   }
@@ -52,7 +52,7 @@ pub fn Flicker.record_frame(edit self, scene: Scene, pushes: Pushes, bounces: Bo
 }
 
 pub fn is_excused(pair: Pair, frame: Frame, pushes: Pushes, bounces: Bounces) -> Bool {
-  pushes.is_moving_either(pair, frame) or bounces.is_either_settling(pair, frame)
+  pushes.is_acting_on_either(pair, frame) or bounces.is_either_settling(pair, frame)
 }
 
 // Returns the runs that are long enough to report, longest first.

@@ -1,5 +1,5 @@
-// Which objects may still be moving because of a deliberate push. A push spreads along contacts to
-// everything that's awake, and stays with an object until it sleeps or has had time to settle.
+// Which objects a deliberate push is still acting on. A push spreads along contacts to everything
+// that's awake, and stays with an object until it sleeps or has had time to settle.
 part proofs/pushes
 
 import ./log { Frame, FrameCount }
@@ -36,15 +36,16 @@ pub type Pushes {
 
 pub fn Pushes.new(settle_frames: FrameCount) -> Pushes { Pushes { settle_frames } }
 
-pub fn Pushes.moving(self, id: Id, frame: Frame) -> Push? {
+// Returns the push that has got to the object, unless it has worn off by this frame.
+pub fn Pushes.acting_on(self, id: Id, frame: Frame) -> Push? {
   claim if result is some(push) { @logged.has(push) and frame <= push.frame + @settle_frames }
 
   push = (try @reached.get(id)).push
   if frame - push.frame <= @settle_frames { push } else { none }
 }
 
-pub fn Pushes.is_moving_either(self, pair: Pair, frame: Frame) -> Bool {
-  @moving(pair.0, frame) is not none or @moving(pair.1, frame) is not none
+pub fn Pushes.is_acting_on_either(self, pair: Pair, frame: Frame) -> Bool {
+  @acting_on(pair.0, frame) is not none or @acting_on(pair.1, frame) is not none
 }
 
 // Sorts objects outward from where this frame's spreading began, however far each is from its push.
@@ -75,19 +76,19 @@ pub spec fn Pushes.has_kept_to_contacts(self, scene: Scene) -> Bool {
     scene.contacts.has(step.from, id)
       and @can_pass(scene, step.from)
       and can_take_push(scene, id)
-      and @moving(id, scene.frame) is some(push)
-      and @moving(step.from, scene.frame) == push
+      and @acting_on(id, scene.frame) is some(push)
+      and @acting_on(step.from, scene.frame) == push
   }
 }
 
-// A push that's moving an object has got to everything that woke next to it.
+// A push that's acting on an object has got to everything that woke next to it.
 pub spec fn Pushes.has_reached_wakes(self, scene: Scene) -> Bool {
   every id in scene.changes.woken {
     every neighbor: Id {
       if scene.contacts.has(neighbor, id)
           and @can_pass(scene, neighbor)
-          and @moving(neighbor, scene.frame) is not none {
-        @moving(id, scene.frame) is not none
+          and @acting_on(neighbor, scene.frame) is not none {
+        @acting_on(id, scene.frame) is not none
       }
     }
   }
@@ -103,7 +104,7 @@ pub fn Pushes.spread(edit self, scene: Scene) {
 
   // An object has its own push, or else a neighbor's, or else the one that it had.
   claim every target in scene.changes.pushed {
-    @moving(target, scene.frame) == Push { target, frame: scene.frame }
+    @acting_on(target, scene.frame) == Push { target, frame: scene.frame }
   }
 
   claim @has_kept_to_contacts(scene)
@@ -145,7 +146,7 @@ pub fn Pushes.spread(edit self, scene: Scene) {
   }
 
   prove every id: Id {
-    if started.is_filed(scene, starts, id) and @moving(id, scene.frame) is not none {
+    if started.is_filed(scene, starts, id) and @acting_on(id, scene.frame) is not none {
       @has_passed_on(scene, id)
     }
   }
@@ -204,7 +205,7 @@ fn frontier(scene: Scene) -> Set<Id> {
   ids
 }
 
-// Returns a step from each of the frontier that a push is moving, by the rank of that push.
+// Returns a step from each of the frontier that a push is acting on, by the rank of that push.
 fn Pushes.first_steps(self, scene: Scene) -> Map<Rank, List<Step>> {
   claim every rank, steps in result { @is_live(scene, rank) and @are_ranked(steps, rank) }
   claim every id in scene.changes.woken {
@@ -219,7 +220,7 @@ fn Pushes.first_steps(self, scene: Scene) -> Map<Rank, List<Step>> {
     invariant every rank, steps in starts { @is_live(scene, rank) and @are_ranked(steps, rank) }
     invariant every done in ids[..start] { @is_filed(scene, starts, done) }
 
-    if @moving(from, scene.frame) is none { continue }
+    if @acting_on(from, scene.frame) is none { continue }
     starts.get_or_insert(@reached[from].rank(), []).push(Step { from, hops: 1, start })
   }
 
@@ -303,7 +304,7 @@ fn Pushes.pass_on(edit self, scene: Scene, step: Step, edit next: List<Step>) {
       if scene.contacts.has(step.from, done)
           and not _rest.has(done)
           and can_take_push(scene, done) {
-        @moving(done, scene.frame) is not none
+        @acting_on(done, scene.frame) is not none
       }
     }
 

@@ -4,13 +4,13 @@ import ./helpers { analyze }
 import ./main { report_of }
 import ./report_model { section }
 
-// Returns each object that a push is moving at the end of a log, with the one that was pushed.
+// Returns each object that a push is acting on at the end of a log, with the one that was pushed.
 fn moved(lines: Str) -> Text {
   analysis = analyze(lines)
   objects = analysis.scene.objects
   var found = List<Text>()
   for id: Id, object in objects.all {
-    push = analysis.pushes.moving(id, analysis.scene.frame) else continue
+    push = analysis.pushes.acting_on(id, analysis.scene.frame) else continue
     found.push("{object.name}<{objects.at(push.target).name}")
   }
 

@@ -20,7 +20,7 @@ spec fn is_from_pushed_neighbor(scene: Scene, pushes: Pushes, object: Id, trace:
     and cause is :push
     and trace.by == source
     and scene.contacts.has(source, object)
-    and pushes.moving(source, scene.frame) == Push { target: source, frame }
+    and pushes.acting_on(source, scene.frame) == Push { target: source, frame }
 }
 
 spec fn is_sound(scene: Scene, pushes: Pushes, object: Id, trace: Trace) -> Bool {
@@ -28,10 +28,10 @@ spec fn is_sound(scene: Scene, pushes: Pushes, object: Id, trace: Trace) -> Bool
     and blames_any_push(scene, pushes, object, trace)
 }
 
-// If a push is moving the object, that very push is blamed.
+// If a push is acting on the object, that very push is blamed.
 spec fn blames_any_push(scene: Scene, pushes: Pushes, object: Id, trace: Trace) -> Bool {
   Origin { frame, cause, source } = trace.origin
-  if pushes.moving(object, scene.frame) is some(push) {
+  if pushes.acting_on(object, scene.frame) is some(push) {
     cause is :push and not cause.is_jitter and source == push.target and frame == push.frame
   }
 }
@@ -62,11 +62,11 @@ spec fn Tracer.has_grounds(self, scene: Scene, object: Id, trace: Trace) -> Bool
   }
 }
 
-// Each of a frame's wakes is moved by a push, or has grounds, or is in the chain of its waker,
+// Each of a frame's wakes is under a push, or has grounds, or is in the chain of its waker,
 // which woke before it.
 spec fn Tracer.explains(self, scene: Scene, pushes: Pushes, wakes: [Wake]) -> Bool {
   every at, wake in wakes {
-    pushes.moving(wake.object, scene.frame) is not none
+    pushes.acting_on(wake.object, scene.frame) is not none
       or @has_grounds(scene, wake.object, wake.trace)
       or any earlier in 0..at {
         wakes[earlier].object == wake.trace.by and wakes[earlier].trace.origin == wake.trace.origin
@@ -83,7 +83,7 @@ spec fn Tracer.is_first_cause(self, scene: Scene, object: Id, blamed: Cause) -> 
 
 // Nothing has pushed, added, removed or hit the object, and no neighbor brings it such a chain.
 spec fn Tracer.has_no_excuse(self, scene: Scene, pushes: Pushes, object: Id) -> Bool {
-  pushes.moving(object, scene.frame) is none
+  pushes.acting_on(object, scene.frame) is none
     and not scene.changes.declared.has(object)
     and not scene.changes.removed.has(object)
     and every neighbor: Id {

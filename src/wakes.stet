@@ -246,20 +246,20 @@ fn Tracer.explain(
 fn push_traces(scene: Scene, pushes: Pushes) -> Map<Id, Trace> {
   proved require pushes.has_kept_to_contacts(scene) and pushes.has_reached_wakes(scene)
   claim are_sound(scene, pushes, result) and are_shared(scene, result)
-  claim every id, _ in result { pushes.moving(id, scene.frame) is not none }
+  claim every id, _ in result { pushes.acting_on(id, scene.frame) is not none }
 
   var traces = Map<Id, Trace>()
   in_order = scene.changes.woken.keys().sorted_by(id => pushes.turn(id))
   for at, id in in_order {
     invariant every object, trace in traces {
-      is_sound(scene, pushes, object, trace) and pushes.moving(object, scene.frame) is not none
+      is_sound(scene, pushes, object, trace) and pushes.acting_on(object, scene.frame) is not none
     }
 
     invariant every done in in_order[..at] {
-      traces.has(done) or pushes.moving(done, scene.frame) is none
+      traces.has(done) or pushes.acting_on(done, scene.frame) is none
     }
 
-    push = pushes.moving(id, scene.frame) else continue
+    push = pushes.acting_on(id, scene.frame) else continue
     origin = Origin { frame: push.frame, cause: :push, source: push.target }
     traces[id] = Trace { origin, by: pushes.came_from.get(id)?.from }
   }

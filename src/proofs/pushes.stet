@@ -43,7 +43,7 @@ spec fn has_step(steps: [Step], id: Id) -> Bool {
 }
 
 spec fn Pushes.is_filed(self, scene: Scene, starts: Map<Rank, List<Step>>, id: Id) -> Bool {
-  if @moving(id, scene.frame) is not none {
+  if @acting_on(id, scene.frame) is not none {
     starts.get(@reached[id].rank()) is some(steps) and has_step(steps, id)
   }
 }
@@ -70,7 +70,7 @@ spec fn Pushes.keeps_in_hand(
 spec fn Pushes.has_passed_on(self, scene: Scene, id: Id) -> Bool {
   every other: Id {
     if @can_pass(scene, id) and scene.contacts.has(id, other) and can_take_push(scene, other) {
-      @moving(other, scene.frame) is not none
+      @acting_on(other, scene.frame) is not none
     }
   }
 }

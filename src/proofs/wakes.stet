@@ -3,7 +3,9 @@ part of wakes
 
 spec fn are_sound(scene: Scene, pushes: Pushes, traces: Map<Id, Trace>) -> Bool {
   (every id, trace in traces { is_sound(scene, pushes, id, trace) })
-    and every id in scene.changes.woken { traces.has(id) or pushes.moving(id, scene.frame) is none }
+    and every id in scene.changes.woken {
+      traces.has(id) or pushes.acting_on(id, scene.frame) is none
+    }
 }
 
 // Whatever woke next to this object has a trace.
@@ -55,7 +57,7 @@ spec fn has_removal_lead(scene: Scene, leads: [Lead], object: Id) -> Bool {
 
 spec fn Tracer.are_grounded(self, scene: Scene, pushes: Pushes, traces: Map<Id, Trace>) -> Bool {
   every id, trace in traces {
-    pushes.moving(id, scene.frame) is not none
+    pushes.acting_on(id, scene.frame) is not none
       or @has_grounds(scene, id, trace)
       or follows_waker(traces, id, trace)
   }
