@@ -8,17 +8,49 @@ import ./scene { Scene }
 
 pub data Push { target: Id, frame: Frame }
 
-// A push that has got to an object, and how many contacts it crossed on the way.
+// A push that has got to an object. `distance` counts all the contacts that it crossed from the
+// pushed object, over however many frames.
 type Reach { push: Push, distance: Size = 0 }
 
-// The lowest wins, so that's the latest push, and then the nearest.
-type Rank = (Int, Int)
+// Decides which push an object takes. The lowest wins, so that's the latest, and then the nearest.
+data Rank { age: Int, distance: Int }
 
-fn Reach.rank(self) -> Rank { (-@push.frame, @distance) }
+Rank is Ordered
 
-// A push's way on from an object to its neighbors. That makes `hops` contacts in this frame, from
-// the object at position `start` of the frontier.
-pub data Step { from: Id, hops: Int, start: Int }
+fn Reach.rank(self, frame: Frame) -> Rank { Rank { age: frame - @push.frame, distance: @distance } }
+
+// An object that passes its push on to its neighbors. In each frame, pushes set out afresh from the
+// objects of the `frontier`, and a step says how its push got from there to this object.
+pub data Step {
+  from: Id,
+
+  // Where in the frontier the push set out.
+  frontier_position: Int,
+
+  // The contacts that it has crossed since. Unlike `Reach.distance`, this starts again in each
+  // frame, and is no measure of which push is nearer.
+  hops_this_frame: Int = 0,
+}
+
+// An object of the frontier was pushed itself, or has had its push since an earlier frame. Any
+// other took it from a neighbor in this one.
+fn Step.has_just_taken_push(self) -> Bool { @hops_this_frame > 0 }
+
+// Decides the order of a frame's pushed wakes in the report, and with it the order of chains that
+// began in the same frame. The lowest comes first.
+data Turn {
+  // Each waker comes before what it woke.
+  hops_this_frame: Int = 0,
+
+  // The frontier follows the log's order. Without this, ties would go by the order of spreading,
+  // which is by rank, and so a pile's place would depend on how far it happens to be from its push.
+  frontier_position: Int = 0,
+
+  // What's left goes in the order in which the push got to it.
+  spread_position: Int = 0,
+}
+
+Turn is Ordered
 
 pub type Pushes {
   settle_frames: FrameCount,
@@ -26,7 +58,7 @@ pub type Pushes {
   // The best push to have reached each object.
   reached: Map<Id, Reach> = Map(),
 
-  // The objects that a push spread to in this frame.
+  // The objects that a push spread to in this frame, each with the step that brought it.
   pub readonly came_from: Map<Id, Step> = Map(),
 
   // Every push in the log so far.
@@ -49,10 +81,13 @@ pub fn Pushes.is_acting_on_either(self, pair: Pair, frame: Frame) -> Bool {
 }
 
 // Sorts objects outward from where this frame's spreading began, however far each is from its push.
-pub fn Pushes.turn(self, id: Id) -> (Int, Int, Int) {
-  at = @came_from.position(id) else return (0, 0, 0)
-  step = @came_from.value_at(at)
-  (step.hops, step.start, at)
+pub fn Pushes.in_turn(self, ids: [Id]) -> List<Id> { ids.sorted_by(id => @turn(id)) }
+
+// An object that no push spread to in this frame comes first.
+fn Pushes.turn(self, id: Id) -> Turn {
+  spread_position = @came_from.position(id) else return Turn {}
+  Step { frontier_position, hops_this_frame, .. } = @came_from.value_at(spread_position)
+  Turn { hops_this_frame: hops_this_frame + 1, frontier_position, spread_position }
 }
 
 pub spec fn Pushes.has_own(self, id: Id, frame: Frame) -> Bool {
@@ -123,9 +158,9 @@ pub fn Pushes.spread(edit self, scene: Scene) {
   var front = List<Step>()
   for at, rank in ranks {
     invariant @logged == started.logged and @has_kept_to_contacts(scene)
-    invariant @has_grown_from(started)
+    invariant @has_grown_from(scene, started)
     invariant if ranks.get(at) is some(next) {
-      @can_flood(scene, next) and @are_ranked(front, next)
+      @can_flood(scene, next) and @are_ranked(scene, front, next)
     } else {
       front.is_empty()
     }
@@ -191,7 +226,8 @@ fn Pushes.start(edit self, scene: Scene) {
   }
 }
 
-// The objects from which a push may get further than it could in the last frame.
+// The objects from which a push may get further than it could in the last frame: those that were
+// pushed, those whose contacts changed, and those at a wake, each in the log's order.
 fn frontier(scene: Scene) -> Set<Id> {
   claim every id in scene.changes.woken {
     every neighbor: Id {
@@ -207,7 +243,7 @@ fn frontier(scene: Scene) -> Set<Id> {
 
 // Returns a step from each of the frontier that a push is acting on, by the rank of that push.
 fn Pushes.first_steps(self, scene: Scene) -> Map<Rank, List<Step>> {
-  claim every rank, steps in result { @is_live(scene, rank) and @are_ranked(steps, rank) }
+  claim every rank, steps in result { @is_live(rank) and @are_ranked(scene, steps, rank) }
   claim every id in scene.changes.woken {
     every neighbor: Id {
       if scene.contacts.has(id, neighbor) { @is_filed(scene, result, neighbor) }
@@ -216,12 +252,13 @@ fn Pushes.first_steps(self, scene: Scene) -> Map<Rank, List<Step>> {
 
   var starts = Map<Rank, List<Step>>()
   ids = frontier(scene).keys()
-  for start, from in ids {
-    invariant every rank, steps in starts { @is_live(scene, rank) and @are_ranked(steps, rank) }
-    invariant every done in ids[..start] { @is_filed(scene, starts, done) }
+  for at, from in ids {
+    invariant every rank, steps in starts { @is_live(rank) and @are_ranked(scene, steps, rank) }
+    invariant every done in ids[..at] { @is_filed(scene, starts, done) }
 
     if @acting_on(from, scene.frame) is none { continue }
-    starts.get_or_insert(@reached[from].rank(), []).push(Step { from, hops: 1, start })
+    rank = @reached[from].rank(scene.frame)
+    starts.get_or_insert(rank, []).push(Step { from, frontier_position: at })
   }
 
   starts
@@ -229,11 +266,11 @@ fn Pushes.first_steps(self, scene: Scene) -> Map<Rank, List<Step>> {
 
 // Takes steps of rank `first`, and those that they lead to, until what's left has the rank `until`.
 fn Pushes.flood(edit self, scene: Scene, first: Rank, until: Rank?, edit front: List<Step>) {
-  proved require @can_flood(scene, first) and @are_ranked(front, first)
-  proved require if until is some(last) { first <= last and @is_live(scene, last) }
-  claim @has_kept_to_contacts(scene) and @has_grown_from(old self) and @logged == old @logged
+  proved require @can_flood(scene, first) and @are_ranked(scene, front, first)
+  proved require if until is some(last) { first <= last and @is_live(last) }
+  claim @has_kept_to_contacts(scene) and @has_grown_from(scene, old self) and @logged == old @logged
   claim if until is some(last) {
-    @can_flood(scene, last) and @are_ranked(front, last)
+    @can_flood(scene, last) and @are_ranked(scene, front, last)
   } else {
     front.is_empty()
   }
@@ -243,26 +280,26 @@ fn Pushes.flood(edit self, scene: Scene, first: Rank, until: Rank?, edit front: 
   var rank = first, next = List<Step>()
   while not front.is_empty() and rank != until {
     // Ranks only get worse, so no push that has been passed on in this frame is then replaced.
-    invariant @can_flood(scene, rank) and @are_ranked(front, rank)
+    invariant @can_flood(scene, rank) and @are_ranked(scene, front, rank)
     invariant if until is some(last) { rank <= last }
 
     @pass_all_on(scene, rank, front, edit next)
     swap(edit front, edit next)
-    rank.1 += 1
+    rank.distance += 1
   }
 }
 
 fn Pushes.pass_all_on(edit self, scene: Scene, rank: Rank, steps: [Step], edit next: List<Step>) {
-  proved require @can_flood(scene, rank) and @are_ranked(steps, rank)
-  claim @can_flood(scene, rank) and @are_ranked(next, one_further(rank))
-  claim @has_grown_from(old self) and @logged == old @logged
+  proved require @can_flood(scene, rank) and @are_ranked(scene, steps, rank)
+  claim @can_flood(scene, rank) and @are_one_further(scene, next, rank)
+  claim @has_grown_from(scene, old self) and @logged == old @logged
   claim @keeps_in_hand(scene, next, old self, steps)
 
   next.clear()
   for at, step in steps {
     invariant @can_flood(scene, rank)
-      and @are_ranked(steps, rank)
-      and @are_ranked(next, one_further(rank))
+      and @are_ranked(scene, steps, rank)
+      and @are_one_further(scene, next, rank)
     invariant every done in steps[..at] { @has_passed_on(scene, done.from) }
     invariant every id, _ in @came_from { (old @came_from).has(id) or has_step(next, id) }
 
@@ -273,14 +310,14 @@ fn Pushes.pass_all_on(edit self, scene: Scene, rank: Rank, steps: [Step], edit n
 // Gives an object's push to each awake neighbor that has none as good, and adds their steps.
 fn Pushes.pass_on(edit self, scene: Scene, step: Step, edit next: List<Step>) {
   proved require @reached.get(step.from) is some(own)
-    and @can_flood(scene, own.rank())
-    and @are_ranked(next, one_further(own.rank()))
-  spec rank = (old @reached)[step.from].rank()
-  claim @can_flood(scene, rank) and @are_ranked(next, one_further(rank))
-  claim @has_grown_from(old self) and @logged == old @logged
+    and @can_flood(scene, own.rank(scene.frame))
+    and @are_one_further(scene, next, own.rank(scene.frame))
+  spec rank = (old @reached)[step.from].rank(scene.frame)
+  claim @can_flood(scene, rank) and @are_one_further(scene, next, rank)
+  claim @has_grown_from(scene, old self) and @logged == old @logged
   claim @has_passed_on(scene, step.from)
   claim every id: Id {
-    if (old self).is_within(id, rank) { @reached.get(id) == (old @reached).get(id) }
+    if (old self).is_within(scene, id, rank) { @reached.get(id) == (old @reached).get(id) }
   }
 
   claim every earlier in old next { next.has(earlier) }
@@ -292,10 +329,10 @@ fn Pushes.pass_on(edit self, scene: Scene, step: Step, edit next: List<Step>) {
   reach = Reach { push, distance: distance + 1 }
   others = scene.contacts.around(step.from)
   for other in others {
-    invariant @can_flood(scene, rank) and @are_ranked(next, one_further(rank))
-    invariant @has_grown_from(old self) and @logged == old @logged
+    invariant @can_flood(scene, rank) and @are_one_further(scene, next, rank)
+    invariant @has_grown_from(scene, old self) and @logged == old @logged
     invariant every id: Id {
-      if (old self).is_within(id, rank) { @reached.get(id) == (old @reached).get(id) }
+      if (old self).is_within(scene, id, rank) { @reached.get(id) == (old @reached).get(id) }
     }
 
     invariant every earlier in old next { next.has(earlier) }
@@ -312,12 +349,14 @@ fn Pushes.pass_on(edit self, scene: Scene, step: Step, edit next: List<Step>) {
     if not scene.was_awake(other) { continue }
     @reached[other] = reach
     @came_from[other] = step
-    next.push(Step { ..step, from: other, hops: step.hops + 1 })
+    next.push(Step { ..step, from: other, hops_this_frame: step.hops_this_frame + 1 })
   }
 }
 
-// A nearer push only takes over by way of an object that has just taken it, as one that wakes does.
-// Otherwise each new contact in a pushed pile could cost a walk of the pile.
+// A later push always takes over. A nearer one only does by way of an object that has just taken
+// it, as one that wakes has, or else each new contact in a pushed pile could cost a walk of the
+// pile.
 fn replaces(reach: Reach, step: Step, known: Reach) -> Bool {
-  if step.hops > 1 { reach.rank() < known.rank() } else { reach.push.frame > known.push.frame }
+  if reach.push.frame != known.push.frame { return reach.push.frame > known.push.frame }
+  step.has_just_taken_push() and reach.distance < known.distance
 }

@@ -249,7 +249,7 @@ fn push_traces(scene: Scene, pushes: Pushes) -> Map<Id, Trace> {
   claim every id, _ in result { pushes.acting_on(id, scene.frame) is not none }
 
   var traces = Map<Id, Trace>()
-  in_order = scene.changes.woken.keys().sorted_by(id => pushes.turn(id))
+  in_order = pushes.in_turn(scene.changes.woken.keys())
   for at, id in in_order {
     invariant every object, trace in traces {
       is_sound(scene, pushes, object, trace) and pushes.acting_on(object, scene.frame) is not none
