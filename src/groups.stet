@@ -15,6 +15,9 @@ pub type Groups {
   pub readonly group_of: Map<Id, Group> = Map(),
   pub readonly members: Map<Group, Set<Id>> = Map(),
   latest: Group = 0,
+
+  // How many contacts the searches for splits have followed, in all.
+  pub readonly search_cost: Int = 0,
 }
   // Each object is a member of its own group, and of no other.
   claim every id, group in @group_of { @members.get(group) is some(ids) and ids.has(id) }
@@ -113,19 +116,24 @@ pub fn Groups.join(edit self, a: Id, b: Id) -> Parts? {
 }
 
 // Splits the group of two objects, if no path of contacts leads from one to the other any more.
-// `linked` holds objects that are known to be linked to b, and gains those that the search finds.
-// `work` goes up by the number of contacts that it follows.
-pub fn Groups.separate(
-  edit self,
-  contacts: Contacts,
-  a: Id,
-  b: Id,
-  edit linked: Set<Id>,
-  edit work: Int,
-) -> Parts? {
+pub fn Groups.separate(edit self, contacts: Contacts, a: Id, b: Id) -> Parts? {
+  proved require @follow(contacts)
+
+  :split(parts) = @split_if_apart(contacts, a, b, linked: Set()) else return none
+  parts
+}
+
+// If there's no split, this has the objects that were found to be linked to b.
+type Outcome = split(Parts) | no_split(Set<Id>)
+
+// `linked` holds objects that are already known to be linked to b, which can cut the search short.
+fn Groups.split_if_apart(edit self, contacts: Contacts, a: Id, b: Id, linked: Set<Id>) -> Outcome {
   proved require @follow(contacts)
   proved require every id in linked { @are_linked(contacts, id, b) }
-  claim every id in linked { @are_linked(contacts, id, b) }
+  claim if result is :no_split(found) {
+    every id in found { @are_linked(contacts, id, b) }
+  }
+
   claim @follow(contacts)
   claim every id: Id { @group_of.has(id) == (old @group_of).has(id) }
   claim every x: Id, y: Id {
@@ -156,12 +164,14 @@ pub fn Groups.separate(
     }
   }
 
-  group = try @group_of.get(a)
-  if @group_of.get(b) != group { return none }
-  piece = try @loose_piece(contacts, a, b, edit linked, edit work)
+  group = @group_of.get(a) else return :no_split(Set())
+  if @group_of.get(b) != group { return :no_split(Set()) }
+  Finding { are_apart, ids, cost } = take @search(contacts, a, b, linked)
+  @search_cost += cost
+  if not are_apart { return :no_split(ids) }
   @latest += 1
-  @move_all(piece, @latest)
-  @parts(group, @latest)
+  @move_all(ids, @latest)
+  :split(@parts(group, @latest))
 }
 
 // Splits a group that has lost an object. Every piece that's left holds one of its neighbors.
@@ -170,7 +180,6 @@ pub fn Groups.separate_all(
   contacts: Contacts,
   group: Group,
   neighbors: [Id],
-  edit work: Int,
 ) -> List<Parts> {
   proved require @follow(contacts)
   proved require every id in neighbors {
@@ -224,8 +233,9 @@ pub fn Groups.separate_all(
     }
 
     if anchor is some(known) {
-      if @separate(contacts, other, known, edit linked, edit work) is some(parts) {
-        splits.push(parts)
+      match @split_if_apart(contacts, other, known, linked) {
+        :split(parts) => splits.push(parts)
+        :no_split(found) => linked.add_all(found)
       }
 
       if @group_of.get(known) != group { linked = Set() }
@@ -331,34 +341,30 @@ fn Groups.move_all(edit self, ids: Set<Id>, group: Group) {
 }
 
 // A breadth-first search. The first `visited` of the objects found have had their contacts
-// followed, which came to `work` contacts.
-type Search { found: Set<Id>, visited: Size = 0, work: Int = 0 }
+// followed, which came to `cost` contacts.
+type Search { found: Set<Id>, visited: Size = 0, cost: Int = 0 }
 
-// Returns all that's still connected to one of a and b, or none if they're connected to each other.
-// The two searches take turns, so a barrel that leaves a huge pile doesn't cost a walk of the pile.
-fn Groups.loose_piece(
-  self,
-  contacts: Contacts,
-  a: Id,
-  b: Id,
-  edit linked: Set<Id>,
-  edit work: Int,
-) -> Set<Id>? {
+// If a and b are apart, `ids` is all that's still linked to one of them. If they aren't, it's some
+// of what's linked to both.
+type Finding { are_apart: Bool, ids: Set<Id>, cost: Int }
+
+// Searches from both a and b, until the two meet or one has found all that it can. They take turns,
+// so a barrel that leaves a huge pile doesn't cost a walk of the pile.
+fn Groups.search(self, contacts: Contacts, a: Id, b: Id, linked: Set<Id>) -> Finding {
   proved require @follow(contacts) and @are_together(a, b)
   proved require every id in linked { @are_linked(contacts, id, b) }
-  claim every id in linked { @are_linked(contacts, id, b) }
-  claim if result is some(piece) {
-    every id in piece {
-      @are_together(id, a) and @has_neighbors_in(contacts, id, piece)
+  claim if result.are_apart {
+    every id in result.ids {
+      @are_together(id, a) and @has_neighbors_in(contacts, id, result.ids)
     }
   }
 
-  claim if result is some(piece) {
-    (piece.has(a) or piece.has(b)) and every x in piece {
-      every y in piece { @are_linked(contacts, x, y) }
+  claim if result.are_apart {
+    (result.ids.has(a) or result.ids.has(b)) and every x in result.ids {
+      every y in result.ids { @are_linked(contacts, x, y) }
     }
   } else {
-    @are_linked(contacts, a, b)
+    @are_linked(contacts, a, b) and every id in result.ids { @are_linked(contacts, id, b) }
   }
 
   var near = Search { found: Set.of([a]) }, far = Search { found: Set.of([b]) }
@@ -367,15 +373,17 @@ fn Groups.loose_piece(
       or (@is_sound(contacts, b, near) and @is_sound(contacts, a, far))
 
     if linked.has(near.next()) and near.found.has(a) { break }
-    if far.work_after_next(contacts) < near.work_after_next(contacts) { swap(edit near, edit far) }
-    work += contacts.around(near.next()).size
+    if far.cost_after_next(contacts) < near.cost_after_next(contacts) { swap(edit near, edit far) }
+    near.cost = near.cost_after_next(contacts)
     if contacts.around(near.next()).any(id => far.found.has(id)) { break }
     @visit_next(contacts, edit near)
-    if near.visited == near.found.size { return near.found }
+    if near.visited == near.found.size {
+      return Finding { are_apart: true, cost: near.cost + far.cost, ids: near.found }
+    }
   }
 
-  linked.add_all(if near.found.has(a) { near.found } else { far.found })
-  none
+  cost = near.cost + far.cost
+  Finding { are_apart: false, cost, ids: if near.found.has(a) { near.found } else { far.found } }
 }
 
 fn Groups.visit_next(self, contacts: Contacts, edit search: Search) {
@@ -390,7 +398,6 @@ fn Groups.visit_next(self, contacts: Contacts, edit search: Search) {
         or (contacts.has((old search).next(), id) and @group_of.has(id)))
   }
 
-  search.work = search.work_after_next(contacts)
   for other in contacts.around(search.next()) {
     if @group_of.has(other) { search.found.add(other) }
   }
@@ -400,7 +407,7 @@ fn Groups.visit_next(self, contacts: Contacts, edit search: Search) {
 
 fn Search.next(self) -> Id { @found.key_at(@visited) }
 
-fn Search.work_after_next(self, contacts: Contacts) -> Int { @work + contacts.around(@next()).size }
+fn Search.cost_after_next(self, contacts: Contacts) -> Int { @cost + contacts.around(@next()).size }
 
 spec fn Groups.has_neighbors_in(self, contacts: Contacts, id: Id, ids: Set<Id>) -> Bool {
   every other: Id {

@@ -40,9 +40,12 @@ pub type Trigger = begin(Pair) | end(Pair) | removal(Id)
 pub data Regrouping { frame: Frame, trigger: Trigger, parts: Parts }
 
 // Regrouping a scene costs about as much as following this many contacts for each object or contact
-// in it. A frame whose searches follow no more than `free_work` is quick anyway.
-const work_per_item = 8
-const free_work = 10_000
+// in it. A frame whose searches follow no more than `free_cost` is quick anyway.
+const cost_per_item = 8
+const free_cost = 10_000
+
+// Covers the searches since `Groups.search_cost` had this value.
+type Budget { cost_at_start: Int }
 
 pub type Scene {
   pub readonly frame: Frame = 0,
@@ -182,12 +185,12 @@ pub fn Scene.end_frame(edit self) {
   claim @changes.are_empty()
   claim every a: Id, b: Id { @contacts.has(a, b) == (old self).is_open(a, b) }
 
-  var work = 0
+  var budget = Budget { cost_at_start: @groups.search_cost }
   for at, id in copy @changes.removed {
     invariant every done in @changes.removed[..at] { @is_dropped(done) }
 
-    @drop_object(id, edit work)
-    @limit_searching(edit work)
+    @drop_object(id)
+    @drop_spares_if_over(edit budget)
   }
 
   for at, change in copy @changes.contacts {
@@ -196,8 +199,8 @@ pub fn Scene.end_frame(edit self) {
       @open.has(done.pair) or not @contacts.has(done.pair.0, done.pair.1)
     }
 
-    if not @open.has(change.pair) { @drop_contact(change.pair, edit work) }
-    @limit_searching(edit work)
+    if not @open.has(change.pair) { @drop_contact(change.pair) }
+    @drop_spares_if_over(edit budget)
   }
 
   @changes = Changes {}
@@ -339,16 +342,20 @@ fn Scene.add_stale(edit self, a: Id, b: Id, began_in: Frame) {
 // A search that ends in a split only costs a walk of the smaller part, but one that finds a way
 // round may walk the whole group. So once a frame's searches have cost as much as it takes to rule
 // those out, that's done.
-fn Scene.limit_searching(edit self, edit work: Int) {
+fn Scene.drop_spares_if_over(edit self, edit budget: Budget) {
   claim identical(self, Scene { ..old self, contacts: @contacts })
   claim every a: Id, b: Id {
     if @contacts.has(a, b) { (old @contacts).has(a, b) }
   }
 
-  size = @groups.group_of.size + @open.size + @changes.contacts.size
-  if work <= free_work + work_per_item * size { return }
+  if not @is_over(budget) { return }
   @drop_spare_contacts()
-  work = 0
+  budget = Budget { cost_at_start: @groups.search_cost }
+}
+
+fn Scene.is_over(self, budget: Budget) -> Bool {
+  size = @groups.group_of.size + @open.size + @changes.contacts.size
+  @groups.search_cost - budget.cost_at_start > free_cost + cost_per_item * size
 }
 
 fn Scene.drop_spare_contacts(edit self) { @groups.drop_spare(edit @contacts, @closed_contacts()) }
@@ -378,7 +385,7 @@ fn Scene.closed_contacts(self) -> List<Pair> {
   closed.keys()
 }
 
-fn Scene.drop_contact(edit self, pair: Pair, edit work: Int) {
+fn Scene.drop_contact(edit self, pair: Pair) {
   proved require not @is_open(pair.0, pair.1)
   claim every x: Id, y: Id {
     @contacts.has(x, y) == ((old @contacts).has(x, y) and pair_of(x, y) != pair_of(pair.0, pair.1))
@@ -389,13 +396,12 @@ fn Scene.drop_contact(edit self, pair: Pair, edit work: Int) {
   (a, b) = pair
   if not @contacts.has(a, b) { return }
   @contacts.remove(a, b)
-  var linked = Set<Id>()
-  split = @groups.separate(@contacts, a, b, edit linked, edit work)
+  split = @groups.separate(@contacts, a, b)
   proof whole_if_ends_are_linked(old @groups, old @contacts, @groups, @contacts, [a, b])
   @record(:end(pair), split)
 }
 
-fn Scene.drop_object(edit self, id: Id, edit work: Int) {
+fn Scene.drop_object(edit self, id: Id) {
   proved require @objects.has(id) and @is_removed(id)
   claim @is_dropped(id)
   claim every other: Id {
@@ -406,7 +412,7 @@ fn Scene.drop_object(edit self, id: Id, edit work: Int) {
   @contacts.remove_all(id)
   group = @groups.group_of.get(id) else return
   @groups.remove(id)
-  splits = @groups.separate_all(@contacts, group, neighbors, edit work)
+  splits = @groups.separate_all(@contacts, group, neighbors)
   proof whole_if_ends_are_linked(old @groups, old @contacts, @groups, @contacts, neighbors)
   for parts in splits { @record(:removal(id), parts) }
 }

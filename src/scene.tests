@@ -81,8 +81,8 @@ test "once spare contacts are dropped, each that's left splits a group, just as 
   var left = copy thinned.contacts
   for (a, b) in thinned.closed_contacts() {
     left.remove(a, b)
-    var groups = copy thinned.groups, linked = Set<Id>(), work = 0
-    expect groups.separate(left, a, b, edit linked, edit work) is not none
+    var groups = copy thinned.groups
+    expect groups.separate(left, a, b) is not none
   }
 
   plain.end_frame()
