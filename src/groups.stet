@@ -3,7 +3,7 @@
 part proofs/groups
 
 import ./contacts { Contacts }
-import ./objects { Id, Pair }
+import ./objects { Id }
 
 // Groups are numbered from 1, and a number is never used again.
 pub type Group = Int
@@ -56,14 +56,6 @@ pub spec fn Groups.cuts_no_contact(self, contacts: Contacts, side: SpecSet<Id>) 
 pub spec fn Groups.are_whole(self, contacts: Contacts) -> Bool {
   every x: Id, y: Id {
     if @are_together(x, y) { @are_linked(contacts, x, y) }
-  }
-}
-
-// Nothing has been added, and nothing has been taken away but some of `closed`.
-pub spec fn is_thinned(had: Contacts, contacts: Contacts, closed: [Pair]) -> Bool {
-  every a: Id, b: Id {
-    contacts.has(a, b) == had.has(a, b)
-      or (had.has(a, b) and (closed.has((a, b)) or closed.has((b, a))))
   }
 }
 
@@ -247,38 +239,8 @@ pub fn Groups.separate_all(
   splits
 }
 
-// Of contacts that are about to be lost in this order, takes away each whose loss would split no
-// group. So losing any of the rest does split one. This walks every group, once.
-pub fn Groups.drop_spare(self, edit contacts: Contacts, closed: [Pair]) {
-  proved require @are_whole(contacts) and every pair in closed { contacts.has(pair.0, pair.1) }
-  claim @are_whole(contacts) and is_thinned(old contacts, contacts, closed)
-
-  for (a, b) in closed { contacts.remove(a, b) }
-
-  // Played backward, a split is a merge, which takes no search.
-  var pieces = @pieces(contacts)
-  for at, (a, b) in reverse closed {
-    invariant is_thinned(old contacts, contacts, closed)
-    invariant every id: Id { pieces.group_of.has(id) == @group_of.has(id) }
-    invariant pieces.are_whole(contacts)
-    invariant every x: Id, y: Id {
-      is_played =
-        (old contacts).has(x, y) and not closed[..at].has((x, y)) and not closed[..at].has((y, x))
-      if is_played and @group_of.has(x) and @group_of.has(y) { pieces.are_together(x, y) }
-    }
-
-    spec before = pieces
-    spec had = contacts
-    if pieces.join(a, b) is none { continue }
-    contacts.add(a, b)
-    proof whole_after_join(before, had, pieces, contacts, a, b)
-  }
-
-  proof whole_if_pieces_are(self, old contacts, pieces, contacts)
-}
-
 // Groups the same objects afresh.
-fn Groups.pieces(self, contacts: Contacts) -> Groups {
+pub fn Groups.pieces(self, contacts: Contacts) -> Groups {
   claim every id: Id { result.group_of.has(id) == @group_of.has(id) }
   claim result.follow(contacts) and result.are_whole(contacts)
 

@@ -1,6 +1,9 @@
-// The world as the log describes it, one frame at a time.
+// The world as the log describes it, one frame at a time. This file plays a frame's events, and
+// teardown.stet ends the frame.
+part teardown
+
 import ./contacts { Contacts }
-import ./groups { Groups, Parts, whole_after_join, whole_if_ends_are_linked }
+import ./groups { Groups, Parts, whole_after_join, whole_if_ends_are_linked, whole_if_pieces_are }
 import ./log { Event, Frame, Kind, Mistake }
 import ./objects { Id, Objects, Pair, pair_of }
 import ./stale { StaleContact, StaleContacts }
@@ -38,14 +41,6 @@ pub fn Changes.jostled(self) -> Set<Id> {
 // A begin merges two groups, and an end or a removal splits one.
 pub type Trigger = begin(Pair) | end(Pair) | removal(Id)
 pub data Regrouping { frame: Frame, trigger: Trigger, parts: Parts }
-
-// Regrouping a scene costs about as much as following this many contacts for each object or contact
-// in it. A frame whose searches follow no more than `free_cost` is quick anyway.
-const cost_per_item = 8
-const free_cost = 10_000
-
-// Covers the searches since `Groups.search_cost` had this value.
-type Budget { cost_at_start: Int }
 
 pub type Scene {
   pub readonly frame: Frame = 0,
@@ -176,34 +171,6 @@ pub fn Scene.apply(edit self, event: Event) {
     :remove(name) => @remove(@mention(name))
     :tick => {}
   }
-}
-
-// Drops the contacts and the objects that didn't last to the end of this frame. Groups split only
-// here, so an object that slides from one neighbor to the next never leaves its group.
-pub fn Scene.end_frame(edit self) {
-  // The next frame starts with just the contacts that are still open.
-  claim @changes.are_empty()
-  claim every a: Id, b: Id { @contacts.has(a, b) == (old self).is_open(a, b) }
-
-  var budget = Budget { cost_at_start: @groups.search_cost }
-  for at, id in copy @changes.removed {
-    invariant every done in @changes.removed[..at] { @is_dropped(done) }
-
-    @drop_object(id)
-    @drop_spares_if_over(edit budget)
-  }
-
-  for at, change in copy @changes.contacts {
-    invariant every id in @changes.removed { @is_dropped(id) }
-    invariant every done in @changes.contacts[..at] {
-      @open.has(done.pair) or not @contacts.has(done.pair.0, done.pair.1)
-    }
-
-    if not @open.has(change.pair) { @drop_contact(change.pair) }
-    @drop_spares_if_over(edit budget)
-  }
-
-  @changes = Changes {}
 }
 
 pub fn Scene.start_frame(edit self, frame: Frame) {
@@ -337,92 +304,6 @@ fn Scene.add_stale(edit self, a: Id, b: Id, began_in: Frame) {
     began_in,
     removed_in: @objects.at(removed).removed_in else panic("a stale contact has a removed object"),
   })
-}
-
-// A search that ends in a split only costs a walk of the smaller part, but one that finds a way
-// round may walk the whole group. So once a frame's searches have cost as much as it takes to rule
-// those out, that's done.
-fn Scene.drop_spares_if_over(edit self, edit budget: Budget) {
-  claim identical(self, Scene { ..old self, contacts: @contacts })
-  claim every a: Id, b: Id {
-    if @contacts.has(a, b) { (old @contacts).has(a, b) }
-  }
-
-  if not @is_over(budget) { return }
-  @drop_spare_contacts()
-  budget = Budget { cost_at_start: @groups.search_cost }
-}
-
-fn Scene.is_over(self, budget: Budget) -> Bool {
-  size = @groups.group_of.size + @open.size + @changes.contacts.size
-  @groups.search_cost - budget.cost_at_start > free_cost + cost_per_item * size
-}
-
-fn Scene.drop_spare_contacts(edit self) { @groups.drop_spare(edit @contacts, @closed_contacts()) }
-
-// Returns the contacts that `end_frame` has yet to drop, in its order.
-fn Scene.closed_contacts(self) -> List<Pair> {
-  claim every pair in result { @is_closed(pair) }
-
-  var closed = Set<Pair>()
-  for id in @changes.removed {
-    invariant every pair in closed { @is_closed(pair) }
-
-    for other in @contacts.around(id) {
-      invariant every pair in closed { @is_closed(pair) }
-
-      closed.add(pair_of(id, other))
-    }
-  }
-
-  for change in @changes.contacts {
-    invariant every pair in closed { @is_closed(pair) }
-
-    (a, b) = change.pair
-    if @contacts.has(a, b) and not @open.has(change.pair) { closed.add(change.pair) }
-  }
-
-  closed.keys()
-}
-
-fn Scene.drop_contact(edit self, pair: Pair) {
-  proved require not @is_open(pair.0, pair.1)
-  claim every x: Id, y: Id {
-    @contacts.has(x, y) == ((old @contacts).has(x, y) and pair_of(x, y) != pair_of(pair.0, pair.1))
-  }
-
-  claim every id: Id { @groups.group_of.has(id) == (old @groups).group_of.has(id) }
-
-  (a, b) = pair
-  if not @contacts.has(a, b) { return }
-  @contacts.remove(a, b)
-  split = @groups.separate(@contacts, a, b)
-  proof whole_if_ends_are_linked(old @groups, old @contacts, @groups, @contacts, [a, b])
-  @record(:end(pair), split)
-}
-
-fn Scene.drop_object(edit self, id: Id) {
-  proved require @objects.has(id) and @is_removed(id)
-  claim @is_dropped(id)
-  claim every other: Id {
-    if (old self).is_dropped(other) { @is_dropped(other) }
-  }
-
-  neighbors = @contacts.around(id).keys()
-  @contacts.remove_all(id)
-  group = @groups.group_of.get(id) else return
-  @groups.remove(id)
-  splits = @groups.separate_all(@contacts, group, neighbors)
-  proof whole_if_ends_are_linked(old @groups, old @contacts, @groups, @contacts, neighbors)
-  for parts in splits { @record(:removal(id), parts) }
-}
-
-spec fn Scene.is_closed(self, pair: Pair) -> Bool {
-  @contacts.has(pair.0, pair.1) and not @is_open(pair.0, pair.1)
-}
-
-spec fn Scene.is_dropped(self, id: Id) -> Bool {
-  not @groups.group_of.has(id) and every other: Id { not @contacts.has(id, other) }
 }
 
 fn Scene.record(edit self, trigger: Trigger, change: Parts?) {

@@ -1,4 +1,3 @@
-import random
 import ./helpers { analyze }
 
 fn Scene.touches(self, a: Str, b: Str) -> Bool {
@@ -50,48 +49,4 @@ test "time can't go back, and scenery can't be declared late" {
   expect analyze("5 wake a; 4 sleep a") fails :frame_goes_back
   expect analyze("0 begin a floor; 0 fixed floor") fails :kind_changes
   expect analyze("0 fixed door; 9 moving door") fails :kind_changes
-}
-
-test "once spare contacts are dropped, each that's left splits a group, just as it would have" (
-  seed: u32,
-) {
-  var rng = random.new(seed), plain = Scene()
-  names = List.filled_by(3 + rng.below(10), i => "o{i}")
-  plain.apply(:declare("o0", :fixed))
-  for frame in 0..2 {
-    plain.end_frame()
-    plain.start_frame(frame)
-    for _ in 0..rng.below(names.size * names.size) {
-      first = rng.below(names.size)
-      (a, b) = (names[first], names[(first + 1 + rng.below(names.size - 1)) % names.size])
-      event: Event = match if frame == 0 { 0 } else { rng.below(30) } {
-        0..=2 => :begin(a, b)
-        3 => :remove(a)
-        else => :end(a, b)
-      }
-
-      plain.apply(event) catch Oddity(_) {}
-    }
-  }
-
-  var thinned = copy plain
-  thinned.drop_spare_contacts()
-
-  // No contact that's left has a way round it when its turn comes.
-  var left = copy thinned.contacts
-  for (a, b) in thinned.closed_contacts() {
-    left.remove(a, b)
-    var groups = copy thinned.groups
-    expect groups.separate(left, a, b) is not none
-  }
-
-  plain.end_frame()
-  thinned.end_frame()
-  expect thinned.piles() == plain.piles()
-  expect thinned.history.map(change => change.trigger)
-    == plain.history.map(change => change.trigger)
-}
-
-fn Scene.piles(self) -> List<List<Id>> {
-  @groups.members.map((_, ids) => ids.keys().sorted()).sorted()
 }

@@ -90,7 +90,12 @@ pub proof fn whole_after_join(
 }
 
 // Fewer contacts still hold each group together, if they hold together all that the others joined.
-proof fn whole_if_pieces_are(groups: Groups, had: Contacts, pieces: Groups, contacts: Contacts) {
+pub proof fn whole_if_pieces_are(
+  groups: Groups,
+  had: Contacts,
+  pieces: Groups,
+  contacts: Contacts,
+) {
   require groups.are_whole(had), pieces.follow(had), pieces.are_whole(contacts)
   require every id: Id { pieces.group_of.has(id) == groups.group_of.has(id) }
   claim groups.are_whole(contacts)
