@@ -44,8 +44,8 @@ pub spec fn is_no_invented_push(pushes: Pushes, origin: Origin) -> Bool {
 
 // The chain from which an object is still settling.
 spec fn Tracer.chain_of(self, id: Id, frame: Frame) -> Origin? {
-  state = try @disturbed.get(id)
-  if frame <= state.settling_since + @settle_frames { state.origin } else { none }
+  state = try @settling.get(id)
+  if frame <= state.since + @settle_frames { state.origin } else { none }
 }
 
 // The wake carries on its waker's chain, or begins one whose cause did happen in this frame.

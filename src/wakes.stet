@@ -29,21 +29,22 @@ pub data Wake { frame: Frame, object: Id, group: Group, trace: Trace }
 // A way to explain an object's wake.
 type Lead { object: Id, trace: Trace }
 
-// The chain that last woke the object. Any wake that it causes while it settles goes in that chain.
-type Disturbance { origin: Origin, settling_since: Frame }
+// The chain that last woke an object, and the frame from which it has been settling. Any wake that
+// it causes while it settles goes in that chain.
+type Settling { origin: Origin, since: Frame }
 
 pub type Tracer {
   pub readonly wakes: List<Wake> = [],
   pub readonly settle_frames: FrameCount,
   impacts: Impacts,
-  disturbed: Map<Id, Disturbance> = Map(),
+  settling: Map<Id, Settling> = Map(),
 }
   // An object settles from its wake in a chain, or from the start of that chain.
-  claim every id, state in @disturbed {
+  claim every id, state in @settling {
     any wake in @wakes {
       wake.object == id
         and wake.trace.origin == state.origin
-        and (state.settling_since == wake.frame or state.settling_since == state.origin.frame)
+        and (state.since == wake.frame or state.since == state.origin.frame)
     }
   }
 
@@ -125,28 +126,28 @@ fn Tracer.add_wakes(edit self, scene: Scene, traces: Map<Id, Trace>) {
 
   // Only a wake puts an object in a chain, and waking it again doesn't prolong that chain.
   claim every id: Id {
-    traces.has(id) or @disturbed.get(id) == (old @disturbed).get(id)
+    traces.has(id) or @settling.get(id) == (old @settling).get(id)
   }
 
   claim every id, trace in traces {
     was_at_rest =
       scene.objects.has(id) and (scene.objects.at(id).last_slept else 0) <= trace.origin.frame
-    settling_since = if was_at_rest { scene.frame } else { trace.origin.frame }
-    @disturbed.get(id) == Disturbance { origin: trace.origin, settling_since }
+    since = if was_at_rest { scene.frame } else { trace.origin.frame }
+    @settling.get(id) == Settling { origin: trace.origin, since }
   }
 
   for object, trace in traces {
     @wakes.push(Wake { frame: scene.frame, object, group: scene.groups.group_of[object], trace })
-    @disturbed[object] = disturbance(scene, object, trace.origin)
+    @settling[object] = settling_after_wake(scene, object, trace.origin)
   }
 }
 
 // An object that was at rest when the chain began has the full time to settle, so a row of dominoes
 // is one chain however long it takes. One that has slept since then has only what's left of the
 // chain's time, or two objects could keep waking each other for ever on the strength of one push.
-fn disturbance(scene: Scene, object: Id, origin: Origin) -> Disturbance {
+fn settling_after_wake(scene: Scene, object: Id, origin: Origin) -> Settling {
   has_slept_since = scene.objects.at(object).last_slept is some(frame) and frame > origin.frame
-  Disturbance { origin, settling_since: if has_slept_since { origin.frame } else { scene.frame } }
+  Settling { origin, since: if has_slept_since { origin.frame } else { scene.frame } }
 }
 
 fn Tracer.trace_frame(self, scene: Scene, pushes: Pushes) -> Map<Id, Trace> {
@@ -347,8 +348,7 @@ fn Tracer.origin_behind(self, scene: Scene, neighbor: Id, object: Id) -> Origin?
   frame = scene.frame
   if scene.is_removed(neighbor) { return Origin { frame, cause: :removal, source: neighbor } }
   if scene.changes.woken.has(neighbor) or not scene.was_awake(neighbor) { return none }
-  if @disturbed.get(neighbor) is some(earlier)
-      and frame - earlier.settling_since <= @settle_frames {
+  if @settling.get(neighbor) is some(earlier) and frame - earlier.since <= @settle_frames {
     return earlier.origin
   }
 
