@@ -289,6 +289,7 @@ fn Tracer.leads(self, scene: Scene) -> List<Lead> {
   })
 }
 
+// Adds a lead for each neighbor that could have started the object's wake.
 fn Tracer.add_leads(self, scene: Scene, object: Id, edit leads: List<Lead>) {
   proved require scene.changes.woken.has(object)
   claim every lead in old leads { leads.has(lead) }
@@ -305,17 +306,13 @@ fn Tracer.add_leads(self, scene: Scene, object: Id, edit leads: List<Lead>) {
     invariant every done: Id { _rest.has(done) or @has_lead(scene, leads, done, object) }
 
     origin = @origin_behind(scene, neighbor, object) else continue
-
-    // An engine may wake an object as it removes it. That wake then heads the chain.
-    if scene.changes.woken.has(neighbor) {
-      leads.push(Lead { object: neighbor, trace: Trace { origin, by: none } })
-    } else {
-      leads.push(Lead { object, trace: Trace { origin, by: neighbor } })
-    }
+    leads.push(Lead { object, trace: Trace { origin, by: neighbor } })
   }
 }
 
-// An object's own removal explains its wake, but gives way to any other removal that does.
+// An engine may wake an object as it removes it, and that wake can then head the removal's chain.
+// If another removal explains it too, it only has a lead of its own when a neighbor woke with it,
+// and the better of the two leads wins. Call this once the neighbors' leads are all in.
 fn add_own_removals(scene: Scene, edit leads: List<Lead>) {
   claim every lead in old leads { leads.has(lead) }
   claim every lead in leads {
@@ -337,17 +334,25 @@ fn add_own_removals(scene: Scene, edit leads: List<Lead>) {
       if scene.changes.woken.has(done) { has_removal_lead(scene, leads, done) }
     }
 
-    if explained.has(object) or not scene.changes.woken.has(object) { continue }
+    if not scene.changes.woken.has(object) { continue }
+    if explained.has(object) and not has_woken_neighbor(scene, object) { continue }
     origin = Origin { frame: scene.frame, cause: :removal, source: object }
     leads.push(Lead { object, trace: Trace { origin, by: none } })
   }
 }
 
+fn has_woken_neighbor(scene: Scene, object: Id) -> Bool {
+  scene.contacts.around(object).any(neighbor => scene.changes.woken.has(neighbor))
+}
+
 // Returns what's to blame if this neighbor woke an object, or none if it can't have started that.
+// One that woke in this frame too can't, since it only passes on its own wake's origin, in
+// `follow`.
 fn Tracer.origin_behind(self, scene: Scene, neighbor: Id, object: Id) -> Origin? {
   frame = scene.frame
+  if scene.changes.woken.has(neighbor) { return none }
   if scene.is_removed(neighbor) { return Origin { frame, cause: :removal, source: neighbor } }
-  if scene.changes.woken.has(neighbor) or not scene.was_awake(neighbor) { return none }
+  if not scene.was_awake(neighbor) { return none }
   if @settling.get(neighbor) is some(earlier) and frame - earlier.since <= @settle_frames {
     return earlier.origin
   }
