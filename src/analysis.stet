@@ -94,14 +94,14 @@ fn Analysis.has_repeats(self, repeat_chains: MinChains?) -> Bool {
   claim result == (repeat_chains is not none and @has_jitter(repeat_chains))
 
   if repeat_chains is none { return false }
-  culprits = chains.culprits(chains.of(@tracer.wakes), @tracer.settle_frames)
-  prove chains.are_culprits_of(@tracer, culprits)
-  prove every culprit in culprits {
-    culprit.is_jitter(repeat_chains)
-      == counts_as_jitter(@tracer, culprit.source, culprit.cause, repeat_chains)
+  rows = chains.rows(chains.of(@tracer.wakes), @tracer.settle_frames)
+  prove chains.are_rows_of(@tracer, rows)
+  prove every row in rows {
+    row.goes_under_jitter(repeat_chains)
+      == counts_as_jitter(@tracer, row.source, row.cause, repeat_chains)
   }
 
-  culprits.any(culprit => culprit.is_jitter(repeat_chains))
+  rows.any(row => row.goes_under_jitter(repeat_chains))
 }
 
 pub fn Analysis.advance_to(edit self, frame: Frame) {

@@ -206,7 +206,7 @@ fn expect_same_report(
   Replay { model, spells, wakes } = replay
   Thresholds { flicker_changes, flicker_gap, .. } = sample.thresholds
   out = run.stdout
-  jitter = report_model.culprits(model, wakes, repeat_chains, is_jitter: true)
+  jitter = report_model.rows(model, wakes, repeat_chains, under_jitter: true)
   flickering = report_model.flicker(model, wakes, flicker_changes, flicker_gap)
   awake = spells.report(model)
   is_calm =
@@ -219,7 +219,7 @@ fn expect_same_report(
   expect section(out, "Flickering contacts") == flickering
   expect section(out, "Contacts that outlived their objects").size == model.stale().size
   expect section(out, "Other wakes")
-    == report_model.culprits(model, wakes, repeat_chains, is_jitter: false)
+    == report_model.rows(model, wakes, repeat_chains, under_jitter: false)
   expect one_wake_each(section(out, "Chains of waking")) == report_model.chains(model, wakes)
   groups = section(out, "Groups at the end of frame {last_frame}")
   expect groups.map(line => line.words().list()[2..].join(" ")).sorted()

@@ -5,7 +5,9 @@ import ./wakes { Cause, Origin, Tracer, Wake }
 
 pub data Chain { origin: Origin, wakes: List<Wake> }
 
-pub data Culprit {
+// A line of "Jitter" or "Other wakes", which adds up the chains that one object began with one
+// cause.
+pub data Row {
   source: Id,
   cause: Cause,
   first_frame: Frame,
@@ -21,12 +23,12 @@ pub data Culprit {
 pub type MinChains = Int where it >= 2
 
 // Says whether the row goes under Jitter. A push is deliberate, however often it's repeated.
-pub fn Culprit.is_jitter(self, repeat_chains: MinChains?) -> Bool {
+pub fn Row.goes_under_jitter(self, repeat_chains: MinChains?) -> Bool {
   is_repeated = repeat_chains is some(least) and @occasions.size >= least
   @cause.is_jitter or (is_repeated and @cause != :push)
 }
 
-pub spec fn Culprit.began(self, origin: Origin) -> Bool {
+pub spec fn Row.began(self, origin: Origin) -> Bool {
   @source == origin.source and @cause == origin.cause
 }
 
@@ -74,16 +76,15 @@ pub spec fn counts_as_jitter(
   }
 }
 
-// Each wake has its culprit, and each culprit has a wake and an occasion for each chain that
+// Each wake has its row, and each row has a wake and an occasion for each chain that
 // counts.
-pub spec fn are_culprits_of(tracer: Tracer, found: [Culprit]) -> Bool {
+pub spec fn are_rows_of(tracer: Tracer, found: [Row]) -> Bool {
   (every wake in tracer.wakes {
-    any culprit in found { culprit.began(wake.trace.origin) }
+    any row in found { row.began(wake.trace.origin) }
   })
-    and every culprit in found {
-      times = times_counted(tracer.wakes, culprit.source, culprit.cause, tracer.settle_frames)
-      culprit.occasions.size == times
-        and any wake in tracer.wakes { culprit.began(wake.trace.origin) }
+    and every row in found {
+      times = times_counted(tracer.wakes, row.source, row.cause, tracer.settle_frames)
+      row.occasions.size == times and any wake in tracer.wakes { row.began(wake.trace.origin) }
     }
 }
 
@@ -107,25 +108,25 @@ pub fn of(wakes: [Wake]) -> List<Chain> {
 }
 
 // Takes chains in the order in which they began, and puts whatever woke the most objects first.
-pub fn culprits(chains: [Chain], settle_frames: FrameCount) -> List<Culprit> {
-  // Each chain has one culprit, each culprit began a chain, and the counts lose nothing.
-  claim every chain in chains { result.count(culprit => culprit.began(chain.origin)) == 1 }
-  claim every culprit in result {
-    any chain in chains { culprit.began(chain.origin) }
+pub fn rows(chains: [Chain], settle_frames: FrameCount) -> List<Row> {
+  // Each chain has one row, each row began a chain, and the counts lose nothing.
+  claim every chain in chains { result.count(row => row.began(chain.origin)) == 1 }
+  claim every row in result {
+    any chain in chains { row.began(chain.origin) }
   }
 
-  claim every culprit in result {
-    culprit.chain_count == chains.count(chain => culprit.began(chain.origin))
+  claim every row in result {
+    row.chain_count == chains.count(chain => row.began(chain.origin))
   }
 
-  claim every culprit in result {
-    culprit.occasions == counted(chains, culprit.source, culprit.cause, settle_frames)
+  claim every row in result {
+    row.occasions == counted(chains, row.source, row.cause, settle_frames)
   }
 
-  claim result.sum(culprit => culprit.chain_count) == chains.size
-  claim result.sum(culprit => culprit.wake_count) == chains.sum(chain => chain.wakes.size)
+  claim result.sum(row => row.chain_count) == chains.size
+  claim result.sum(row => row.wake_count) == chains.sum(chain => chain.wakes.size)
 
-  var found = Map<(Id, Cause), Culprit>()
+  var found = Map<(Id, Cause), Row>()
   for at, chain in chains {
     invariant every done in chains[..at] { found.has((done.origin.source, done.origin.cause)) }
     invariant every key, known in found {
@@ -146,18 +147,18 @@ pub fn culprits(chains: [Chain], settle_frames: FrameCount) -> List<Culprit> {
       == chains[..at].sum(done => done.wakes.size)
 
     Origin { frame, cause, source } = chain.origin
-    edit culprit = found.get_or_insert((source, cause), Culprit {
+    edit row = found.get_or_insert((source, cause), Row {
       source,
       cause,
       first_frame: frame,
       last_frame: frame,
     })
 
-    culprit.last_frame = frame
-    culprit.chain_count += 1
-    culprit.wake_count += chain.wakes.size
-    is_same_occasion = culprit.occasions.last() is some(latest) and frame - latest <= settle_frames
-    if not is_same_occasion { culprit.occasions.push(frame) }
+    row.last_frame = frame
+    row.chain_count += 1
+    row.wake_count += chain.wakes.size
+    is_same_occasion = row.occasions.last() is some(latest) and frame - latest <= settle_frames
+    if not is_same_occasion { row.occasions.push(frame) }
   }
 
   prove every chain in chains {
@@ -168,5 +169,5 @@ pub fn culprits(chains: [Chain], settle_frames: FrameCount) -> List<Culprit> {
     prove every at, known in found.values() { known.began(chain.origin) == (at == place) }
   }
 
-  found.values().sorted_by(culprit => -culprit.wake_count)
+  found.values().sorted_by(row => -row.wake_count)
 }

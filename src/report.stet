@@ -1,7 +1,7 @@
 // Words a finished analysis for a person to read.
 import unicode
 import ./analysis { Analysis }
-import ./chains { Chain, Culprit, MinChains, counts_as_jitter }
+import ./chains { Chain, MinChains, Row, counts_as_jitter }
 import ./flicker { Flicker }
 import ./groups { Group }
 import ./log { Frame }
@@ -24,30 +24,30 @@ pub fn render(
   spec settle_frames = analysis.tracer.settle_frames
 
   // The Jitter section has the source of each wake that counts as jitter, no other, and no push.
-  claim before culprit_section(title, _, listed) {
+  claim before row_section(title, _, listed) {
     if title == jitter_title {
-      (every culprit in listed {
-        culprit.cause is not :push
-          and counts_as_jitter(analysis.tracer, culprit.source, culprit.cause, repeat_chains)
-          and any wake in wakes { culprit.began(wake.trace.origin) }
+      (every row in listed {
+        row.cause is not :push
+          and counts_as_jitter(analysis.tracer, row.source, row.cause, repeat_chains)
+          and any wake in wakes { row.began(wake.trace.origin) }
       })
         and every wake in wakes {
           origin = wake.trace.origin
           if counts_as_jitter(analysis.tracer, origin.source, origin.cause, repeat_chains) {
-            any culprit in listed { culprit.began(origin) }
+            any row in listed { row.began(origin) }
           }
         }
     }
   }
 
   // Whatever moves, the two sections have each row once between them, just as it was counted.
-  claim culprit_section.calls.size <= 2
+  claim row_section.calls.size <= 2
   claim if analysis.first_frame is not none {
-    any culprit_section(first_title, _, first) returned _ {
-      any culprit_section(second_title, _, second) returned _ {
+    any row_section(first_title, _, first) returned _ {
+      any row_section(second_title, _, second) returned _ {
         first_title == jitter_title
           and second_title == others_title
-          and is_permutation(first + second, chains.culprits(chains.of(wakes), settle_frames))
+          and is_permutation(first + second, chains.rows(chains.of(wakes), settle_frames))
       }
     }
   }
@@ -55,26 +55,26 @@ pub fn render(
   first_frame = analysis.first_frame else return "There are no events.\n"
   objects = analysis.scene.objects
   all_chains = chains.of(analysis.tracer.wakes)
-  culprits = chains.culprits(all_chains, analysis.tracer.settle_frames)
-  prove chains.are_culprits_of(analysis.tracer, culprits)
-  prove every culprit in culprits {
-    culprit.is_jitter(repeat_chains)
-      == counts_as_jitter(analysis.tracer, culprit.source, culprit.cause, repeat_chains)
+  rows = chains.rows(all_chains, analysis.tracer.settle_frames)
+  prove chains.are_rows_of(analysis.tracer, rows)
+  prove every row in rows {
+    row.goes_under_jitter(repeat_chains)
+      == counts_as_jitter(analysis.tracer, row.source, row.cause, repeat_chains)
   }
 
-  jitter = culprits.filter(one => one.is_jitter(repeat_chains))
-  others = culprits.filter(one => not one.is_jitter(repeat_chains))
+  jitter = rows.filter(one => one.goes_under_jitter(repeat_chains))
+  others = rows.filter(one => not one.goes_under_jitter(repeat_chains))
 
   var report = summary(analysis, first_frame)
   if not analysis.has_problems(repeat_chains) {
     report += "No jitter, flicker or stale contacts.\n"
   }
 
-  report += culprit_section(jitter_title, objects, jitter)
+  report += row_section(jitter_title, objects, jitter)
   report += piles_section(objects, piles.of(analysis.listed_spells()))
   report += flicker_section(analysis.scene, analysis.flicker)
   report += stale_section(analysis.scene.stale.list())
-  report += culprit_section(others_title, objects, others)
+  report += row_section(others_title, objects, others)
   report += section("Chains of waking", all_chains.map(one => chain_lines(objects, one)).join(""))
   if shows_groups {
     report += history_section(analysis.scene)
@@ -92,11 +92,11 @@ fn summary(analysis: Analysis, first_frame: Frame) -> Text {
     + "with {moving.with_noun("moving object")} and {(objects.size - moving).with_commas()} fixed.\n"
 }
 
-fn culprit_section(title: Str, objects: Objects, culprits: [Culprit]) -> Text {
-  table_section(title, culprits.map(culprit => [
-    blame(objects, culprit.source, culprit.cause),
-    "{culprit.wake_count.with_noun("wake")} in {culprit.chain_count.with_noun("chain")}",
-    frames(culprit.first_frame, culprit.last_frame),
+fn row_section(title: Str, objects: Objects, rows: [Row]) -> Text {
+  table_section(title, rows.map(row => [
+    blame(objects, row.source, row.cause),
+    "{row.wake_count.with_noun("wake")} in {row.chain_count.with_noun("chain")}",
+    frames(row.first_frame, row.last_frame),
   ]))
 }
 

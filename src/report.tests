@@ -185,7 +185,7 @@ test "--repeat-chains only moves rows, and leaves the rest of a random log's rep
   analysis = sample.analyze()
   plain = render(analysis, shows_groups: true)
   moved = render(analysis, shows_groups: true, repeat_chains: 2)
-  expect culprit_rows(moved) == culprit_rows(plain)
+  expect all_rows(moved) == all_rows(plain)
   expect other_sections(moved) == other_sections(plain)
   expect not report_model.section(moved, "Jitter").any(row => row.contains("pushed"))
 }
@@ -193,14 +193,14 @@ test "--repeat-chains only moves rows, and leaves the rest of a random log's rep
 test "the random logs have repeated hits and repeated pushes" {
   found = List.filled_by(30, seed => random_log.generate(u32(seed), :busy)).flat_map(sample => {
     analysis = sample.analyze()
-    chains.culprits(chains.of(analysis.tracer.wakes), sample.thresholds.settle_frames)
+    chains.rows(chains.of(analysis.tracer.wakes), sample.thresholds.settle_frames)
   })
 
   cause = each(Cause.impact, Cause.push)
-  expect found.count(culprit => culprit.cause == cause and culprit.occasions.size >= 2) >= 3
+  expect found.count(row => row.cause == cause and row.occasions.size >= 2) >= 3
 }
 
-fn culprit_rows(report: Str) -> List<Text> {
+fn all_rows(report: Str) -> List<Text> {
   (report_model.section(report, "Jitter") + report_model.section(report, "Other wakes")).sorted()
 }
 

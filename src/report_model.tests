@@ -46,27 +46,27 @@ pub fn chains(model: Model, wakes: [Accepted]) -> List<Text> {
   lines
 }
 
-pub fn culprits(
+pub fn rows(
   model: Model,
   wakes: [Accepted],
   repeat_chains: Int?,
-  is_jitter: Bool,
+  under_jitter: Bool,
 ) -> List<Text> {
   began = blames(wakes)
   listed = began.filter(blame => {
     own = began.filter(other => other.source == blame.source and other.why == blame.why)
     times = repeats(own, model.settle_frames)
     moves = blame.why is not :push and repeat_chains is some(enough) and times >= enough
-    (blame.why.is_jitter or moves) == is_jitter
+    (blame.why.is_jitter or moves) == under_jitter
   })
 
-  rows = listed.group_by(blame => (blame.source, blame.why)).map((_, own) => {
+  lines = listed.group_by(blame => (blame.source, blame.why)).map((_, own) => {
     count = wakes.count(wake => own.has(wake.answer.blame))
     total = "{count.with_noun("wake")} in {own.size.with_noun("chain")}"
     (count, "{words(model, own[0])} {total} {span(own[0].frame, own[own.size - 1].frame)}")
   })
 
-  rows.sorted_by(row => -row.0).map(row => row.1)
+  lines.sorted_by(line => -line.0).map(line => line.1)
 }
 
 // The first chain counts, and those that start within its settling time don't.

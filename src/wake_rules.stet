@@ -77,7 +77,9 @@ spec fn Tracer.explains(self, scene: Scene, pushes: Pushes, wakes: [Wake]) -> Bo
 // No neighbor gives the wake a cause that comes before the one that's blamed.
 spec fn Tracer.is_first_cause(self, scene: Scene, object: Id, blamed: Cause) -> Bool {
   every neighbor: Id {
-    if @cause_from(scene, neighbor, object) is some(cause) { row(blamed) <= row(cause) }
+    if @cause_from(scene, neighbor, object) is some(cause) {
+      precedence(blamed) <= precedence(cause)
+    }
   }
 }
 
@@ -105,8 +107,8 @@ spec fn Tracer.cause_from(self, scene: Scene, neighbor: Id, object: Id) -> Cause
   if @impacts.is_hit(scene, neighbor, object) { :impact } else { :restless }
 }
 
-// A cause's row in README.md's table.
-spec fn row(cause: Cause) -> Int {
+// A cause's place in README.md's table. The lowest wins.
+spec fn precedence(cause: Cause) -> Int {
   match cause {
     :push => 1
     :removal => 2

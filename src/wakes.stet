@@ -184,7 +184,7 @@ fn Tracer.trace_frame(self, scene: Scene, pushes: Pushes) -> Map<Id, Trace> {
   prove every object in scene.changes.woken {
     every neighbor: Id {
       if @cause_from(scene, neighbor, object) is some(cause) {
-        traces.get(object) is some(trace) and row(trace.origin.cause) <= row(cause)
+        traces.get(object) is some(trace) and precedence(trace.origin.cause) <= precedence(cause)
       }
     }
   }

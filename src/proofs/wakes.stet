@@ -38,7 +38,8 @@ spec fn are_excuses(scene: Scene, leads: [Lead], objects: [Id]) -> Bool {
 }
 
 spec fn is_as_good(traces: Map<Id, Trace>, lead: Lead) -> Bool {
-  traces.get(lead.object) is some(trace) and row(trace.origin.cause) <= row(lead.trace.origin.cause)
+  traces.get(lead.object) is some(trace)
+    and precedence(trace.origin.cause) <= precedence(lead.trace.origin.cause)
 }
 
 spec fn Tracer.has_lead(self, scene: Scene, leads: [Lead], neighbor: Id, object: Id) -> Bool {
