@@ -76,34 +76,6 @@ pub spec fn Analysis.has_jitter(self, repeat_chains: MinChains?) -> Bool {
 
 pub fn Analysis.listed_spells(self) -> List<Spell> { @spells.listed(@scene) }
 
-pub fn Analysis.has_problems(self, repeat_chains: MinChains?) -> Bool {
-  claim result
-    == (@has_jitter(repeat_chains)
-      or @flicker.runs().size > 0
-      or @scene.stale.list().size > 0
-      or @listed_spells().size > 0)
-
-  @tracer.wakes.any(wake => wake.trace.origin.cause.is_jitter)
-    or not @flicker.runs().is_empty()
-    or not @scene.stale.list().is_empty()
-    or not @listed_spells().is_empty()
-    or @has_repeats(repeat_chains)
-}
-
-fn Analysis.has_repeats(self, repeat_chains: MinChains?) -> Bool {
-  claim result == (repeat_chains is not none and @has_jitter(repeat_chains))
-
-  if repeat_chains is none { return false }
-  rows = chains.rows(chains.of(@tracer.wakes), @tracer.settle_frames)
-  prove chains.are_rows_of(@tracer, rows)
-  prove every row in rows {
-    row.goes_under_jitter(repeat_chains)
-      == counts_as_jitter(@tracer, row.source, row.cause, repeat_chains)
-  }
-
-  rows.any(row => row.goes_under_jitter(repeat_chains))
-}
-
 pub fn Analysis.advance_to(edit self, frame: Frame) {
   if frame == @scene.frame { return }
   @end_frame()

@@ -1,6 +1,7 @@
 import server/scenarios
 import ./helpers { analyze }
 import ./main { report_of }
+import ./report
 import ./report_model { section }
 
 const three_taps = "0 fixed floor; 0 begin barrel floor; 0 begin crate floor; 30 sleep crate; "
@@ -54,9 +55,9 @@ test "only the chains up to --until count as repeats" with scenarios {
 test "a push is never jitter, however often it's repeated" with scenarios {
   pushes = List.filled_by(3, i => "{i}00 push cart; {i}00 wake crate; {i}40 sleep crate")
   lines = "0 {each("moving", "sleep", "fixed")} cart; 0 begin cart crate; {pushes.join(";")}"
-  report = report_of(lines, exit_code: 0, options: "--repeat-chains 2")
-  expect report == report_of(lines, exit_code: 0)
-  expect section(report, "Other wakes") == ["cart was pushed 3 wakes in 3 chains frames 0-200"]
+  text = report_of(lines, exit_code: 0, options: "--repeat-chains 2")
+  expect text == report_of(lines, exit_code: 0)
+  expect section(text, "Other wakes") == ["cart was pushed 3 wakes in 3 chains frames 0-200"]
 }
 
 test "many wakes in one chain aren't repeats" with scenarios {
@@ -261,6 +262,6 @@ test "a throw counts once toward --repeat-chains, however many pins it hits" (th
 
   analysis = analyze(lines)
   for least in 2..=throws.size + 2 {
-    expect analysis.has_problems(least) == (throws.size >= least)
+    expect report.render(analysis, repeat_chains: least).has_problems == (throws.size >= least)
   }
 }

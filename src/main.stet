@@ -8,7 +8,7 @@ import ./analysis { Analysis, Thresholds, defaults }
 import ./chains { MinChains }
 import ./flicker { MinChanges }
 import ./log { Frame, FrameCount, Mistake }
-import ./report
+import ./report { Report }
 
 // Traces what keeps waking a pile, from a physics engine's contact log.
 data Options {
@@ -86,10 +86,11 @@ fn main() -> u8 {
     })
   }
 
-  text = report.render(analysis, shows_groups: options.groups, repeat_chains: options.repeat_chains)
+  Report { text, has_problems } =
+    report.render(analysis, shows_groups: options.groups, repeat_chains: options.repeat_chains)
   io.with_stdout(add => add(text)) catch e {
     return report_error(exit_output_lost, "the output is incomplete: {e}")
   }
 
-  if analysis.has_problems(options.repeat_chains) { exit_problems_found } else { 0 }
+  if has_problems { exit_problems_found } else { 0 }
 }

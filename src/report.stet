@@ -1,8 +1,8 @@
-// Words a finished analysis for a person to read.
+// Words a finished analysis for a person to read, and says whether it shows any problem.
 import unicode
 import ./analysis { Analysis }
 import ./chains { Chain, MinChains, Row, counts_as_jitter }
-import ./flicker { Flicker }
+import ./flicker { Flicker, Run }
 import ./groups { Group }
 import ./log { Frame }
 import ./objects { Id, Objects, Pair }
@@ -15,11 +15,14 @@ import ./wakes { Cause }
 const jitter_title = "Jitter"
 const others_title = "Other wakes"
 
+// A problem is a row under Jitter, a pile that stayed awake, flicker or a stale contact.
+pub data Report { text: Text, has_problems: Bool }
+
 pub fn render(
   analysis: Analysis,
   shows_groups: Bool = false,
   repeat_chains: MinChains? = none,
-) -> Text {
+) -> Report {
   spec wakes = analysis.tracer.wakes
   spec settle_frames = analysis.tracer.settle_frames
 
@@ -52,8 +55,12 @@ pub fn render(
     }
   }
 
-  first_frame = analysis.first_frame else return "There are no events.\n"
-  objects = analysis.scene.objects
+  claim result.has_problems
+    == (analysis.has_jitter(repeat_chains)
+      or analysis.flicker.runs().size > 0
+      or analysis.scene.stale.list().size > 0
+      or analysis.listed_spells().size > 0)
+
   all_chains = chains.of(analysis.tracer.wakes)
   rows = chains.rows(all_chains, analysis.tracer.settle_frames)
   prove chains.are_rows_of(analysis.tracer, rows)
@@ -62,27 +69,33 @@ pub fn render(
       == counts_as_jitter(analysis.tracer, row.source, row.cause, repeat_chains)
   }
 
-  jitter = rows.filter(one => one.goes_under_jitter(repeat_chains))
-  others = rows.filter(one => not one.goes_under_jitter(repeat_chains))
+  jitter = rows.filter(row => row.goes_under_jitter(repeat_chains))
+  others = rows.filter(row => not row.goes_under_jitter(repeat_chains))
+  spells = analysis.listed_spells()
+  runs = analysis.flicker.runs()
+  stale = analysis.scene.stale.list()
+  has_problems = jitter.size > 0 or spells.size > 0 or runs.size > 0 or stale.size > 0
 
-  var report = summary(analysis, first_frame)
-  if not analysis.has_problems(repeat_chains) {
-    report += "No jitter, flicker or stale contacts.\n"
-  }
+  first_frame = analysis.first_frame
+    else return Report { text: "There are no events.\n", has_problems }
 
-  report += row_section(jitter_title, objects, jitter)
-  report += piles_section(objects, piles.of(analysis.listed_spells()))
-  report += flicker_section(analysis.scene, analysis.flicker)
-  report += stale_section(analysis.scene.stale.list())
-  report += row_section(others_title, objects, others)
-  report += section("Chains of waking", all_chains.map(one => chain_lines(objects, one)).join(""))
+  objects = analysis.scene.objects
+  var text = summary(analysis, first_frame)
+  if not has_problems { text += "No jitter, flicker or stale contacts.\n" }
+
+  text += row_section(jitter_title, objects, jitter)
+  text += piles_section(objects, piles.of(spells))
+  text += flicker_section(analysis.scene, analysis.flicker, runs)
+  text += stale_section(stale)
+  text += row_section(others_title, objects, others)
+  text += section("Chains of waking", all_chains.map(one => chain_lines(objects, one)).join(""))
   if shows_groups {
-    report += history_section(analysis.scene)
-    report += groups_section(analysis.scene)
+    text += history_section(analysis.scene)
+    text += groups_section(analysis.scene)
   }
 
-  report += ignored_section(analysis)
-  report
+  text += ignored_section(analysis)
+  Report { text, has_problems }
 }
 
 fn summary(analysis: Analysis, first_frame: Frame) -> Text {
@@ -138,8 +151,8 @@ fn pile_lines(objects: Objects, pile: Pile) -> Text {
   text
 }
 
-fn flicker_section(scene: Scene, flicker: Flicker) -> Text {
-  table_section("Flickering contacts", flicker.runs().map(run => [
+fn flicker_section(scene: Scene, flicker: Flicker, runs: [Run]) -> Text {
+  table_section("Flickering contacts", runs.map(run => [
     both(scene.objects, run.pair),
     run.changes.with_noun("change"),
     frames(run.first_frame, run.last_frame),

@@ -4,10 +4,10 @@ import ./main { report_of }
 import ./random_log { Style }
 import ./report_model
 
-expect render(analyze("# nothing")) == "There are no events.\n"
+expect render(analyze("# nothing")).text == "There are no events.\n"
 
 test "the summary, and the lines that were ignored" {
-  expect render(analyze("3 fixed f; 4 end a f; 5 wake f; 9 end a f")) == """
+  expect render(analyze("3 fixed f; 4 end a f; 5 wake f; 9 end a f")).text == """
     4 events in frames 3-9, with 1 moving object and 1 fixed.
     No jitter, flicker or stale contacts.
 
@@ -19,7 +19,7 @@ test "the summary, and the lines that were ignored" {
 }
 
 test "a tick is an event that only says its frame was reached" {
-  expect render(analyze("2 tick; 3 sleep a; 3 tick; 9 tick; 9 tick")) == """
+  expect render(analyze("2 tick; 3 sleep a; 3 tick; 9 tick; 9 tick")).text == """
     5 events in frames 2-9, with 1 moving object and 0 fixed.
     No jitter, flicker or stale contacts.
 
@@ -29,7 +29,7 @@ test "a tick is an event that only says its frame was reached" {
 
 test "merges, splits and the groups at the end" {
   analysis = analyze("0 moving a; 0 begin b c; 1 begin a b; 1 begin c d; 2 end c d; 3 remove b")
-  expect render(analysis, shows_groups: true) == """
+  expect render(analysis, shows_groups: true).text == """
     6 events in frames 0-3, with 4 moving objects and 0 fixed.
 
     Contacts that outlived their objects:
@@ -53,8 +53,8 @@ test "merges, splits and the groups at the end" {
 
 test "flicker has stopped once either object is removed" {
   blinks = List.filled_by(5, i => "{i} begin a b; {i} end a b").join(";")
-  expect render(analyze("{blinks}; 5 remove z")).contains("frames 0-4  still going")
-  expect render(analyze("{blinks}; 5 remove {each("a", "b")}")).contains("frames 0-4  stopped")
+  expect render(analyze("{blinks}; 5 remove z")).text.contains("frames 0-4  still going")
+  expect render(analyze("{blinks}; 5 remove {each("a", "b")}")).text.contains("frames 0-4  stopped")
 }
 
 test "jitter is ranked apart from pushes, and each chain is listed" {
@@ -62,7 +62,7 @@ test "jitter is ranked apart from pushes, and each chain is listed" {
     "0 begin keg a; 0 begin keg b; 1 sleep a; 1 sleep b; 2 wake z; "
       + "5 wake a; 5 wake b; 6 sleep a; 7 wake a; 8 sleep a; 9 push keg; 10 wake a"
   )
-  expect render(analysis) == """
+  expect render(analysis).text == """
     12 events in frames 0-10, with 4 moving objects and 0 fixed.
 
     Jitter:
@@ -126,7 +126,7 @@ test "a pile that stayed awake comes between jitter and flicker" with scenarios 
 }
 
 fn awake_piles(lines: Str) -> List<Text> {
-  report_model.section(render(analyze("0 fixed floor; {lines}")), "Piles that stayed awake")
+  report_model.section(render(analyze("0 fixed floor; {lines}")).text, "Piles that stayed awake")
 }
 
 test "piles go by length, then by start, and then by their first objects" {
@@ -183,8 +183,8 @@ test "an end that's logged after its object's removal doesn't count toward the b
 test "--repeat-chains only moves rows, and leaves the rest of a random log's report" (seed: u32) {
   sample = random_log.generate(seed, each(Style.all))
   analysis = sample.analyze()
-  plain = render(analysis, shows_groups: true)
-  moved = render(analysis, shows_groups: true, repeat_chains: 2)
+  plain = render(analysis, shows_groups: true).text
+  moved = render(analysis, shows_groups: true, repeat_chains: 2).text
   expect all_rows(moved) == all_rows(plain)
   expect other_sections(moved) == other_sections(plain)
   expect not report_model.section(moved, "Jitter").any(row => row.contains("pushed"))
