@@ -357,6 +357,9 @@ fn Pushes.pass_on(edit self, scene: Scene, step: Step, edit next: List<Step>) {
 // it, as one that wakes has, or else each new contact in a pushed pile could cost a walk of the
 // pile.
 fn replaces(reach: Reach, step: Step, known: Reach) -> Bool {
-  if reach.push.frame != known.push.frame { return reach.push.frame > known.push.frame }
-  step.has_just_taken_push() and reach.distance < known.distance
+  if step.has_just_taken_push() and reach.push.frame == known.push.frame {
+    return reach.distance < known.distance
+  }
+
+  reach.push.frame > known.push.frame
 }
