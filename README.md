@@ -162,17 +162,23 @@ object's `moving` line, or of its latest wake if that isn't jitter. The report s
 stopped.
 
 ## Limits
+### False alarms
 Each of these can make ordinary play exit with 1.
-- **A wake that's logged a frame after its contact has gone.** It isn't traced to the removal, or to
-  the hit that bounced off, so it may be jitter. Log a wake in the frame of its cause.
+- **A wake that's logged a frame late.** It may be jitter if it comes a frame after its contact has
+  gone, as when a support is removed, a ball bounces off or a pushed trapdoor opens. The same goes
+  for a wake that's a frame after its own `moving` line. Log a wake in the frame of its cause.
 - **A hit or a removal that reaches a sleeper through an awake object.** Only a push carries through
   an object that's already awake. If a ball hits an awake crate, and the crate's neighbor wakes, the
   crate "stayed awake".
+- **New scenery that wakes a sleeper.** Unless the scenery is pushed, the sleeper "woke by itself".
 - **A missing `sleep` or `moving`.** An object counts as awake until its first `sleep`, so it can be
   blamed for staying awake even if it's later logged waking. A new name with no `moving` line in its
   first frame wasn't "added", so its wake may be jitter and its bounces flicker.
-- **A reused name's `begin` before the old `end`.** That `end` closes the new contact, and the old
-  one is reported as stale. Log the old object's ends first.
+- **A `begin` that's logged after its object's `remove`.** That contact explains no wake, even in
+  the same frame. Log a bullet's hit before its removal.
+- **A reused name's `begin` before its `moving`, or before the old `end`.** The first is taken for a
+  stale contact of the removed object. In the second, that `end` closes the new contact, and the old
+  one is reported as stale. Log the old object's ends, then the `moving`, and then the new contacts.
 - **Bouncing that outlasts the settling time.** The later bounces count toward flicker. Raise
   `--settle-frames` if your objects take longer to come to rest.
 - **A later landing.** A log can't always tell bouncing from trembling. If a ball lands again more
@@ -181,17 +187,33 @@ Each of these can make ordinary play exit with 1.
 - **An object that's meant to stay awake,** such as a fan. It's listed as a pile that stayed awake,
   unless its pushes are logged.
 - **Something that's meant to keep hitting things,** such as a pendulum. With `--repeat-chains`,
-  it's listed under Jitter too.
+  it's listed under Jitter too. So is a ball that's bowled again and again, if each hit comes after
+  its push has worn off.
 
-**A pile that's disturbed often enough is never listed** as staying awake, even if it never sleeps.
+### Missed trouble
+Each of these can let a real fault exit with 0.
+- A pile that's disturbed often enough is never listed as staying awake, even if it never sleeps.
+- Regular pushes on a neighbor hide an object's flicker.
+- If a name is reused with no `moving` line, its wakes are only counted under "Ignored lines".
+- If each point of a contact is logged, a second point that's left open isn't reported as stale.
 
-**Very large busy piles take time.** Each merge or split walks the smaller pile, and each push walks
-all that's awake and linked to it. With a change in every frame of an hour's log, a contact between
-two piles of 1,000 takes about a minute, and a push on one pile of 1,000 about 20 s. While a push
-lasts, each change at the pushed object walks all of its contacts too, so scenery that carries
-10,000 objects and is pushed all hour takes about 15 s. These times grow with the pile. A contact
-that ends without a split may walk its pile too, as may a wake that gives a push a shorter way. But
-taking a pile apart in one frame is quick whatever its shape: a second or two for 100,000 crates.
+### Logs that are cut short
+- A last line that's cut inside a name is believed, so `wake crate12` may be read as `wake crate1`.
+- A last line that's malformed refuses the log, even if it's the first line after `--until`.
+- With `--until`, "never ended" means that the contact hadn't ended by that frame.
+
+### Speed
+Very large busy piles take time. These times are for an hour's log, and grow with the pile.
+- Each merge or split walks the smaller pile, so a contact between two piles of 1,000 that changes
+  in every frame takes about a minute. A contact that ends without a split may walk its pile too.
+- Each push walks all that's awake and linked to it, so pushing a pile of 1,000 in every frame takes
+  about 20 s. A wake that gives a push a shorter way may walk the pile too.
+- While a push lasts, each change at the pushed object walks all of its contacts. Scenery that
+  carries 10,000 objects, and is pushed all hour, takes about 15 s.
+- Each wake walks its object's contacts, so a raft that carries 10,000 sleepers, and wakes in every
+  other frame, takes about 40 s.
+
+Taking a pile apart in one frame is quick whatever its shape: a second or two for 100,000 crates.
 
 ## What's proved
 The proofs are about runs that finish, and start from events that have been read. They all rest on
