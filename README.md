@@ -1,8 +1,19 @@
 # settle
 
-Reads a physics engine's contact log, and traces what keeps waking a pile that should be at rest. It
-follows groups of touching objects as they merge and split, and reports each chain of waking,
-piles that stay awake, contacts that flicker, and contacts that outlive their objects.
+A game's physics engine saves work by putting motionless objects to sleep, but one trembling barrel
+can keep waking a whole room. settle is a command that finds the barrel. You give it a log of your
+engine's contacts, pushes, sleeps and wakes. It follows the groups of touching objects as they merge
+and split, and traces each wake back to its cause. It reports four kinds of problem:
+- **Jitter** is waking that no push, hit, removal or new object explains.
+- **A pile that stayed awake** went too long without sleeping, though nothing disturbed it.
+- **Flicker** is a contact that keeps beginning and ending.
+- **A stale contact** is one that outlived its object.
+
+The main rules are proved, and the rest are tested. [What's proved](#whats-proved) and
+[What's only tested](#whats-only-tested) say which are which.
+
+## Running it
+From the top of the project, build the command and run it on the example log:
 
     stet build -o tmp/settle
     tmp/settle examples/cellar.log
@@ -39,7 +50,11 @@ That prints:
       frame 200: shelf was removed
         frame 200, group 7: shelf woke jar
 
-To see the groups as they were in frame 112, and how they came about:
+The barrel is at fault here. It never slept, and it twice woke the crates beside it. The cart and
+the shelf woke things too, but that was ordinary play. Each line under "Jitter" or "Other wakes" is
+a **row**, which adds up the chains of waking that one object began with one cause.
+
+This shows the groups as they were in frame 112, and how they came about:
 
     tmp/settle --groups --until 112 examples/cellar.log
 
@@ -53,9 +68,9 @@ To see the groups as they were in frame 112, and how they came about:
 | `--awake-frames N` | How long an undisturbed object may stay awake (600) |
 | `--repeat-chains N` | How many chains, more than the settling time apart, make an object's hits count as jitter, from 2 up (off) |
 
-With no file, or `-`, it reads standard input. It exits with 0 if all is well, 1 if it found jitter,
-a pile that stayed awake, flicker or a stale contact, 2 if the log or an option is unusable, and 3
-if output was lost.
+The defaults are in parentheses. With no file, or `-`, the command reads standard input. It exits
+with 0 if all is well, 1 if it found any of the four problems, 2 if the log or an option is
+unusable, and 3 if output was lost.
 
 ## The log
 Each line has a frame number, an event and its names, with spaces or tabs between them. Frame
@@ -216,100 +231,54 @@ Very large busy piles take time. These times are for an hour's log, and grow wit
 Taking a pile apart in one frame is quick whatever its shape: a second or two for 100,000 crates.
 
 ## What's proved
-The proofs are about runs that finish, and start from events that have been read. They all rest on
-these jobs, which are only tested:
-- finding the object that a name means, and keeping track of which objects are fixed, asleep, newly
-  declared or removed, and which contacts began in this frame;
-- playing every event, and running each step below on every frame, in order and with your options;
-- printing what was found: the report's text and order, and its counts other than those of chains.
+`stet prove` proves these rules for every run that finishes. They start from events that have been
+read, and rely on the bookkeeping that the next section lists.
+- **Groups.** Each moving object that hasn't been removed is in exactly one group, and scenery is in
+  none. Two objects share a group just when contacts between moving objects link them.
+- **Contacts.** A contact lasts from its `begin` through the frame in which it ends or loses an
+  object, and no longer.
+- **Wakes.** Each wake is traced once, and its waker touched it in that frame. The waker is never
+  scenery or an object that slept all frame, unless it was just removed or has a push of its own.
+- **Pushes.** Only a push that was logged is blamed. It spreads only along contacts, to awake moving
+  objects. While a pushed object has its push, any wake of it or next to it is put down to a push.
+- **Causes.** Any other wake joins its waker's chain, or starts one whose cause was found in that
+  frame. If a neighbor that didn't wake then offers a cause, none lower in the table is blamed.
+  Objects that touch and wake together have the same cause. If none of a frame's wakes has an
+  excuse, they're all jitter.
+- **Hits.** Trembling never makes a new meeting, and a contact is never a hit after the settling
+  time from the meeting that's recorded for it.
+- **Flicker.** A change never counts while either object is found to be under a push or bouncing.
+  Every other change starts or prolongs a run.
+- **Piles that stay awake.** A group is disturbed only by what happens to its own objects, and never
+  through scenery that it shares. Only a sleep, a wake, a removal or a disturbance stops a spell.
+  Each long spell of an object that's found to have touched something is in exactly one entry.
+- **Rows.** Every wake is in exactly one chain, and every chain is counted in exactly one row. Each
+  row goes once under Jitter or "Other wakes", by the rules above, and a push is never under Jitter.
+- **The exit code.** Once the report is written, the exit code is 1 if any of the four problems was
+  found, and otherwise 0. Without `--until`, reading a log with no events fails.
 
-Overflow, indexes and lookups are checked at run time wherever the compiler can't rule a failure out.
-
-**Groups.** Each moving object that hasn't been removed is in exactly one group, and scenery is in
-none. Two objects share a group if, and only if, contacts between moving objects lead from one to
-the other. So piles that share only the floor are never one group.
-
-**Contacts.** Only its `begin` opens a contact, and only its `end` or the removal of one of its
-objects closes it. It counts for the rest of that frame, and is gone in the next.
-
-**Wakes.**
-- Each object that wakes in a frame is traced exactly once.
-- Whatever is said to have woken it touched it in that frame.
-- That's never scenery or an object that slept all frame, unless it was removed in that frame or is
-  passing on a push of its own.
-
-**Pushes.**
-- Every push counts, whether its object is awake, asleep or fixed, unless it has been removed.
-- A wake is only blamed on a push that was logged, with that object and frame.
-- A push spreads only along contacts, and only to awake, moving objects. Scenery and sleepers pass
-  on no push but their own.
-- A pushed object keeps its push for the settling time, unless it takes another or falls asleep in a
-  later frame.
-- A wake is put down to a push if the object still has its own, or touches one that's passing a push
-  on.
-- Only tested: that a push reaches every other awake object that it should, how long it lasts there,
-  and which of several pushes wins.
-
-**Causes,** as in the table under "Why something woke".
-- A wake that no push explains joins the chain of whatever woke it, or starts a chain whose cause
-  was found in that frame.
-- If a neighbor that didn't wake in that frame offers a cause, none lower in the table is blamed.
-- Objects that touch and wake in the same frame have the same cause. It's never jitter if one of
-  them was just added, and it's a push or a removal if one was just removed.
-- If no wake in a frame has an excuse, they're all jitter. The excuses are a push, a removal, being
-  added, a hit, and a neighbor that's still settling from one of those.
-- A woken object passes on the blame for the settling time. That runs from its wake, or from the
-  start of its chain if it has slept since then.
-- A contact is never a hit after the settling time from the meeting that's recorded for it. That
-  meeting stands for as long as each begin or end is within the settling time of the last.
-- Only tested: recording a new meeting, and when a contact last began; which cause wins among
-  neighbors that wake together; and ties.
-
-**Flicker.**
-- A change never counts while a push is moving one of the two objects, or one is found to be
-  bouncing. Every other change starts or prolongs a run.
-- Only an object's `moving` line, and its latest wake if that isn't jitter, are recorded as the
-  start of a bounce.
-- Only tested: whether the object is still bouncing, the counts of changes, and which runs are
-  reported.
-
-**Disturbances.** A group is disturbed if, and only if, one of the things listed under "Piles that
-stay awake" happens to one of its own moving objects. So no pile is disturbed through scenery that
-it shares. How far pushes get and which changes are excused are partly just tested, as above.
-
-**Spells.**
-- A spell stops when its object sleeps, wakes or is removed, or the group that it's recorded under
-  is disturbed, and at no other time. No merge or split stops it or changes its first frame.
-- A spell is listed once if it's long and its object is found to have touched something, and
-  otherwise never.
-- Each listed spell is in exactly one entry, with just the spells that ended as it did.
-- Only tested: starting a spell for each new or woken object, recording it under the right group,
-  finding what it touched, that "long" uses the larger of the two options, and the busiest contact.
-
-**Chains and rows.**
-- Every wake is in exactly one chain. Each chain is counted in exactly one row, the one for its
-  object and cause, and each row's count of chains is right.
-- The rows chosen for Jitter are just those for "stayed awake" and "woke by itself", and with
-  `--repeat-chains N`, those with N or more chains that count. No two of a row's chains count if
-  they start within the settling time of each other. A "was pushed" row is never chosen.
-- "Other wakes" gets all the rest, so the option never loses a row, repeats one or changes its
+## What's only tested
+These are compared with a slow, plain model on random logs, both frame by frame and in the report
+that the command prints:
+- The bookkeeping finds the object that a name means, knows which objects are fixed, asleep, new or
+  removed, and runs each step on every frame with your options.
+- A push reaches every awake object that it should, lasts there as long as it should, and wins or
+  loses against another push.
+- Meetings and landings are recorded, and the right cause wins in a tie, or among neighbors that
+  wake together.
+- A bounce lasts for the settling time, and the right runs of flicker are reported, with the right
   counts.
+- A spell is started for each new or woken object, and is recorded under the right group. It's held
+  to the right length, and what it touched and its busiest contact are found.
+- Every stale contact is listed with the right frames, and no other contact is.
+- The report has the right wording, order and counts.
 
-**The exit code.** Once the report is written, it's 1 if there's a row for Jitter, or if flicker, a
-stale contact or a pile that stayed awake was found. Otherwise it's 0. Without `--until`, reading a
-log with no events fails. That it fails with `--until` too, and exits with 2, is only tested.
+Examples test the reading of lines, the numbers of groups, the list of merges and splits, the
+ignored lines, the wording of stale contacts and the other exit codes. Logs with no events have a
+test of their own, which covers `--until`. Speed is only tested, by the scripts in test/, on piles
+of up to 100,000 objects. Overflow, indexes and lookups are checked as the program runs, wherever
+the compiler can't rule a failure out.
 
-**Contacts that outlived their objects.** If one is listed as having ended, the frame given for its
-end is later than the frame given for the removal. That those frames are right, that every such
-contact is listed and no other, and that one listed as "never ended" never did, are only tested.
-
-## What's tested
-All that's called tested above is compared with a plain model on random logs, frame by frame, except
-that logs with no events are drawn by a test of their own. The command's report and exit code are
-compared with the model too, with and without `--until` and `--repeat-chains`, which is also tested
-to leave every other section as it was. Reading lines, the numbers of groups, the list of merges and
-splits, the ignored lines and the wording of stale contacts are tested only by examples. The nearest
-push is compared with a fresh count of the contacts in random piles. Moving a wake to the start of
-its frame is tested to leave its cause the same. test/large.sh runs piles of 100,000 objects, some
-of them disturbed in every frame, and test/teardown.sh and test/shapes.sh take piles of many shapes
-apart. Speed is only tested.
+`stet test --scripts` runs all of the tests. Each rule's tests are beside its code in src/, as
+pushes.tests is beside pushes.stet. main.tests tries the command itself, and analysis.tests makes
+the comparisons with the model.
