@@ -241,10 +241,10 @@ read, and rely on the bookkeeping that the next section lists.
   scenery or an object that slept all frame, unless it was just removed or has a push of its own.
 - **Pushes.** Only a push that was logged is blamed. It spreads only along contacts, to awake moving
   objects. While a pushed object has its push, any wake of it or next to it is put down to a push.
-- **Causes.** Any other wake joins its waker's chain, or starts one whose cause was found in that
-  frame. If a neighbor that didn't wake then offers a cause, none lower in the table is blamed.
-  Objects that touch and wake together have the same cause. If none of a frame's wakes has an
-  excuse, they're all jitter.
+- **Causes.** A wake that no push explains joins its waker's chain, or starts one whose cause was
+  found in that frame. If a neighbor that didn't wake then offers a cause, none lower in the table
+  is blamed. Objects that touch and wake together have the same cause. If none of a frame's wakes
+  has an excuse, they're all jitter.
 - **Hits.** Trembling never makes a new meeting, and a contact is never a hit after the settling
   time from the meeting that's recorded for it.
 - **Flicker.** A change never counts while either object is found to be under a push or bouncing.
@@ -271,13 +271,13 @@ that the command prints:
 - A spell is started for each new or woken object, and is recorded under the right group. It's held
   to the right length, and what it touched and its busiest contact are found.
 - Every stale contact is listed with the right frames, and no other contact is.
-- The report has the right wording, order and counts.
+- The report prints those findings with the right words, order and counts.
 
-Examples test the reading of lines, the numbers of groups, the list of merges and splits, the
-ignored lines, the wording of stale contacts and the other exit codes. Logs with no events have a
-test of their own, which covers `--until`. Speed is only tested, by the scripts in test/, on piles
-of up to 100,000 objects. Overflow, indexes and lookups are checked as the program runs, wherever
-the compiler can't rule a failure out.
+Only examples test the reading of lines, the refusal of a bad log or option, the numbers of groups,
+the list of merges and splits, the ignored lines and the wording of stale contacts. Logs with no
+events have a test of their own, which covers `--until` and the exit code of 2. Speed is only
+tested, by the scripts in test/, on piles of about 100,000 objects. Overflow, indexes and lookups
+are checked as the program runs, wherever the compiler can't rule a failure out.
 
 `stet test --scripts` runs all of the tests. Each rule's tests are beside its code in src/, as
 pushes.tests is beside pushes.stet. main.tests tries the command itself, and analysis.tests makes
